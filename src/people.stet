@@ -1,0 +1,14 @@
+// The accounts of engineers and admins.
+import server/http { Anyone, NoLimit, Request, Response }
+import server/members
+import server/verbs { Verbs }
+import ./access { accounts }
+
+pub fn add_routes(edit router: http.Router<Text>) {
+  router.with(members.slow, group => group.write("POST /login", log_in))
+}
+
+// server/members slows down a guesser by itself.
+fn log_in(_: Anyone<NoLimit>, request: Request) -> Response {
+  members.log_in_by_name(request, accounts)
+}
