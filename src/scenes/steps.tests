@@ -1,0 +1,35 @@
+// Helpers for the tests that run the real server beside an empty database, on a simulated network
+// and clock. The clock starts just after 09:00 UTC on 2027-03-01.
+import json
+import server/db { Schema }
+import server/scenarios { Reply, TestClient, anonymous, as_user }
+import server/test_db
+import ../database
+import ../main
+
+pub fn with_server(scene: fn()) {
+  test_db.run(
+    main.main,
+    database.Migrations.steps,
+    settings: ["ADMIN_NAME=root", "ADMIN_PASSWORD=root's password"],
+    scene,
+  )
+}
+
+pub fn log_in(name: Str, password: Str) -> Reply {
+  anonymous().post("/login", json.object().put("name", name).put("password", password).finish())
+}
+
+pub fn signed_in(name: Str) -> TestClient {
+  as_user(name).with_login(log_in(name, "{name}'s password"))
+}
+
+pub fn add_person(admin: TestClient, name: Str, role: Str) -> Reply {
+  person = json.object().put("name", name).put("role", role).put("password", "{name}'s password")
+  admin.post("/people", person.finish())
+}
+
+pub fn hired(admin: TestClient, name: Str, role: Str) -> TestClient {
+  expect add_person(admin, name, role).status() == 201
+  signed_in(name)
+}
