@@ -1,0 +1,89 @@
+// The rules that judge a tightening. They're pure, so the claims here hold for every input.
+must not panic
+
+import json { Json }
+import sql { Row }
+
+// Both are exact, so a reading that equals a limit is never pushed past it by rounding.
+pub type Torque = Decimal(3)  // newton metres
+pub type Angle = Decimal(3)   // degrees
+
+// One point of a curve.
+pub data Sample { torque: Torque, angle: Angle }
+pub Sample is Json
+
+pub data Limits { min_torque: Torque, max_torque: Torque, min_angle: Angle, max_angle: Angle }
+pub Limits is Json
+pub Limits is Row
+
+// One version of a joint's acceptance window. They're numbered in the order of publication, which
+// needn't be the order in which they take effect.
+pub data Version { number: Int, effective_at: Moment, limits: Limits }
+pub Version is Row
+
+pub type Verdict = ok | failed | unjudged
+pub Verdict is Json
+pub Verdict is Row
+
+// `version` is the number of the version that gave the verdict.
+pub data Judgement { verdict: Verdict, version: Int? }
+pub Judgement is Json
+
+spec fn is_within(final: Sample, limits: Limits) -> Bool {
+  limits.min_torque <= final.torque <= limits.max_torque
+    and limits.min_angle <= final.angle <= limits.max_angle
+}
+
+// Whether `version` is the latest to take effect at or before `at`. Of two that take effect
+// together, the one that was published later counts.
+spec fn is_in_force(version: Version, versions: [Version], at: Moment) -> Bool {
+  version.effective_at <= at and every other in versions {
+    other.effective_at > at
+      or other.effective_at < version.effective_at
+      or (other.effective_at == version.effective_at and other.number <= version.number)
+  }
+}
+
+pub fn Version.judge(self, final: Sample) -> Judgement {
+  claim result.verdict == if is_within(final, @limits) { :ok } else { :failed }
+  claim result.version == some(@number)
+
+  is_torque_out = final.torque < @limits.min_torque or final.torque > @limits.max_torque
+  is_angle_out = final.angle < @limits.min_angle or final.angle > @limits.max_angle
+  Judgement { verdict: if is_torque_out or is_angle_out { :failed } else { :ok }, version: @number }
+}
+
+fn in_force(versions: [Version], at: Moment) -> Version? {
+  claim (result is none) == every version in versions { version.effective_at > at }
+  claim if result is some(chosen) { versions.has(chosen) and is_in_force(chosen, versions, at) }
+
+  versions
+    .filter(version => version.effective_at <= at)
+    .max_by(version => (version.effective_at, version.number))
+}
+
+// Judges a tightening by its joint's versions, which may be in any order. It isn't told when the
+// curve arrived, so that can't matter.
+pub fn judge(versions: [Version], tightened_at: Moment, final: Sample) -> Judgement {
+  claim (result.verdict == :unjudged)
+    == every version in versions { version.effective_at > tightened_at }
+  claim (result.verdict == :unjudged) == (result.version is none)
+  claim if result.version is some(number) {
+    any chosen in versions {
+      chosen.number == number
+        and is_in_force(chosen, versions, tightened_at)
+        and (result.verdict == :ok) == is_within(final, chosen.limits)
+    }
+  }
+
+  // The harm: a bolt never passes unless limits that had already taken effect allow it.
+  claim if result.verdict == :ok {
+    any version in versions {
+      version.effective_at <= tightened_at and is_within(final, version.limits)
+    }
+  }
+
+  chosen = in_force(versions, tightened_at)
+    else return Judgement { verdict: :unjudged, version: none }
+  chosen.judge(final)
+}
