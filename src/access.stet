@@ -2,10 +2,14 @@
 // functions, which asks for the caller that may use it.
 
 import json { Json }
+import sql
 import server/auth
 import server/http
 import server/members
 import server/members_sql
+import server/row_ids
+import server/tables
+import server/verbs
 
 // ## Callers
 
@@ -14,8 +18,32 @@ import server/members_sql
 pub type Role = quality_engineer | joint_engineer | admin
 pub Role is Json
 
+// Anyone who has an account, in any role.
+pub type Engineer = http.SignedIn<Text>
+
+const joint_engineer_rank = 1
+claim joint_engineer_rank == Int(Role.joint_engineer)
+
+pub type JointEngineer = verbs.HasRole<Text, joint_engineer_rank>
+
 pub const accounts = members_sql.Accounts { options: members.Options {} }
 
 pub fn sign_in(request: http.SignInRequest) -> auth.SignIn<Text> {
   members_sql.identify_caller(request, accounts)
+}
+
+// ## Tables
+
+pub type Versions {}
+Versions is tables.Shared { name = "window_version" }
+
+pub Versions is row_ids.Table {
+  Key = Int
+  fn column() -> row_ids.Column { Versions.whole().ids_in("id") }
+}
+
+pub fn versions() -> sql.Rows<Versions> { Versions.rows().read_only() }
+
+pub fn versions_to_publish(_: JointEngineer) -> sql.Writable<Versions, sql.Everyone> {
+  Versions.rows()
 }

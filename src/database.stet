@@ -1,5 +1,6 @@
 // The tables, and the rules that the database keeps about their rows.
 import server/db
+import server/db_rules
 import server/idempotency_sql
 import server/members_sql
 import server/session_sql
@@ -14,5 +15,26 @@ pub Migrations is db.Schema {
     idempotency_sql.create_table,
     members_sql.create_table,
     session_sql.create_table,
+    db.step(
+      "create_window_version",
+      """
+        create table window_version (
+          id bigserial primary key,
+          joint text not null,
+          number bigint not null,
+          effective_at timestamptz not null,
+          min_torque numeric not null,
+          max_torque numeric not null,
+          min_angle numeric not null,
+          max_angle numeric not null,
+          published_at timestamptz not null,
+          published_by text not null references st_member,
+          unique (joint, number),
+          constraint window_is_not_empty check (min_torque <= max_torque and min_angle <= max_angle),
+          constraint version_is_not_backdated check (effective_at >= published_at))
+        """,
+    ),
+    db_rules.on_update("version_is_never_changed", "window_version", "false"),
+    db_rules.on_delete("version_is_never_deleted", "window_version", "false"),
   ]
 }

@@ -33,3 +33,24 @@ pub fn hired(admin: TestClient, name: Str, role: Str) -> TestClient {
   expect add_person(admin, name, role).status() == 201
   signed_in(name)
 }
+
+// The time of day `hh:mm` or `hh:mm:ss` on the scene's first day.
+pub fn at(time: Str) -> Text {
+  "2027-03-01T{time}{if time.size == 5 { ":00" } else { "" }}Z"
+}
+
+// A version that allows from `min_torque` to 50 Nm, and from 80 to 100 degrees.
+pub fn window(min_torque: Int, effective_at: Str? = none) -> Text {
+  limits = json.object()
+    .put("min_torque", min_torque)
+    .put("max_torque", 50)
+    .put("min_angle", 80)
+    .put("max_angle", 100)
+  version = json.object().object("limits", limits)
+  if effective_at is some(start) { return version.put("effective_at", start).finish() }
+  version.finish()
+}
+
+pub fn publish(engineer: TestClient, min_torque: Int, effective_at: Str? = none) -> Reply {
+  engineer.post("/joints/hub/versions", window(min_torque, effective_at))
+}

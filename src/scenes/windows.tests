@@ -1,0 +1,56 @@
+import keys { FakeKeys }
+import tasks
+import server/scenarios { anonymous }
+import ./steps { at, hired, publish, signed_in, window, with_server }
+
+with scenarios
+with Keys, KeyChecks = FakeKeys.with_keys([("DATABASE_URL", "".bytes)])
+
+test "a joint engineer publishes versions, which a quality engineer can only read" {
+  with_server(() => {
+    root = signed_in("root")
+    (jo, quinn) = (hired(root, "jo", "joint_engineer"), hired(root, "quinn", "quality_engineer"))
+    expect publish(jo, 40).status() == 201
+    expect publish(jo, 46, at("12:00")).int_at("number") == 2
+    expect jo.post("/joints/axle/versions", window(40)).int_at("number") == 1
+    expect publish(quinn, 1).status() == 403 and publish(anonymous(), 1).status() == 401
+
+    versions = quinn.get("/joints/hub/versions")
+    expect versions.int_at("items.size") == 2
+    expect versions.text_at("items.0.effective_at") == versions.text_at("items.0.published_at")
+    expect versions.text_at("items.1.effective_at") == "2027-03-01T12:00:00.000Z"
+    expect versions.json_at("items.1.limits")
+      == `{"min_torque":46.000,"max_torque":50.000,"min_angle":80.000,"max_angle":100.000}`
+    expect quinn.get("/joints").json_at("items")
+      == `[{"name":"axle","versions":1},{"name":"hub","versions":2}]`
+  })
+}
+
+test "a version is refused if it's backdated, or if nothing could pass it" {
+  with_server(() => {
+    root = signed_in("root")
+    expect publish(root, 40, at("08:59")).text_at("code") == "backdated"
+    expect publish(root, 51).text_at("code") == "empty_window"
+    no_angle = window(40).replace("80", "101")
+    expect root.post("/joints/hub/versions", no_angle).text_at("code") == "empty_window"
+    expect root.get("/joints/hub/versions").int_at("items.size") == 0
+    expect publish(root, 50, "9999-12-31T23:59:59Z").status() == 201
+  })
+}
+
+test "versions that are published at once each get a number of their own" {
+  with_server(() => {
+    root = signed_in("root")
+    numbers = tasks.map_index(4, i => publish(root, 40 + i).int_at("number"))
+    expect numbers.sorted() == [1, 2, 3, 4]
+  })
+}
+
+test "a retry under an idempotency key doesn't publish twice" {
+  with_server(() => {
+    root = signed_in("root").with_header("idempotency-key", "k")
+    _ = simulate(only: [:lost_reply], () => publish(root, 40))
+    expect publish(root, 40).int_at("number") == 1
+    expect root.get("/joints/hub/versions").int_at("items.size") == 1
+  })
+}

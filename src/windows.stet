@@ -1,0 +1,75 @@
+// Joint engineers publish each joint's acceptance window, as a series of versions.
+import error
+import json { Json }
+import sql { Row }
+import server/db { Page, Tx }
+import server/http { Created }
+import server/owned
+import server/row
+import server/row_ids { Id }
+import server/verbs { Verbs }
+import ./access { Engineer, JointEngineer, Versions }
+import ./judging { Angle, Limits, Torque }
+import ./names { Name }
+import ./timing
+
+pub fn add_routes(edit router: http.Router<Text>) {
+  router.change("POST /joints/:joint/versions", publish)
+  router.read("GET /joints/:joint/versions", list_versions)
+  router.read("GET /joints", list_joints)
+}
+
+data NewVersion is Json { limits: Limits, effective_at: Moment? = none }
+
+data Published is Json, Row {
+  id: Id<Versions>,
+  joint: Text,
+  number: Int,
+  effective_at: Moment,
+  limits: Limits,
+  published_at: Moment,
+  published_by: Text,
+}
+
+fn publish(
+  engineer: JointEngineer,
+  edit tx: Tx,
+  joint: Name,
+  new: NewVersion,
+) -> Created<Published> {
+  Limits { min_torque, max_torque, min_angle, max_angle } = new.limits
+  error.check(min_torque <= max_torque, "min_torque is above max_torque", code: "empty_window")
+  error.check(min_angle <= max_angle, "min_angle is above max_angle", code: "empty_window")
+
+  now = Clock.now()
+  effective_at = timing.start_of_version(new.effective_at, now)
+    else fail error.conflict("a version can't take effect in the past", code: "backdated")
+
+  versions = access.versions_to_publish(engineer)
+  number = row.required(
+    tx.one<Int>("select coalesce(max(number), 0) + 1 from {versions} where joint = {joint}")
+  )
+
+  Created(row.required(tx.execute_one<Published>("""
+    insert into {versions} (
+      joint, number, effective_at, min_torque, max_torque, min_angle, max_angle,
+      published_at, published_by)
+    values (
+      {joint}, {number}, {effective_at}, {min_torque}, {max_torque}, {min_angle}, {max_angle},
+      {now}, {engineer.caller.id})
+    returning *
+    """)))
+}
+
+fn list_versions(_: Engineer, joint: Name, paging: owned.Wanted<100>) -> Page<Published> {
+  db.page<Published>(access.versions().where("joint = {joint}"), "number", paging.page())
+}
+
+data Joint is Json, Row { name: Text, versions: Int }
+
+// A joint needs no setting up, so these are the ones that have a window.
+fn list_joints(_: Engineer, paging: owned.Wanted<100>) -> Page<Joint> {
+  joints: sql.Rows<Joint> =
+    "select joint as name, count(*) as versions from {access.versions()} group by joint"
+  db.page<Joint>(joints, "name", paging.page())
+}
