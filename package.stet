@@ -7,4 +7,5 @@ limits src/main.stet
 
   // One file says which rows a statement can reach.
   only src/access may use server/tables
+  only src/spindles may use api_keys_sql.device_key_rights
   nobody may use db.unchecked

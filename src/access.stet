@@ -3,6 +3,7 @@
 
 import json { Json }
 import sql
+import server/api_keys_sql
 import server/auth
 import server/http
 import server/members
@@ -28,8 +29,12 @@ pub type JointEngineer = verbs.HasRole<Text, joint_engineer_rank>
 
 pub const accounts = members_sql.Accounts { options: members.Options {} }
 
+// People send a session's token, and spindles a key. The library gives a key the kind "device",
+// which a route refuses unless it asks for that kind.
 pub fn sign_in(request: http.SignInRequest) -> auth.SignIn<Text> {
-  members_sql.identify_caller(request, accounts)
+  by_session = members_sql.identify_caller(request, accounts)
+  if by_session is not :unknown { return by_session }
+  api_keys_sql.by_api_key(request.bearer(), members_sql.account_of)
 }
 
 // ## Tables
@@ -46,4 +51,22 @@ pub fn versions() -> sql.Rows<Versions> { Versions.rows().read_only() }
 
 pub fn versions_to_publish(_: JointEngineer) -> sql.Writable<Versions, sql.Everyone> {
   Versions.rows()
+}
+
+pub type Spindles {}
+
+Spindles is tables.Shared {
+  name = "spindle"
+  fixed = ["name"]
+}
+
+pub Spindles is row_ids.Table {
+  Key = Text
+  fn column() -> row_ids.Column { Spindles.whole().ids_in("name") }
+}
+
+pub fn spindles() -> sql.Rows<Spindles> { Spindles.rows().read_only() }
+
+pub fn spindles_to_register(_: http.Staff<Text>) -> sql.Writable<Spindles, sql.Everyone> {
+  Spindles.rows()
 }

@@ -1,4 +1,5 @@
 // The tables, and the rules that the database keeps about their rows.
+import server/api_keys_sql
 import server/db
 import server/db_rules
 import server/idempotency_sql
@@ -36,5 +37,10 @@ pub Migrations is db.Schema {
     ),
     db_rules.on_update("version_is_never_changed", "window_version", "false"),
     db_rules.on_delete("version_is_never_deleted", "window_version", "false"),
+    api_keys_sql.create_table,
+    db.step(
+      "create_spindle",
+      "create table spindle (name text primary key, registered_at timestamptz not null default now())",
+    ),
   ]
 }

@@ -15,11 +15,13 @@ import server/session_sql
 import ./access { Role }
 import ./database
 import ./people
+import ./spindles
 import ./windows
 
 fn add_routes(edit router: http.Router<Text>) {
   people.add_routes(edit router)
   windows.add_routes(edit router)
+  spindles.add_routes(edit router)
   router.health("/healthz", () => true)
 }
 

@@ -54,3 +54,20 @@ pub fn window(min_torque: Int, effective_at: Str? = none) -> Text {
 pub fn publish(engineer: TestClient, min_torque: Int, effective_at: Str? = none) -> Reply {
   engineer.post("/joints/hub/versions", window(min_torque, effective_at))
 }
+
+pub fn register(admin: TestClient, spindle: Str) -> Reply {
+  admin.post("/spindles", json.object().put("name", spindle).finish())
+}
+
+pub fn add_key(root: TestClient, spindle: Str) -> Reply {
+  root.post("/spindles/{spindle}/keys", `{"password":"root's password"}`)
+}
+
+pub fn with_key(spindle: Str, added: Reply) -> TestClient {
+  as_user(spindle).with_header("authorization", "Bearer {added.text_at("key")}")
+}
+
+pub fn new_spindle(root: TestClient, name: Str) -> TestClient {
+  expect register(root, name).status() == 201
+  with_key(name, add_key(root, name))
+}
