@@ -1,10 +1,12 @@
 // Who is calling, and which rows they may reach. A statement takes each table from one of these
 // functions, which asks for the caller that may use it.
 
+import error
 import json { Json }
 import sql
 import server/api_keys_sql
 import server/auth
+import server/db
 import server/http
 import server/members
 import server/members_sql
@@ -35,6 +37,25 @@ pub fn sign_in(request: http.SignInRequest) -> auth.SignIn<Text> {
   by_session = members_sql.identify_caller(request, accounts)
   if by_session is not :unknown { return by_session }
   api_keys_sql.by_api_key(request.bearer(), members_sql.account_of)
+}
+
+// A spindle that has signed in with its own key. Only `admit_spindle` makes one.
+pub check Spindle { pub readonly name: Text }
+
+// Fails unless the caller's key belongs to the spindle that's `named`. Revoking the key then waits
+// for the transaction, so nothing is filed with it afterward.
+pub fn admit_spindle(edit tx: db.Tx, caller: http.SignedIn<Text>, named: Str) -> Spindle {
+  claim if succeeds { result.name == named }
+  claim if succeeds {
+    any api_keys_sql.lock_device(_, _) returned owner { owner == named }
+  }
+
+  name = api_keys_sql.lock_device(edit tx, caller)
+  if name != named {
+    fail error.forbidden("this key is another spindle's", code: "wrong_spindle")
+  }
+
+  Spindle { name }
 }
 
 // ## Tables
@@ -69,4 +90,14 @@ pub fn spindles() -> sql.Rows<Spindles> { Spindles.rows().read_only() }
 
 pub fn spindles_to_register(_: http.Staff<Text>) -> sql.Writable<Spindles, sql.Everyone> {
   Spindles.rows()
+}
+
+pub type Curves {}
+Curves is tables.Shared { name = "curve" }
+
+pub fn curves(_: Engineer) -> sql.Rows<Curves> { Curves.rows().read_only() }
+
+// The only way to add a curve. One that names another spindle fails with 403.
+pub fn curves_of(spindle: Spindle) -> sql.Writable<Curves, sql.Everyone> {
+  Curves.rows().restrict_to("spindle = {spindle.name}")
 }

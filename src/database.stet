@@ -42,5 +42,32 @@ pub Migrations is db.Schema {
       "create_spindle",
       "create table spindle (name text primary key, registered_at timestamptz not null default now())",
     ),
+    db.step(
+      "create_curve",
+      """
+        create table curve (
+          id bigserial primary key,
+          spindle text not null references spindle,
+          joint text not null,
+          tightened_at timestamptz not null,
+          received_at timestamptz not null,
+          torques numeric[] not null,
+          angles numeric[] not null,
+          digest bytea not null,
+          final_torque numeric not null,
+          final_angle numeric not null,
+          verdict text not null check (verdict in ('ok', 'failed', 'unjudged')),
+          version bigint,
+          foreign key (joint, version) references window_version (joint, number),
+          constraint curve_is_filed_once unique (spindle, tightened_at, joint, digest),
+          constraint verdict_has_version check ((verdict = 'unjudged') = (version is null)),
+          constraint final_is_last_sample check (
+            cardinality(torques) > 0 and cardinality(torques) = cardinality(angles)
+            and final_torque = torques[cardinality(torques)]
+            and final_angle = angles[cardinality(angles)]))
+        """,
+    ),
+    db_rules.on_update("curve_is_never_changed", "curve", "false"),
+    db_rules.on_delete("curve_is_never_deleted", "curve", "false"),
   ]
 }

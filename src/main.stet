@@ -13,6 +13,7 @@ import server/members
 import server/session
 import server/session_sql
 import ./access { Role }
+import ./curves
 import ./database
 import ./people
 import ./spindles
@@ -22,6 +23,7 @@ fn add_routes(edit router: http.Router<Text>) {
   people.add_routes(edit router)
   windows.add_routes(edit router)
   spindles.add_routes(edit router)
+  curves.add_routes(edit router)
   router.health("/healthz", () => true)
 }
 

@@ -71,3 +71,9 @@ pub fn new_spindle(root: TestClient, name: Str) -> TestClient {
   expect register(root, name).status() == 201
   with_key(name, add_key(root, name))
 }
+
+// A curve that peaks at 60 Nm, and ends at `torque` and 90 degrees.
+pub fn curve(tightened_at: Str, torque: Str = "45", joint: Str = "hub") -> Text {
+  samples = `[{"torque":0,"angle":0},{"torque":60,"angle":70},{"torque":` + torque + `,"angle":90}]`
+  `{"joint":"` + joint + `","tightened_at":"` + tightened_at + `","samples":` + samples + "}"
+}

@@ -1,0 +1,99 @@
+// Spindles file their curves. Each is judged once, in the transaction that saves it.
+import error
+import format
+import json { Json }
+import sha256
+import sql { Row }
+import server/db { Tx }
+import server/http { Response, SignedIn }
+import server/row
+import server/verbs { Verbs }
+import ./access { Engineer }
+import ./judging { Angle, Sample, Torque, Verdict, Version }
+import ./names { Name }
+
+pub fn add_routes(edit router: http.Router<Text>) {
+  // A spindle may never send a curve again, so one that has arrived is saved even if it hangs up.
+  from_spindles = http.Options { caller_kinds: ["device"], max_body: 2_000_000, slow: :finish }
+  router.with(from_spindles, group => {
+    // A repeat is known by its contents, which unlike an idempotency key don't expire.
+    group.change("POST /spindles/:spindle/curves", file_curve, key: :ignored)
+  })
+
+  router.read("GET /curves/:id", show_curve)
+}
+
+// What the ledger says of one curve. `version` is the number of the version that judged it.
+pub data Entry {
+  id: Int,
+  spindle: Text,
+  joint: Text,
+  tightened_at: Moment,
+  received_at: Moment,
+  final_torque: Torque,
+  final_angle: Angle,
+  verdict: Verdict,
+  version: Int?,
+}
+
+pub Entry is Json { writes_null = true }
+pub Entry is Row
+
+const entry_columns: Sql =
+  "id, spindle, joint, tightened_at, received_at, final_torque, final_angle, verdict, version"
+
+type Samples = List<Sample> where not it.is_empty(), "can't be empty"
+data NewCurve is Json { joint: Name, tightened_at: Moment, samples: Samples }
+
+// Replies 201 for a new curve, and 200 with the first entry for one that's sent again.
+fn file_curve(caller: SignedIn<Text>, edit tx: Tx, spindle: Str, new: NewCurve) -> Response {
+  curves = access.curves_of(access.admit_spindle(edit tx, caller, spindle))
+
+  final = new.samples[new.samples.size - 1]
+  versions = tx.all<Version>("select * from {access.versions()} where joint = {new.joint}")
+  judgement = judging.judge(versions, new.tightened_at, final)
+
+  (torques, angles) = (new.samples.map(each => each.torque), new.samples.map(each => each.angle))
+  digest = digest_of(new.samples)
+  added = tx.execute_one<Entry>("""
+    insert into {curves} (
+      spindle, joint, tightened_at, received_at, torques, angles, digest,
+      final_torque, final_angle, verdict, version)
+    values (
+      {spindle}, {new.joint}, {new.tightened_at}, {Clock.now()},
+      {torques}::numeric[], {angles}::numeric[], {digest},
+      {final.torque}, {final.angle}, {judgement.verdict}, {judgement.version})
+    on conflict (spindle, tightened_at, joint, digest) do nothing
+    returning {entry_columns}
+    """)
+  if added is some(entry) { return http.json(201, json.encode(entry)) }
+
+  first = row.required(tx.one<Entry>("""
+    select {entry_columns} from {curves}
+    where tightened_at = {new.tightened_at} and joint = {new.joint} and digest = {digest}
+    """))
+  http.json(200, json.encode(first))
+}
+
+// Digests are stored, so if this changed, a curve that was sent again would be filed twice.
+fn digest_of(samples: [Sample]) -> List<u8> {
+  var bytes = List<u8>()
+  for sample in samples {
+    bytes.put_be64(u64.wrap(sample.torque.units))
+    bytes.put_be64(u64.wrap(sample.angle.units))
+  }
+
+  copy sha256.sha256(bytes)[..]
+}
+
+data StoredCurve is Row { entry: Entry, torques: List<Torque>, angles: List<Angle> }
+data ShownCurve is Json { entry: format.Flat<Entry>, samples: List<Sample> }
+
+fn show_curve(engineer: Engineer, id: Int) -> ShownCurve {
+  stored = error.found(db.find<StoredCurve>(access.curves(engineer), id))
+  samples = List.filled_by(stored.torques.size, i => {
+    Sample { torque: stored.torques[i], angle: stored.angles[i] }
+  })
+
+  ShownCurve { entry: format.Flat(stored.entry), samples }
+}
