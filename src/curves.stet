@@ -11,6 +11,7 @@ import server/verbs { Verbs }
 import ./access { Engineer }
 import ./judging { Angle, Sample, Torque, Verdict, Version }
 import ./names { Name }
+import ./timing
 
 pub fn add_routes(edit router: http.Router<Text>) {
   // A spindle may never send a curve again, so one that has arrived is saved even if it hangs up.
@@ -49,6 +50,11 @@ data NewCurve is Json { joint: Name, tightened_at: Moment, samples: Samples }
 fn file_curve(caller: SignedIn<Text>, edit tx: Tx, spindle: Str, new: NewCurve) -> Response {
   curves = access.curves_of(access.admit_spindle(edit tx, caller, spindle))
 
+  now = Clock.now()
+  if timing.is_in_the_future(new.tightened_at, now) {
+    fail error.new(422, "tightened_at is in the future, so check the clock", code: "in_the_future")
+  }
+
   final = new.samples[new.samples.size - 1]
   versions = tx.all<Version>("select * from {access.versions()} where joint = {new.joint}")
   judgement = judging.judge(versions, new.tightened_at, final)
@@ -60,7 +66,7 @@ fn file_curve(caller: SignedIn<Text>, edit tx: Tx, spindle: Str, new: NewCurve) 
       spindle, joint, tightened_at, received_at, torques, angles, digest,
       final_torque, final_angle, verdict, version)
     values (
-      {spindle}, {new.joint}, {new.tightened_at}, {Clock.now()},
+      {spindle}, {new.joint}, {new.tightened_at}, {now},
       {torques}::numeric[], {angles}::numeric[], {digest},
       {final.torque}, {final.angle}, {judgement.verdict}, {judgement.version})
     on conflict (spindle, tightened_at, joint, digest) do nothing

@@ -69,5 +69,38 @@ pub Migrations is db.Schema {
     ),
     db_rules.on_update("curve_is_never_changed", "curve", "false"),
     db_rules.on_delete("curve_is_never_deleted", "curve", "false"),
+    db.step(
+      "index_curve_by_joint",
+      "create index curve_by_joint on curve (joint, tightened_at, id)",
+    ),
+
+    // These three say again what judging.stet and timing.stet decide. So a slip in the code that
+    // feeds those, or a write by another program, can't save a wrong verdict.
+    db_rules.on_insert(
+      "curve_has_version_in_force",
+      "curve",
+      """
+        new.version is not distinct from (
+          select number from window_version
+          where joint = new.joint and effective_at <= new.tightened_at
+          order by effective_at desc, number desc limit 1)
+        """,
+    ),
+    db_rules.on_insert(
+      "verdict_follows_limits",
+      "curve",
+      """
+        (new.verdict = 'ok') = exists (
+          select 1 from window_version
+          where joint = new.joint and number = new.version
+            and new.final_torque between min_torque and max_torque
+            and new.final_angle between min_angle and max_angle)
+        """,
+    ),
+    db_rules.on_insert(
+      "version_follows_filed_curves",
+      "window_version",
+      "not exists (select 1 from curve where joint = new.joint and tightened_at >= new.effective_at)",
+    ),
   ]
 }

@@ -1,16 +1,51 @@
-// When a new version may take effect.
+// Keeps versions and curves in step. A version may not reach back to a moment that has passed, or
+// that a filed curve names. So a curve gets the same verdict whenever it arrives.
 must not panic
 
+import ./judging { Sample, Version }
+
+// How far a spindle's clock may run ahead. Without a limit, one curve that's dated next year would
+// stop its joint from getting a new version until then.
+const max_clock_lead = 5m
+
+pub fn is_in_the_future(tightened_at: Moment, now: Moment) -> Bool {
+  tightened_at - now > max_clock_lead
+}
+
 // Returns when a new version takes effect, or none if `wanted` is too early. With no `wanted`, it
-// takes effect at once.
-pub fn start_of_version(wanted: Moment?, now: Moment) -> Moment? {
-  claim if result is some(start) { start >= now }
+// takes effect as soon as it may. `last_curve` is the latest tightening that its joint has on file.
+pub fn start_of_version(wanted: Moment?, now: Moment, last_curve: Moment?) -> Moment? {
+  claim if result is some(start) { is_open(start, now, last_curve) }
   claim if wanted is some(asked) {
-    result == if asked >= now { wanted } else { none }
+    result == if is_open(asked, now, last_curve) { wanted } else { none }
   }
 
-  claim if wanted is none { result == some(now) }
+  claim if wanted is none and is_open(now, now, last_curve) { result == some(now) }
 
-  start = wanted else now
-  if start < now { none } else { start }
+  earliest = if last_curve is some(last) and last >= now { last + 1us } else { now }
+  start = wanted else earliest
+  if start < now or (last_curve is some(filed) and start <= filed) { return none }
+  start
+}
+
+spec fn is_open(start: Moment, now: Moment, last_curve: Moment?) -> Bool {
+  start >= now and if last_curve is some(last) { start > last } else { true }
+}
+
+// The harm: a new version changes the judgement of a bolt that's already been tightened, whether
+// its curve is on file or still on its way.
+pub proof fn publishing_leaves_the_past_alone(
+  before: [Version],
+  after: [Version],
+  new: Version,
+  wanted: Moment?,
+  now: Moment,
+  last_curve: Moment?,
+  tightened_at: Moment,
+  final: Sample,
+) {
+  require after == before + [new]
+  require start_of_version(wanted, now, last_curve) == some(new.effective_at)
+  require tightened_at < now or (last_curve is some(last) and tightened_at <= last)
+  claim judging.judge(after, tightened_at, final) == judging.judge(before, tightened_at, final)
 }

@@ -42,8 +42,15 @@ fn publish(
   error.check(min_angle <= max_angle, "min_angle is above max_angle", code: "empty_window")
 
   now = Clock.now()
-  effective_at = timing.start_of_version(new.effective_at, now)
-    else fail error.conflict("a version can't take effect in the past", code: "backdated")
+  last_curve = tx.one<Moment>("""
+    select tightened_at from {access.curves(engineer.caller)} where joint = {joint}
+    order by tightened_at desc limit 1
+    """)
+  effective_at = timing.start_of_version(new.effective_at, now, last_curve)
+    else fail error.conflict(
+      "a version can't take effect in the past, or at or before a tightening that's on file",
+      code: "backdated",
+    )
 
   versions = access.versions_to_publish(engineer)
   number = row.required(

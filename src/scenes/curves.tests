@@ -3,7 +3,7 @@ import tasks
 import server/scenarios { Reply, anonymous, becomes_true, day, kill, start, wait }
 import server/test_db
 import ./steps {
-  add_key, at, curve, new_spindle, publish, register, signed_in, with_key, with_server,
+  add_key, at, curve, new_spindle, publish, register, signed_in, window, with_key, with_server,
 }
 
 with scenarios
@@ -120,5 +120,43 @@ test "an acknowledged curve is kept, and filed once, whatever fails" {
     if first.end is :status(201) { expect curve_count() == 1 }
     expect becomes_true(2m, () => s1.post(path, curve(at("08:00"))).end is :status(200))
     expect curve_count() == 1
+  })
+}
+
+test "a spindle's clock may be five minutes fast, and new versions wait for its curves" {
+  with_server(() => {
+    root = signed_in("root")
+    s1 = new_spindle(root, "s1")
+    _ = publish(root, 40)
+    expect s1.post(path, curve(at("09:06"))).text_at("code") == "in_the_future"
+    expect s1.post(path, curve("9999-01-01T00:00:00Z")).status() == 422
+    expect judged(s1.post(path, curve(at("09:05")))) == "ok by 1"
+
+    expect publish(root, 46, at("09:05")).text_at("code") == "backdated"
+    expect publish(root, 46).text_at("effective_at") == at("09:05:00.000001")
+    expect judged(s1.post(path, curve(at("09:05"), torque: "44"))) == "ok by 1"
+    expect root.post("/joints/axle/versions", window(40, at("09:02"))).status() == 201
+  })
+}
+
+test "when a version races curves that it would cover, it's refused or it judges them all" {
+  set_time_limit(5m)
+  with_server(() => {
+    root = signed_in("root")
+    spindles = [new_spindle(root, "s0"), new_spindle(root, "s1")]
+    _ = publish(root, 40)
+
+    publisher = each(0..3)
+    replies = tasks.map_index(3, i => {
+      if i == publisher { return publish(root, 46, at("09:02")) }
+      n = if i > publisher { i - 1 } else { i }
+      spindles[n].post("/spindles/s{n}/curves", curve(at("09:03")))
+    })
+
+    expect replies[publisher].status() is 201 | 409
+    expected = if replies[publisher].status() == 201 { "failed by 2" } else { "ok by 1" }
+    for i, reply in replies {
+      if i != publisher { expect judged(reply) == expected }
+    }
   })
 }
