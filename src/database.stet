@@ -102,5 +102,12 @@ pub Migrations is db.Schema {
       "window_version",
       "not exists (select 1 from curve where joint = new.joint and tightened_at >= new.effective_at)",
     ),
+    db.step(
+      "index_curve_for_searches",
+      """
+        create index curve_by_time on curve (tightened_at, id);
+        create index curve_by_verdict on curve (verdict, tightened_at, id)
+        """,
+    ),
   ]
 }

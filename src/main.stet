@@ -16,6 +16,7 @@ import ./access { Role }
 import ./curves
 import ./database
 import ./people
+import ./results
 import ./spindles
 import ./windows
 
@@ -24,6 +25,7 @@ fn add_routes(edit router: http.Router<Text>) {
   windows.add_routes(edit router)
   spindles.add_routes(edit router)
   curves.add_routes(edit router)
+  results.add_routes(edit router)
   router.health("/healthz", () => true)
 }
 

@@ -2,7 +2,7 @@
 // and clock. The clock starts just after 09:00 UTC on 2027-03-01.
 import json
 import server/db { Schema }
-import server/scenarios { Reply, TestClient, anonymous, as_user }
+import server/scenarios { Reply, TestClient, anonymous, as_user, wait }
 import server/test_db
 import ../database
 import ../main
@@ -76,4 +76,32 @@ pub fn new_spindle(root: TestClient, name: Str) -> TestClient {
 pub fn curve(tightened_at: Str, torque: Str = "45", joint: Str = "hub") -> Text {
   samples = `[{"torque":0,"angle":0},{"torque":60,"angle":70},{"torque":` + torque + `,"angle":90}]`
   `{"joint":"` + joint + `","tightened_at":"` + tightened_at + `","samples":` + samples + "}"
+}
+
+// Runs `scene` on a ledger whose hub has allowed 40 to 50 Nm since 10:00, and gives it the admin.
+// The curves arrive in this order, so these are their ids:
+//
+//     1  s1  hub   12:00  45 Nm  ok
+//     2  s2  hub   11:00  39 Nm  failed
+//     3  s1  hub   09:30  45 Nm  unjudged
+//     4  s2  axle  11:00  45 Nm  unjudged
+//     5  s2  hub   13:00  48 Nm  ok
+pub fn with_results(scene: fn(TestClient)) {
+  with_server(() => {
+    root = signed_in("root")
+    (s1, s2) = (new_spindle(root, "s1"), new_spindle(root, "s2"))
+    _ = publish(root, 40, at("10:00"))
+    wait(5h)
+
+    _ = s1.post("/spindles/s1/curves", curve(at("12:00")))
+    _ = s2.post("/spindles/s2/curves", curve(at("11:00"), torque: "39"))
+    _ = s1.post("/spindles/s1/curves", curve(at("09:30")))
+    _ = s2.post("/spindles/s2/curves", curve(at("11:00"), joint: "axle"))
+    _ = s2.post("/spindles/s2/curves", curve(at("13:00"), torque: "48"))
+    scene(root)
+  })
+}
+
+pub fn ids_in(page: Reply) -> List<Int> {
+  List.filled_by(page.int_at("items.size"), i => page.int_at("items.{i}.id"))
 }

@@ -1,0 +1,67 @@
+// Turns the filter and the sort order that an engineer writes into a query on the ledger.
+import error
+import filters { Filter }
+import server/db_query { column }
+import ./access { Curves, Engineer }
+import ./judging { Verdict }
+
+pub fn parse_filter(text: Str) -> Filter {
+  if text.is_blank() { return filters.everything() }
+  filter = filters.parse(text)
+  if has_unknown_verdict(filter) {
+    fail error.bad_request("a verdict is ok, failed or unjudged", code: "unknown_verdict")
+  }
+
+  filter
+}
+
+// A search for `verdict = "NOK"` would find nothing, which reads as if no bolt had failed.
+fn has_unknown_verdict(filter: Filter) -> Bool {
+  match filter {
+    :all_of(parts) | :any_of(parts) | :none_of(parts) => parts.any(has_unknown_verdict)
+    :compare(:field(name), :equal, :value(value)) => is_unknown_verdict(name, value)
+    :compare(:value(value), :equal, :field(name)) => is_unknown_verdict(name, value)
+    :one_of(:field(name), values) => values.any(value => is_unknown_verdict(name, value))
+    else => false
+  }
+}
+
+fn is_unknown_verdict(field: filters.Name, value: filters.Value) -> Bool {
+  field.text == "verdict" and value is :text(word) and Verdict.from_name(word) is none
+}
+
+// With no sort order, the earliest tightening comes first.
+pub fn query(engineer: Engineer, filter: Filter, sort: Str) -> db_query.Query {
+  order = filters.parse_sort(if sort.is_blank() { "tightened_at" } else { sort })
+  db_query.build("curves", filter, order, _ => describe_curves(engineer))
+}
+
+fn describe_curves(engineer: Engineer) -> db_query.Table {
+  from constants
+
+  db_query.table(
+    access.curves(engineer),
+    fields: [
+      column("id", :int),
+      column("spindle", :text),
+      column("joint", :text),
+      column("tightened_at", :time),
+      column("received_at", :time),
+      column("final_torque", :decimal),
+      column("final_angle", :decimal),
+      column("verdict", :text),
+      column("version", :int),
+    ],
+    rule: filters.everything(),
+  )
+}
+
+test "a misspelled verdict is refused wherever it is in a filter" {
+  text = each(
+    `verdict = "NOK"`,
+    `"OK" = verdict`,
+    `verdict != "fail"`,
+    `joint = "hub" and (id = 1 or verdict in ("ok", "bad"))`,
+  )
+  expect parse_filter(text) fails error.Error { status: 400, .. }
+}

@@ -1,0 +1,46 @@
+import keys { FakeKeys }
+import server/scenarios { Reply, TestClient, anonymous }
+import ./steps { at, hired, ids_in, with_results }
+
+with scenarios
+with Keys, KeyChecks = FakeKeys.with_keys([("DATABASE_URL", "".bytes)])
+
+fn search(engineer: TestClient, filter: Str) -> Reply {
+  engineer.get("/results?filter={filter.percent_encode()}")
+}
+
+test "a quality engineer searches by joint, spindle, verdict and time" {
+  with_results(root => {
+    quinn = hired(root, "quinn", "quality_engineer")
+    expect ids_in(search(quinn, "")) == [3, 2, 4, 1, 5]
+    expect ids_in(search(quinn, `joint = "axle"`)) == [4]
+    expect ids_in(search(quinn, `spindle = "s1"`)) == [3, 1]
+    expect ids_in(search(quinn, `verdict = "failed"`)) == [2]
+    expect ids_in(search(quinn, `verdict != "ok" and joint = "hub"`)) == [3, 2]
+    expect ids_in(search(quinn, "tightened_at >= {at("11:00")} and tightened_at < {at("13:00")}"))
+      == [2, 4, 1]
+    expect ids_in(search(quinn, "final_torque > 47.999 or version = null")) == [3, 4, 5]
+    expect anonymous().get("/results").status() == 401
+  })
+}
+
+test "pages have every result once, even where the sort order ties" {
+  with_results(root => {
+    first = root.get("/results?sort=-final_torque&limit=2")
+    second = root.get("/results?sort=-final_torque&limit=2&after={first.text_at("next")}")
+    third = root.get("/results?sort=-final_torque&limit=2&after={second.text_at("next")}")
+    expect ids_in(first)[0] == 5 and ids_in(third) == [2]
+    expect (ids_in(first) + ids_in(second)).sorted() == [1, 3, 4, 5]
+  })
+}
+
+test "a mistake in a search is an error, and not an empty result" {
+  with_results(root => {
+    for mistake in [`verdict = "NOK"`, `jiont = "hub"`, "joint = ", `tightened_at > "noon"`] {
+      expect search(root, mistake).status() == 400
+    }
+
+    expect search(root, "(".repeat(3000) + "true" + ")".repeat(3000)).status() == 400
+    expect root.get("/results?sort=digest").status() == 400
+  })
+}
