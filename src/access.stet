@@ -101,3 +101,14 @@ pub fn curves(_: Engineer) -> sql.Rows<Curves> { Curves.rows().read_only() }
 pub fn curves_of(spindle: Spindle) -> sql.Writable<Curves, sql.Everyone> {
   Curves.rows().restrict_to("spindle = {spindle.name}")
 }
+
+pub type Searches {}
+
+Searches is tables.OfMember {
+  name = "saved_search"
+  member_column = "owner_id"
+}
+
+pub fn own_searches(engineer: Engineer) -> sql.Writable<Searches> {
+  Searches.writable(engineer.owner())
+}

@@ -109,5 +109,16 @@ pub Migrations is db.Schema {
         create index curve_by_verdict on curve (verdict, tightened_at, id)
         """,
     ),
+    db.step(
+      "create_saved_search",
+      """
+        create table saved_search (
+          owner_id text not null references st_member,
+          name text not null,
+          filter text not null,
+          sort text not null,
+          primary key (owner_id, name))
+        """,
+    ),
   ]
 }

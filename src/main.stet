@@ -17,6 +17,7 @@ import ./curves
 import ./database
 import ./people
 import ./results
+import ./searches
 import ./spindles
 import ./windows
 
@@ -26,6 +27,7 @@ fn add_routes(edit router: http.Router<Text>) {
   spindles.add_routes(edit router)
   curves.add_routes(edit router)
   results.add_routes(edit router)
+  searches.add_routes(edit router)
   router.health("/healthz", () => true)
 }
 

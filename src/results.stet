@@ -1,17 +1,33 @@
 // Engineers search the ledger.
+import filters { Filter }
 import server/db { Page }
+import server/db_query
 import server/http
 import server/owned
 import server/verbs { Verbs }
 import ./access { Engineer }
 import ./criteria
 import ./curves { Entry }
+import ./names { Name }
+import ./searches
 
 pub fn add_routes(edit router: http.Router<Text>) { router.read("GET /results", list_results) }
 
-pub data Search is http.Query { filter: Text = "", sort: Text = "" }
+// A result has to match both `filter` and the search that `saved` names. `sort` replaces that
+// one's.
+pub data Search is http.Query { filter: Text = "", sort: Text = "", saved: Name? = none }
 
-fn list_results(engineer: Engineer, search: Search, paging: owned.Wanted<1000>) -> Page<Entry> {
-  query = criteria.query(engineer, criteria.parse_filter(search.filter), search.sort)
-  query.page<Entry>(paging.page())
+fn Search.query(self, engineer: Engineer) -> db_query.Query {
+  var conditions: List<Filter> = [criteria.parse_filter(@filter)], sort = copy @sort
+  if @saved is some(name) {
+    saved = searches.find(engineer, name)
+    conditions.push(criteria.parse_filter(saved.filter))
+    if sort.is_blank() { sort = saved.sort }
+  }
+
+  criteria.query(engineer, :all_of(conditions), sort)
+}
+
+fn list_results(engineer: Engineer, search: Search, paging: owned.Wanted<1_000>) -> Page<Entry> {
+  search.query(engineer).page<Entry>(paging.page())
 }
