@@ -1,8 +1,10 @@
 // Turns the filter and the sort order that an engineer writes into a query on the ledger.
 import error
 import filters { Filter }
+import sql
 import server/db_query { column }
-import ./access { Curves, Engineer }
+import ./access { Engineer }
+import ./evidence { Evidence }
 import ./judging { Verdict }
 
 pub fn parse_filter(text: Str) -> Filter {
@@ -39,8 +41,15 @@ pub fn query(engineer: Engineer, filter: Filter, sort: Str) -> db_query.Query {
 fn describe_curves(engineer: Engineer) -> db_query.Table {
   from constants
 
+  rows: sql.Rows<Evidence> = """
+    select c.id, c.spindle, c.joint, c.tightened_at, c.received_at, c.final_torque, c.final_angle,
+      c.verdict, c.version, v.min_torque, v.max_torque, v.min_angle, v.max_angle
+    from {access.curves(engineer)} c
+    left join {access.versions()} v on v.joint = c.joint and v.number = c.version
+    """
+
   db_query.table(
-    access.curves(engineer),
+    rows,
     fields: [
       column("id", :int),
       column("spindle", :text),
@@ -51,6 +60,10 @@ fn describe_curves(engineer: Engineer) -> db_query.Table {
       column("final_angle", :decimal),
       column("verdict", :text),
       column("version", :int),
+      column("min_torque", :decimal),
+      column("max_torque", :decimal),
+      column("min_angle", :decimal),
+      column("max_angle", :decimal),
     ],
     rule: filters.everything(),
   )

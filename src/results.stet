@@ -1,4 +1,4 @@
-// Engineers search the ledger.
+// Engineers search the ledger, and export what they find.
 import filters { Filter }
 import server/db { Page }
 import server/db_query
@@ -8,10 +8,14 @@ import server/verbs { Verbs }
 import ./access { Engineer }
 import ./criteria
 import ./curves { Entry }
+import ./evidence
 import ./names { Name }
 import ./searches
 
-pub fn add_routes(edit router: http.Router<Text>) { router.read("GET /results", list_results) }
+pub fn add_routes(edit router: http.Router<Text>) {
+  router.read("GET /results", list_results)
+  router.with(evidence.route_options, group => group.stream("GET /results.csv", export_results))
+}
 
 // A result has to match both `filter` and the search that `saved` names. `sort` replaces that
 // one's.
@@ -30,4 +34,8 @@ fn Search.query(self, engineer: Engineer) -> db_query.Query {
 
 fn list_results(engineer: Engineer, search: Search, paging: owned.Wanted<1_000>) -> Page<Entry> {
   search.query(engineer).page<Entry>(paging.page())
+}
+
+fn export_results(engineer: Engineer, edit out: http.Stream, search: Search) {
+  evidence.send(edit out, "results.csv", search.query(engineer))
 }

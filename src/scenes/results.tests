@@ -44,3 +44,36 @@ test "a mistake in a search is an error, and not an empty result" {
     expect root.get("/results?sort=digest").status() == 400
   })
 }
+
+test "an export has each matching result, with the limits that it was judged by" {
+  with_results(root => {
+    _ = root.put("/searches/hub", `{"filter":"joint = 'hub'"}`)
+    file = root.get("/results.csv?saved=hub&filter=id%3C4")
+    expect file.header("content-type") == "text/csv; charset=utf-8"
+    expect file.header("content-disposition").contains("results.csv")
+
+    received = ["3", "2", "1"].map(id => root.get("/curves/{id}").text_at("received_at"))
+    expect file.body.lines() == [
+      "id,spindle,joint,tightened_at,received_at,final_torque,final_angle,verdict,version,min_torque,max_torque,min_angle,max_angle",
+      "3,s1,hub,{at("09:30:00.000")},{received[0]},45.000,90.000,unjudged,,,,,",
+      "2,s2,hub,{at("11:00:00.000")},{received[1]},39.000,90.000,failed,1,40.000,50.000,80.000,100.000",
+      "1,s1,hub,{at("12:00:00.000")},{received[2]},45.000,90.000,ok,1,40.000,50.000,80.000,100.000",
+    ]
+  })
+}
+
+test "an export of nothing is a header, and one that can't be made is an error" {
+  with_results(root => {
+    expect root.get("/results.csv?filter=false").body.lines().size == 1
+    expect root.get("/results.csv?filter=jiont").status() == 400
+    expect anonymous().get("/results.csv").status() == 401
+  })
+}
+
+test "an export that ends as a success is whole, whatever fails" {
+  set_time_limit(5m)
+  with_results(root => {
+    file = simulate(() => root.get("/results.csv"))
+    if file.end is :status(200) { expect file.body.lines().size == 6 }
+  })
+}
