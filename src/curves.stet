@@ -40,6 +40,8 @@ pub data Entry {
 pub Entry is Json { writes_null = true }
 pub Entry is Row
 
+pub fn Entry.final(self) -> Sample { Sample { torque: @final_torque, angle: @final_angle } }
+
 const entry_columns: Sql =
   "id, spindle, joint, tightened_at, received_at, final_torque, final_angle, verdict, version"
 

@@ -7,7 +7,7 @@ import server/db_query
 import server/http
 import server/sheets
 import ./curves { Entry }
-import ./judging { Angle, Torque }
+import ./judging { Angle, Torque, Version }
 
 // If the server is overloaded, exports give way to the spindles.
 pub const route_options = http.Options { priority: :low }
@@ -47,17 +47,44 @@ fn Evidence.cells(self) -> List<Text> {
   ]
 }
 
+// A re-judging has columns of its own, after the original verdict's.
+const rejudged_header: List<Text> = [
+  "rejudged_verdict", "rejudged_version", "rejudged_min_torque", "rejudged_max_torque",
+  "rejudged_min_angle", "rejudged_max_angle",
+]
+
+fn rejudged_cells(entry: Entry, version: Version) -> List<Text> {
+  [
+    version.judge(entry.final()).verdict.name,
+    "{version.number}",
+    version.limits.min_torque.text(),
+    version.limits.max_torque.text(),
+    version.limits.min_angle.text(),
+    version.limits.max_angle.text(),
+  ]
+}
+
 // Sends every row of `query`, from one snapshot. The file is written as it's read, so it can be of
 // any size. If that fails partway, the response breaks off, and so can't pass for a whole one.
-pub fn send(edit out: http.Stream, file_name: Str, query: db_query.Query) {
+pub fn send(
+  edit out: http.Stream,
+  file_name: Str,
+  query: db_query.Query,
+  rejudged_by: Version? = none,
+) {
   rows = query.select<Evidence>()
   out.send_with(http.bytes(200, sheets.content_type, []).as_attachment(file_name), to => {
     var sheet = csv.Writer.for_people(',', [:general, :words, :words])
-    sheet.write_row(header)
+    sheet.write_row(if rejudged_by is none { header } else { header + rejudged_header })
     to.add(sheet.take_text())  // Every cell is ASCII, so Excel needs no byte-order mark.
 
     db.each_batch(rows, batch => {
-      for row in batch { sheet.write_row(row.cells()) }
+      for row in batch {
+        var cells = row.cells()
+        if rejudged_by is some(version) { cells += rejudged_cells(row.entry, version) }
+        sheet.write_row(cells)
+      }
+
       to.add(sheet.take_text())
     })
   })

@@ -16,6 +16,7 @@ import ./access { Role }
 import ./curves
 import ./database
 import ./people
+import ./rejudging
 import ./results
 import ./searches
 import ./spindles
@@ -28,6 +29,7 @@ fn add_routes(edit router: http.Router<Text>) {
   curves.add_routes(edit router)
   results.add_routes(edit router)
   searches.add_routes(edit router)
+  rejudging.add_routes(edit router)
   router.health("/healthz", () => true)
 }
 

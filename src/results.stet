@@ -21,8 +21,12 @@ pub fn add_routes(edit router: http.Router<Text>) {
 // one's.
 pub data Search is http.Query { filter: Text = "", sort: Text = "", saved: Name? = none }
 
-fn Search.query(self, engineer: Engineer) -> db_query.Query {
-  var conditions: List<Filter> = [criteria.parse_filter(@filter)], sort = copy @sort
+pub fn Search.query(
+  self,
+  engineer: Engineer,
+  scope: Filter = filters.everything(),
+) -> db_query.Query {
+  var conditions: List<Filter> = [scope, criteria.parse_filter(@filter)], sort = copy @sort
   if @saved is some(name) {
     saved = searches.find(engineer, name)
     conditions.push(criteria.parse_filter(saved.filter))

@@ -1,0 +1,88 @@
+// Reports how a joint's curves would fare under one version of its window. Curves and versions
+// never change, so this is worked out for each request, and nothing is saved.
+import decimal
+import error
+import filters { Filter }
+import format
+import json { Json }
+import server/db { Page }
+import server/http
+import server/owned
+import server/verbs { Verbs }
+import ./access { Engineer }
+import ./curves { Entry }
+import ./evidence
+import ./judging { Judgement, Limits, Version }
+import ./names { Name }
+import ./results { Search }
+
+pub fn add_routes(edit router: http.Router<Text>) {
+  router.read("GET /joints/:joint/versions/:number/rejudged", list_rejudged)
+  router.with(evidence.route_options, group => {
+    group.stream("GET /joints/:joint/versions/:number/rejudged.csv", export_rejudged)
+  })
+}
+
+// Keeps only the curves whose new verdict is this.
+type NewVerdict = ok | failed
+data Only is http.Query { rejudged: NewVerdict? = none }
+
+// `entry` has the original verdict.
+data Rejudged is Json { entry: format.Flat<Entry>, rejudged: Judgement }
+
+fn list_rejudged(
+  engineer: Engineer,
+  joint: Name,
+  number: Int,
+  search: Search,
+  only: Only,
+  paging: owned.Wanted<1_000>,
+) -> Page<Rejudged> {
+  version = find_version(joint, number)
+  page = search.query(engineer, scope(joint, version, only)).page<Entry>(paging.page())
+  items = page.items.map(entry => {
+    Rejudged { entry: format.Flat(entry), rejudged: version.judge(entry.final()) }
+  })
+
+  Page { items, next: page.next }
+}
+
+fn export_rejudged(
+  engineer: Engineer,
+  edit out: http.Stream,
+  joint: Name,
+  number: Int,
+  search: Search,
+  only: Only,
+) {
+  version = find_version(joint, number)
+  query = search.query(engineer, scope(joint, version, only))
+  evidence.send(edit out, "{joint}-rejudged-by-{number}.csv", query, rejudged_by: version)
+}
+
+fn find_version(joint: Name, number: Int) -> Version {
+  error.found(
+    db.one<Version>("select * from {access.versions()} where joint = {joint} and number = {number}")
+  )
+}
+
+fn scope(joint: Name, version: Version, only: Only) -> Filter {
+  of_joint = filters.compare("joint", :equal, :text(joint))
+  wanted = only.rejudged else return of_joint
+  match wanted {
+    :ok => :all_of([of_joint, within(version.limits)])
+    :failed => :all_of([of_joint, :none_of([within(version.limits)])])
+  }
+}
+
+// Picks out the curves that `Version.judge` calls OK, so that the database can page through them.
+fn within(limits: Limits) -> Filter {
+  :all_of([
+    filters.compare("final_torque", :at_least, exact(limits.min_torque)),
+    filters.compare("final_torque", :at_most, exact(limits.max_torque)),
+    filters.compare("final_angle", :at_least, exact(limits.min_angle)),
+    filters.compare("final_angle", :at_most, exact(limits.max_angle)),
+  ])
+}
+
+fn exact<D: Decimal>(reading: D) -> filters.Value { :decimal(decimal.Unbounded.of(reading)) }

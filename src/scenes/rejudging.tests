@@ -1,0 +1,48 @@
+import keys { FakeKeys }
+import server/scenarios
+import ./steps { hired, ids_in, publish, with_results }
+
+with scenarios
+with Keys, KeyChecks = FakeKeys.with_keys([("DATABASE_URL", "".bytes)])
+
+const report: Str = "/joints/hub/versions/2/rejudged"
+
+test "a re-judging is reported beside the original verdict, which stays" {
+  with_results(root => {
+    before = root.get("/results.csv").body
+    _ = publish(root, 48)
+
+    page = hired(root, "quinn", "quality_engineer").get(report)
+    expect ids_in(page) == [3, 2, 1, 5]
+    expect page.text_at("items.2.verdict") == "ok" and page.int_at("items.2.version") == 1
+    expect page.json_at("items.2.rejudged") == `{"verdict":"failed","version":2}`
+    expect page.text_at("items.3.rejudged.verdict") == "ok"
+    expect page.text_at("items.0.verdict") == "unjudged"
+    expect root.get("/results.csv").body == before
+  })
+}
+
+test "a recall finds the bolts that passed then and would fail now" {
+  with_results(root => {
+    _ = publish(root, 48)
+    expect ids_in(root.get("{report}?rejudged=ok")) == [5]
+    expect ids_in(root.get("{report}?rejudged=failed")) == [3, 2, 1]
+
+    recall = "rejudged=failed&filter={`verdict = "ok"`.percent_encode()}"
+    expect ids_in(root.get("{report}?{recall}")) == [1]
+
+    [header, row] = root.get("{report}.csv?{recall}").body.lines() else panic("one row matches")
+    expect header.split(',').count() == row.split(',').count()
+    expect header.contains(",max_angle,rejudged_verdict,rejudged_version,")
+    expect row.ends_with(",ok,1,40.000,50.000,80.000,100.000,failed,2,48.000,50.000,80.000,100.000")
+  })
+}
+
+test "a version re-judges only its own joint's curves, and has to exist" {
+  with_results(root => {
+    expect root.get(report).status() == 404 and root.get("{report}.csv").status() == 404
+    _ = publish(root, 48)
+    expect ids_in(root.get("{report}?filter={`joint = "axle" or id = 1`.percent_encode()}")) == [1]
+    expect root.get("/joints/axle/versions/1/rejudged").status() == 404
+  })
+}
