@@ -1,0 +1,140 @@
+#!/usr/bin/env python3
+"""Runs two copies of the built server on one database. Spindles file curves while an engineer
+publishes versions, and the export is then compared with a plain reading of SPEC.md."""
+import csv
+import http.client
+import io
+import json
+import os
+import random
+import subprocess
+import time
+from concurrent.futures import ThreadPoolExecutor
+from datetime import datetime, timedelta, timezone
+from decimal import Decimal
+
+PORTS = [int(os.environ["PORT"]), int(os.environ["PORT"]) + 1]
+PASSWORD = "a password for this test"
+SPINDLES, CURVES_EACH, VERSIONS = 8, 150, 12
+MAX_BODY = 2_000_000
+
+
+def send(method, path, token=None, body=None, port=PORTS[0]):
+    headers = {"content-type": "application/json"}
+    if token:
+        headers["authorization"] = f"Bearer {token}"
+    connection = http.client.HTTPConnection("127.0.0.1", port, timeout=60)
+    try:
+        connection.request(method, path, body and json.dumps(body, separators=(",", ":")), headers)
+        reply = connection.getresponse()
+        return reply.status, reply.read().decode()
+    finally:
+        connection.close()
+
+
+def call(expected, *request, **options):
+    status, text = send(*request, **options)
+    assert status == expected, (request[:2], status, text)
+    return json.loads(text, parse_float=Decimal)
+
+
+def wait_until_up(port):
+    for _ in range(600):
+        try:
+            if send("GET", "/healthz", port=port)[0] == 200:
+                return
+        except OSError:
+            pass
+        time.sleep(0.1)
+    raise AssertionError("the server didn't start")
+
+
+def moment(text):
+    return datetime.fromisoformat(text.replace("Z", "+00:00"))
+
+
+def add_spindle(admin, name):
+    call(201, "POST", "/spindles", admin, {"name": name})
+    return call(201, "POST", f"/spindles/{name}/keys", admin, {"password": PASSWORD})["key"]
+
+
+def publish_versions(admin):
+    versions = []
+    for n in range(VERSIONS):
+        time.sleep(0.1)
+        limits = {"min_torque": 40 + n % 3, "max_torque": 44, "min_angle": 80, "max_angle": 81 + n % 2}
+        versions.append(call(201, "POST", "/joints/hub/versions", admin, {"limits": limits}))
+    return versions
+
+
+def file_curves(number, key):
+    """Returns the curves by their ids. Some are late, and some are from a clock that's fast."""
+    rng, filed = random.Random(number), {}
+    for _ in range(CURVES_EACH):
+        when = datetime.now(timezone.utc) + timedelta(seconds=rng.uniform(-1, 0.2))
+        final = {"torque": rng.randint(39, 45), "angle": rng.randint(79, 83)}
+        samples = [{"torque": 42, "angle": 80}, final]
+        curve = {"joint": "hub", "tightened_at": when.isoformat(), "samples": samples}
+        entry = call(201, "POST", f"/spindles/s{number}/curves", key, curve, port=rng.choice(PORTS))
+        filed[entry["id"]] = (f"s{number}", when, final)
+    return filed
+
+
+def judge(versions, when, final):
+    begun = [version for version in versions if moment(version["effective_at"]) <= when]
+    if not begun:
+        return "unjudged", ""
+    chosen = sorted(begun, key=lambda version: moment(version["effective_at"]))[-1]
+    limits = chosen["limits"]
+    is_ok = all(limits[f"min_{name}"] <= final[name] <= limits[f"max_{name}"] for name in final)
+    return "ok" if is_ok else "failed", str(chosen["number"])
+
+
+def check_busy_line(admin):
+    keys = [add_spindle(admin, f"s{number}") for number in range(SPINDLES)]
+    with ThreadPoolExecutor(SPINDLES + 1) as pool:
+        publishing = pool.submit(publish_versions, admin)
+        filed = {id: curve for part in pool.map(file_curves, range(SPINDLES), keys) for id, curve in part.items()}
+    versions = publishing.result()
+
+    status, text = send("GET", "/results.csv", admin)
+    rows = list(csv.DictReader(io.StringIO(text)))
+    assert status == 200 and len(filed) == SPINDLES * CURVES_EACH
+    assert sorted(int(row["id"]) for row in rows) == sorted(filed)
+    for row in rows:
+        spindle, when, final = filed[int(row["id"])]
+        assert (row["spindle"], moment(row["tightened_at"])) == (spindle, when), row
+        assert (row["verdict"], row["version"]) == judge(versions, when, final), row
+
+
+def check_largest_curve(admin):
+    key = add_spindle(admin, "large")
+    count = (MAX_BODY - 100) // len('{"torque":1,"angle":1},')
+    samples = [{"torque": i % 10, "angle": i % 7} for i in range(count)]
+    curve = {"joint": "axle", "tightened_at": "2020-01-01T00:00:00Z", "samples": samples}
+    entry = call(201, "POST", "/spindles/large/curves", key, curve)
+    assert call(200, "POST", "/spindles/large/curves", key, curve, port=PORTS[1]) == entry
+    assert call(200, "GET", f"/curves/{entry['id']}", admin)["samples"] == samples
+
+
+def main():
+    settings = {**os.environ, "ADMIN_NAME": "root", "ADMIN_PASSWORD": PASSWORD}
+    servers = []
+    try:
+        for port in PORTS:
+            with open(f"server-{port}.log", "w") as log:
+                servers.append(
+                    subprocess.Popen([os.environ["PROGRAM"]], env={**settings, "PORT": str(port)}, stderr=log)
+                )
+            wait_until_up(port)
+        admin = call(200, "POST", "/login", None, {"name": "root", "password": PASSWORD})["token"]
+        check_busy_line(admin)
+        check_largest_curve(admin)
+    finally:
+        for server in servers:
+            server.terminate()
+            server.wait()
+
+
+if __name__ == "__main__":
+    main()
