@@ -8,4 +8,5 @@ limits src/main.stet
   // One file says which rows a statement can reach.
   only src/access may use server/tables
   only src/spindles may use api_keys_sql.device_key_rights
+  only src/people may use members.allowed_by_app
   nobody may use db.unchecked

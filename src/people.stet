@@ -1,4 +1,5 @@
 // The accounts of engineers and admins. Nobody signs up: an admin adds each person.
+import error
 import json { Json }
 import server/account
 import server/db { Tx }
@@ -71,7 +72,13 @@ data Rights is Json { role: Role? = none, disabled: Bool? = none }
 
 // An account is disabled and never deleted, so the ledger can always say who published a version.
 fn change_rights(admin: Staff<Text>, edit tx: Tx, id: Str, rights: Rights) {
-  permission = members.as_staff(admin)
+  // An admin may change another, or one who had left would keep their rights for good. Nobody may
+  // change themselves, so there's always an admin left.
+  if id == admin.id {
+    fail error.forbidden("ask another admin to change your rights")
+  }
+
+  permission = members.allowed_by_app()
   if rights.disabled is some(disabled) {
     if disabled {
       members.disable(edit tx, id, permission, accounts)

@@ -1,4 +1,5 @@
 import keys { FakeKeys }
+import tasks
 import server/scenarios { anonymous, as_user }
 import ./steps { add_person, hired, log_in, signed_in, with_server }
 
@@ -53,5 +54,18 @@ test "a new password or a logout ends a session" {
 
     renewed = as_user("root").with_login(changed)
     expect renewed.post("/logout", "").status() == 204 and renewed.get("/people").status() == 401
+  })
+}
+
+test "an admin can disable another, but one is always left" {
+  with_server(() => {
+    root = signed_in("root")
+    admins = [root, hired(root, "ada", "admin")]
+    paths = [0, 1].map(i => "/people/{root.get("/people").text_at("items.{i}.id")}")
+    expect root.patch(paths[0], `{"disabled":true}`).status() == 403
+
+    replies = tasks.map_index(2, i => admins[i].patch(paths[1 - i], `{"disabled":true}`))
+    expect replies.count(reply => reply.status() == 204) == 1
+    expect admins.count(admin => admin.get("/people").status() == 200) == 1
   })
 }
