@@ -1,0 +1,77 @@
+// These find each route by themselves, so they also cover any that's added later.
+import keys { FakeKeys }
+import server/access_test { Customer }
+import server/request_search
+import server/scenarios
+import server/test_db
+import ./steps { at, curve, hired, new_spindle, publish, signed_in, with_server }
+
+with scenarios
+with Keys, KeyChecks = FakeKeys.with_keys([("DATABASE_URL", "".bytes)])
+
+// The whole plant shares one ledger, so what matters is what each kind of caller may do.
+fn set_up(name: Str) -> Customer {
+  root = signed_in("root")
+  jo = hired(root, "{name}-jo", "joint_engineer")
+  quinn = hired(root, "{name}-quinn", "quality_engineer")
+  spindle = new_spindle(root, name)
+
+  version = publish(jo, 40)
+  (version_id, jo_id) = (version.int_at("id"), version.text_at("published_by"))
+  _ = new_spindle(root, "{name}-2").post("/spindles/{name}-2/curves", curve(at("08:00")))
+  id = spindle.post("/spindles/{name}/curves", curve(at("08:00"))).int_at("id")
+  _ = quinn.get("/curves/{id}")
+
+  for saved in ["{name}-1", "{name}-2"] {
+    _ = jo.put("/searches/{saved}", `{"filter":"verdict = 'unjudged'","sort":"id"}`)
+  }
+
+  for path in ["/results", "/joints/hub/versions/1/rejudged"] {
+    _ = (jo.get("{path}?saved={name}-1&sort=id"), jo.get("{path}.csv?saved={name}-1&sort=id"))
+  }
+
+  for path in ["/searches", "/spindles"] {
+    _ = jo.get("{path}?after={jo.get("{path}?limit=1").text_at("next")}")
+  }
+
+  Customer {
+    people: [jo, quinn, spindle],
+    staff: [root],
+    staff_only: ["/people/*", "POST /spindles", "/spindles/:spindle/keys/*"],
+    refused: [
+      (quinn, "POST /joints/*"),
+      (spindle, "/* except /spindles/:spindle/curves /login /healthz"),
+    ],
+    never_changes: [
+      ([jo, quinn], "select id, verdict, version from curve"),
+      // The test itself publishes as Jo while it watches the others, so Jo's later rows are left
+      // out.
+      (
+        [quinn, spindle],
+        "select * from window_version where (id = {version_id} or published_by <> {jo_id})",
+      ),
+      ([spindle], "select id from curve where spindle <> {name}"),
+    ],
+  }
+}
+
+test "each route keeps to its callers' rights" {
+  set_time_limit(10m)
+  access_test.run(
+    with_server,
+    set_up,
+    [
+      :shared("/joints/*"),
+      :shared("/results"),
+      :shared("/results.csv"),
+      :shared("/curves/*"),
+      :shared_reply("GET /spindles"),
+    ],
+    read_rows: test_db.rows,
+  )
+}
+
+test "no request makes the server panic or fail" (seed: request_search.Seed) {
+  set_time_limit(10m)
+  request_search.run(with_server, seed, set_up)
+}
