@@ -20,3 +20,32 @@
 4. A spindle's key files curves for that spindle, and does nothing else.
 5. A curve that was acknowledged is never lost, and one that's sent twice is filed once.
 6. A search or an export has every result that matches, and no others.
+
+## Other rules
+- Torques and angles have at most three decimal places, and may be negative. A finer one gets 400
+  and isn't rounded, since rounding could change a verdict. Times need an offset, and are kept to
+  the microsecond.
+- A curve's body may be up to 2 MB, and needs at least one sample.
+- A curve is a repeat if its spindle, joint, time and samples all match one on file. If anything
+  differs, both are kept.
+- A joint needs no setting up. A curve for one with no window, as after a typing mistake, is filed
+  as unjudged.
+- A name has 1 to 64 ASCII letters, digits, dots, dashes and underscores, and begins with a letter
+  or a digit. Case matters. A spindle can't be renamed or deleted.
+- A version can't be withdrawn. To correct one that hasn't taken effect, publish another with the
+  same `effective_at`, since the one published later counts.
+- A version may take effect before one that was published earlier, which still takes over at its
+  own time.
+- A version whose minimum is above its maximum gets 400.
+- Any of a joint's versions can re-judge any of its curves, including unjudged ones. The report is
+  worked out on request, and isn't stored.
+- Results are in order of tightening unless a sort is given. A filter that tests for a verdict that
+  doesn't exist, by `=`, `!=` or `in`, gets 400.
+- With both `saved` and `filter`, a result has to match both. `sort` replaces the saved one's.
+- An export shows the ledger at one moment, without the samples. It puts a ' before a name that a
+  spreadsheet would read as a number, such as 007.
+- A spindle can have several keys at once. Each works until it's revoked, even if the admin who made
+  it has left.
+- An admin sets a person's first password, so that person should change it. There's no reset: if
+  it's forgotten, disable the account and add another.
+- An admin can change anyone's rights but their own.

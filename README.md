@@ -1,4 +1,99 @@
 # Tightening Results Ledger
 
 An HTTP service on Postgres. Spindles file their tightening curves, and each curve is judged by the
-acceptance window that was in force when its bolt was tightened.
+acceptance window that was in force when its bolt was tightened, however late it arrives. Engineers
+search the results, re-judge them under another version, and export them as CSV.
+
+## Running it
+Build it with `stet release`, which writes the program to out/. It needs Postgres 14 or later, and
+creates its own tables. Any number of copies can share one database.
+
+| Setting | Meaning |
+|-|-|
+| `DATABASE_URL` | The Postgres database |
+| `ADMIN_NAME`, `ADMIN_PASSWORD` | The first admin. Start it with a new name to add another |
+| `HOST`, `PORT` | Where it listens, which is 127.0.0.1:8080 by default |
+| `HOSTS` | The names that it answers to, once it's deployed |
+
+With the server running, and the admin's two settings in your shell:
+
+```sh
+api() { token=$1 path=$2; shift 2; curl -sS "http://127.0.0.1:8080$path" -H "Authorization: Bearer $token" "$@"; }
+field() { python3 -c "import json, sys; print(json.load(sys.stdin)['$1'])"; }
+
+# Log in, register a spindle and give it a key, which is shown only once.
+me=$(curl -sS http://127.0.0.1:8080/login --json "{\"name\": \"$ADMIN_NAME\", \"password\": \"$ADMIN_PASSWORD\"}" | field token)
+api $me /spindles --json '{"name": "SP-1"}'
+key=$(api $me /spindles/SP-1/keys --json "{\"password\": \"$ADMIN_PASSWORD\"}" | field key)
+
+# Publish a window, and file a curve. Torque is in newton metres, and angles are in degrees.
+api $me /joints/hub/versions --json '{"limits": {"min_torque": 40, "max_torque": 50, "min_angle": 80, "max_angle": 100}}'
+sleep 1
+api $key /spindles/SP-1/curves --json '{"joint": "hub", "tightened_at": "'$(date -u +%FT%TZ)'",
+  "samples": [{"torque": 5, "angle": 0}, {"torque": 44.5, "angle": 91}]}'
+
+# Search, and export.
+api $me /results -G --data-urlencode 'filter=joint = "hub" and verdict = "ok" and tightened_at >= 2027-01-01'
+api $me /results.csv
+
+# Tighten the window, and export the bolts that passed but would now fail.
+api $me /joints/hub/versions --json '{"limits": {"min_torque": 46, "max_torque": 50, "min_angle": 80, "max_angle": 100}}'
+api $me /joints/hub/versions/2/rejudged.csv -G -d rejudged=failed --data-urlencode 'filter=verdict = "ok"'
+```
+
+## Routes
+The roles are `quality_engineer`, `joint_engineer` and `admin`, and each may do all that those
+before it may. Bodies are JSON, and `?` marks a field that can be left out.
+
+| Route | Who | What it does |
+|-|-|-|
+| `POST /spindles/:spindle/curves` | That spindle | Files `{joint, tightened_at, samples}`. It's 201, or 200 if that curve is already on file |
+| `POST /joints/:joint/versions` | Joint engineer | Publishes `{limits, effective_at?}`. With no time, it takes effect as soon as it may |
+| `GET /joints`, `/joints/:joint/versions`, `/spindles` | Any role | Lists them |
+| `GET /curves/:id` | Any role | One result, with its samples |
+| `GET /results`, `/results.csv` | Any role | Searches the results |
+| `GET /joints/:joint/versions/:number/rejudged`, `…/rejudged.csv` | Any role | Searches that joint's results, and adds that version's verdict beside each original. `rejudged=ok` or `failed` keeps only those |
+| `PUT`, `DELETE /searches/:name`, `GET /searches` | Any role | The caller's saved searches, each `{filter, sort?}` |
+| `POST /spindles` | Admin | Registers `{name}` |
+| `POST`, `GET /spindles/:spindle/keys`, `DELETE …/keys/:id` | Admin | Makes a key from `{password, label?}`, where the password is the admin's. Lists and revokes keys |
+| `POST`, `GET /people`, `PATCH /people/:id` | Admin | Adds `{name, role, password}`, lists people, and sets `{role?, disabled?}` |
+| `POST /login`, `/logout`, `PUT /password` | Anyone with an account | Take `{name, password}`, nothing, and `{password, new_password}` |
+| `GET /healthz` | Anyone | Says whether it's ready |
+
+A search takes `filter`, `sort` (such as `-tightened_at,joint`) and `saved` (a saved search's name).
+Its fields are `id`, `spindle`, `joint`, `tightened_at`, `received_at`, `final_torque`,
+`final_angle`, `verdict` (`ok`, `failed` or `unjudged`), `version`, and that version's `min_torque`,
+`max_torque`, `min_angle` and `max_angle`. A filter has `= != < <= > >=`, `in (…)`, `contains`,
+`starts_with`, `and`, `or` and `not`. A date by itself is midnight in UTC.
+
+Results, versions, joints, spindles and saved searches come in pages. If a reply has a `next`, pass
+that as `after`. `limit` makes a page smaller. A CSV file has every match.
+
+## What's proved, checked and tested
+**Proved,** for all inputs, of the functions that decide:
+- Under a version, a curve is OK exactly when its final torque and angle are within the limits,
+  limits included, and otherwise it's failed. Re-judging uses the same function.
+- Of a joint's versions, the one chosen is the latest to take effect at or before the tightening. A
+  curve is unjudged exactly when there's none.
+- A new version's start is accepted exactly when it isn't in the past and is after the joint's last
+  filed curve. Such a version changes the judgement of no bolt that was tightened earlier.
+- A caller is admitted as a spindle only if the library says that their key is that spindle's.
+
+The proofs don't cover reading the versions, the last curve or the key from the database, taking a
+curve's last sample, or writing the reply. Those are tested, and partly checked as below.
+
+**Checked by the database on every write,** even another program's:
+- No curve or version is changed or deleted.
+- A curve's final values are its last sample's, its version is the one in force, and its verdict
+  follows that version's limits.
+- No version takes effect at or before a filed curve of its joint.
+
+**Only tested:**
+- An acknowledged curve is kept and filed once, despite crashes, lost replies and repeats.
+- Roles, sessions, revoking keys, and the limit on a fast clock.
+- Searches, saved searches, exports and the re-judging reports.
+- Two real copies, with spindles and a publisher racing, agree with a plain reading of the spec.
+
+Measured by hand on four cores, with a million curves on file: a page of results by joint, spindle,
+verdict or time took about 20 ms, and exporting them all took 7 s, with the server under 40 MB. Forty
+spindles filed 600 curves a second, of 450 samples each, or 200 a second on a single joint.
