@@ -76,7 +76,7 @@ that as `after`. `limit` makes a page smaller. A CSV file has every match.
 - Of a joint's versions, the one chosen is the latest to take effect at or before the tightening. A
   curve is unjudged exactly when there's none.
 - A new version's start is accepted exactly when it isn't in the past and is after the joint's last
-  filed curve. Such a version changes the judgement of no bolt that was tightened earlier.
+  filed curve. Publishing it changes the judgement of no bolt that's already tightened or on file.
 - A caller is admitted as a spindle only if the library says that their key is that spindle's.
 
 The proofs don't cover reading the versions, the last curve or the key from the database, taking a

@@ -1,5 +1,5 @@
 // Who is calling, and which rows they may reach. A statement takes each table from one of these
-// functions, which asks for the caller that may use it.
+// functions, and one that allows writes asks for the caller who may make them.
 
 import error
 import json { Json }
@@ -24,6 +24,7 @@ pub Role is Json
 // Anyone who has an account, in any role.
 pub type Engineer = http.SignedIn<Text>
 
+// A type's parameter has to be a plain number, so the claim ties this one to Role.
 const joint_engineer_rank = 1
 claim joint_engineer_rank == Int(Role.joint_engineer)
 
