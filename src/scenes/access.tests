@@ -73,5 +73,5 @@ test "each route keeps to its callers' rights" {
 
 test "no request makes the server panic or fail" (seed: request_search.Seed) {
   set_time_limit(10m)
-  request_search.run(with_server, seed, set_up)
+  request_search.run(with_server, seed, set_up, requests: 250)
 }
