@@ -41,6 +41,9 @@
   worked out on request, and isn't stored.
 - Results are in order of tightening unless a sort is given. A filter that tests for a verdict that
   doesn't exist, by `=`, `!=` or `in`, gets 400.
+- A search or an export gets 400 if it has a body, a parameter that its route doesn't read, or an
+  empty `saved` or `rejudged`. An export doesn't read `limit` or `after`. An empty `filter` matches
+  every result.
 - With both `saved` and `filter`, a result has to match both. `sort` replaces the saved one's.
 - An export shows the ledger at one moment, without the samples. It puts a ' before a name that a
   spreadsheet would read as a number, such as 007.

@@ -6,7 +6,7 @@ import filters { Filter }
 import format
 import json { Json }
 import server/db { Page }
-import server/http
+import server/http { Request }
 import server/owned
 import server/verbs { Verbs }
 import ./access { Engineer }
@@ -25,13 +25,15 @@ pub fn add_routes(edit router: http.Router<Text>) {
 
 // Keeps only the curves whose new verdict is this.
 type NewVerdict = ok | failed
-data Only is http.Query { rejudged: NewVerdict? = none }
+data Only { rejudged: NewVerdict? = none }
+Only is http.Query { null_is_none = false }
 
 // `entry` has the original verdict.
 data Rejudged is Json { entry: format.Flat<Entry>, rejudged: Judgement }
 
 fn list_rejudged(
   engineer: Engineer,
+  request: Request,
   joint: Name,
   number: Int,
   search: Search,
@@ -39,7 +41,9 @@ fn list_rejudged(
   paging: owned.Wanted<1_000>,
 ) -> Page<Rejudged> {
   version = find_version(joint, number)
-  page = search.query(engineer, scope(joint, version, only)).page<Entry>(paging.page())
+  wanted = scope(joint, version, only)
+  query = search.query(engineer, request, ["rejudged", "after", "limit"], wanted)
+  page = query.page<Entry>(paging.page())
   items = page.items.map(entry => {
     Rejudged { entry: format.Flat(entry), rejudged: version.judge(entry.final()) }
   })
@@ -50,13 +54,14 @@ fn list_rejudged(
 fn export_rejudged(
   engineer: Engineer,
   edit out: http.Stream,
+  request: Request,
   joint: Name,
   number: Int,
   search: Search,
   only: Only,
 ) {
   version = find_version(joint, number)
-  query = search.query(engineer, scope(joint, version, only))
+  query = search.query(engineer, request, ["rejudged"], scope(joint, version, only))
   evidence.send(edit out, "{joint}-rejudged-by-{number}.csv", query, rejudged_by: version)
 }
 

@@ -1,8 +1,10 @@
 // Engineers search the ledger, and export what they find.
+import error
 import filters { Filter }
+import url
 import server/db { Page }
 import server/db_query
-import server/http
+import server/http { Request }
 import server/owned
 import server/verbs { Verbs }
 import ./access { Engineer }
@@ -19,13 +21,23 @@ pub fn add_routes(edit router: http.Router<Text>) {
 
 // A result has to match both `filter` and the search that `saved` names. `sort` replaces that
 // one's.
-pub data Search is http.Query { filter: Text = "", sort: Text = "", saved: Name? = none }
+pub data Search { filter: Text = "", sort: Text = "", saved: Name? = none }
 
+// A script whose variable is unset sends `saved=`, which mustn't mean every result.
+pub Search is http.Query { null_is_none = false }
+
+const search_parameters: List<Text> = ["filter", "sort", "saved"]
+
+// `also_reads` names the route's other parameters.
 pub fn Search.query(
   self,
   engineer: Engineer,
+  request: Request,
+  also_reads: [Text],
   scope: Filter = filters.everything(),
 ) -> db_query.Query {
+  refuse_unread(request, search_parameters + also_reads)
+
   var conditions: List<Filter> = [scope, criteria.parse_filter(@filter)], sort = copy @sort
   if @saved is some(name) {
     saved = searches.find(engineer, name)
@@ -36,10 +48,27 @@ pub fn Search.query(
   criteria.query(engineer, :all_of(conditions), sort)
 }
 
-fn list_results(engineer: Engineer, search: Search, paging: owned.Wanted<1_000>) -> Page<Entry> {
-  search.query(engineer).page<Entry>(paging.page())
+// The router ignores what a route doesn't read. That would drop a condition such as `?joint=axle`,
+// and the reply would pass for that joint's results.
+fn refuse_unread(request: Request, known: [Text]) {
+  (_, query) = request.target().cut('?')
+  if request.has_body() or url.parse_query(query else "").any(given => not known.has(given.name)) {
+    fail error.bad_request(
+      "this search has a body or an unknown parameter: put its conditions in the parameter `filter`",
+      code: "unknown_parameter",
+    )
+  }
 }
 
-fn export_results(engineer: Engineer, edit out: http.Stream, search: Search) {
-  evidence.send(edit out, "results.csv", search.query(engineer))
+fn list_results(
+  engineer: Engineer,
+  request: Request,
+  search: Search,
+  paging: owned.Wanted<1_000>,
+) -> Page<Entry> {
+  search.query(engineer, request, also_reads: ["after", "limit"]).page<Entry>(paging.page())
+}
+
+fn export_results(engineer: Engineer, edit out: http.Stream, request: Request, search: Search) {
+  evidence.send(edit out, "results.csv", search.query(engineer, request, also_reads: []))
 }

@@ -30,7 +30,7 @@ fn set_up(name: Str) -> Customer {
     _ = (jo.get("{path}?saved={name}-1&sort=id"), jo.get("{path}.csv?saved={name}-1&sort=id"))
   }
 
-  for path in ["/searches", "/spindles"] {
+  for path in ["/searches", "/spindles", "/results", "/joints/hub/versions/1/rejudged"] {
     _ = jo.get("{path}?after={jo.get("{path}?limit=1").text_at("next")}")
   }
 

@@ -45,6 +45,35 @@ test "a mistake in a search is an error, and not an empty result" {
   })
 }
 
+test "a condition that a search wouldn't read is refused, and never dropped" {
+  with_results(root => {
+    _ = root.put("/searches/hub", `{"filter":"joint = 'hub'"}`)
+    report = "/joints/hub/versions/1/rejudged"
+    for path in ["/results", "/results.csv", copy report, "{report}.csv"] {
+      for unknown in ["joint=axle&verdict=failed", "filtr=id%3D1", "sort=id&Filter=false", "hub"] {
+        expect root.get("{path}?{unknown}").text_at("code") == "unknown_parameter"
+      }
+
+      for unclear in ["saved=", "rejudged=", "filter=false&filter=true", "saved=hub&saved=hub"] {
+        expect root.get("{path}?{unclear}").status() == 400
+      }
+
+      expect root.call("GET", path, "filter=false", :form).text_at("code") == "unknown_parameter"
+      expect root.get("{path}?%66ilter=true&sort=id&saved=hub&").status() == 200
+    }
+
+    // Each of these is a parameter of another route.
+    for path in [
+      "/results?rejudged=failed",
+      "/results.csv?rejudged=failed",
+      "/results.csv?limit=1",
+      "{report}.csv?after={root.get("{report}?limit=1").text_at("next")}",
+    ] {
+      expect root.get(path).text_at("code") == "unknown_parameter"
+    }
+  })
+}
+
 test "an export has each matching result, with the limits that it was judged by" {
   with_results(root => {
     _ = root.put("/searches/hub", `{"filter":"joint = 'hub'"}`)
