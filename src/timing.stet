@@ -9,6 +9,8 @@ import ./judging { Sample, Version }
 const max_clock_lead = 5m
 
 pub fn is_in_the_future(tightened_at: Moment, now: Moment) -> Bool {
+  claim result == (tightened_at.micros() - now.micros() > 5 * 60 * 1_000_000)
+
   tightened_at - now > max_clock_lead
 }
 
@@ -21,6 +23,13 @@ pub fn start_of_version(wanted: Moment?, now: Moment, last_curve: Moment?) -> Mo
   }
 
   claim if wanted is none and is_open(now, now, last_curve) { result == some(now) }
+
+  // With no `wanted`, it isn't refused while any moment is open, and takes the earliest of those.
+  claim every moment: Moment {
+    if wanted is none and is_open(moment, now, last_curve) {
+      result is some(start) and start <= moment
+    }
+  }
 
   earliest = if last_curve is some(last) and last >= now { last + 1us } else { now }
   start = wanted else earliest
@@ -48,4 +57,13 @@ pub proof fn publishing_leaves_the_past_alone(
   require start_of_version(wanted, now, last_curve) == some(new.effective_at)
   require tightened_at < now or (last_curve is some(last) and tightened_at <= last)
   claim judging.judge(after, tightened_at, final) == judging.judge(before, tightened_at, final)
+}
+
+// The harm: a spindle whose clock is fast keeps a joint from getting its new limits. The curve was
+// let in at `filed_at`, and holds them back for at most five minutes and a microsecond from then.
+pub proof fn a_fast_clock_only_delays_a_version(last_curve: Moment, filed_at: Moment, now: Moment) {
+  require not is_in_the_future(last_curve, filed_at)
+  require filed_at.seconds() < 253_402_300_800  // the year 10000, since a Moment's range ends
+  claim start_of_version(none, now, last_curve) is some(start)
+    and start <= max(now, filed_at + 5m + 1us)
 }
