@@ -48,8 +48,12 @@ pub check Spindle { pub readonly name: Text }
 pub fn admit_spindle(edit tx: db.Tx, caller: http.SignedIn<Text>, named: Str) -> Spindle {
   claim if succeeds { result.name == named }
   claim if succeeds {
-    any api_keys_sql.lock_device(_, _) returned owner { owner == named }
+    any api_keys_sql.lock_device(_, asked) returned owner {
+      identical(asked, caller) and owner == named
+    }
   }
+
+  claim every api_keys_sql.lock_device(_, _) returned owner { succeeds == (owner == named) }
 
   name = api_keys_sql.lock_device(edit tx, caller)
   if name != named {

@@ -9,7 +9,7 @@ import server/http { Response, SignedIn }
 import server/row
 import server/verbs { Verbs }
 import ./access { Engineer }
-import ./judging { Angle, Sample, Torque, Verdict, Version }
+import ./judging { Angle, Judgement, Sample, Torque, Verdict, Version }
 import ./names { Name }
 import ./timing
 
@@ -50,7 +50,34 @@ data NewCurve is Json { joint: Name, tightened_at: Moment, samples: Samples }
 
 // Replies 201 for a new curve, and 200 with the first entry for one that's sent again.
 fn file_curve(caller: SignedIn<Text>, edit tx: Tx, spindle: Str, new: NewCurve) -> Response {
-  curves = access.curves_of(access.admit_spindle(edit tx, caller, spindle))
+  // The curve is saved as it was sent, for the spindle that was admitted, and with the verdict that
+  // `judge` gives its last sample under its joint's versions.
+  claim before save(_, filer, curve, _, _, _) {
+    filer.name == spindle and access.admit_spindle(named: spindle) returned _ and curve == new
+  }
+
+  claim before save(_, _, _, _, final, judgement) {
+    new.samples.last() == some(final) and any versions_of(_, joint) returned versions {
+      joint == new.joint and judgement == judging.judge(versions, new.tightened_at, final)
+    }
+  }
+
+  claim before save(_, _, _, received_at, _, _) {
+    Clock.now returned received_at and not timing.is_in_the_future(new.tightened_at, received_at)
+  }
+
+  // A spindle is only told that its curve is filed once it has been saved.
+  claim if succeeds { save returned _ }
+
+  // Only its key, its clock or the database can have it refused.
+  claim if fails {
+    access.admit_spindle failed _
+      or versions_of failed _
+      or save failed _
+      or any Clock.now returned now { timing.is_in_the_future(new.tightened_at, now) }
+  }
+
+  filer = access.admit_spindle(edit tx, caller, spindle)
 
   now = Clock.now()
   if timing.is_in_the_future(new.tightened_at, now) {
@@ -58,9 +85,29 @@ fn file_curve(caller: SignedIn<Text>, edit tx: Tx, spindle: Str, new: NewCurve) 
   }
 
   final = new.samples[new.samples.size - 1]
-  versions = tx.all<Version>("select * from {access.versions()} where joint = {new.joint}")
-  judgement = judging.judge(versions, new.tightened_at, final)
+  judgement = judging.judge(versions_of(edit tx, new.joint), new.tightened_at, final)
+  match save(edit tx, filer, new, now, final, judgement) {
+    :added(entry) => http.json(201, json.encode(entry))
+    :on_file(first) => http.json(200, json.encode(first))
+  }
+}
 
+// A proof can't see what a statement does, so these two functions have them, and decide nothing.
+fn versions_of(edit tx: Tx, joint: Str) -> List<Version> {
+  tx.all<Version>("select * from {access.versions()} where joint = {joint}")
+}
+
+type Saved = added(Entry) | on_file(Entry)
+
+fn save(
+  edit tx: Tx,
+  filer: access.Spindle,
+  new: NewCurve,
+  received_at: Moment,
+  final: Sample,
+  judgement: Judgement,
+) -> Saved {
+  curves = access.curves_of(filer)
   (torques, angles) = (new.samples.map(each => each.torque), new.samples.map(each => each.angle))
   digest = digest_of(new.samples)
   added = tx.execute_one<Entry>("""
@@ -68,19 +115,18 @@ fn file_curve(caller: SignedIn<Text>, edit tx: Tx, spindle: Str, new: NewCurve) 
       spindle, joint, tightened_at, received_at, torques, angles, digest,
       final_torque, final_angle, verdict, version)
     values (
-      {spindle}, {new.joint}, {new.tightened_at}, {now},
+      {filer.name}, {new.joint}, {new.tightened_at}, {received_at},
       {torques}::numeric[], {angles}::numeric[], {digest},
       {final.torque}, {final.angle}, {judgement.verdict}, {judgement.version})
     on conflict (spindle, tightened_at, joint, digest) do nothing
     returning {entry_columns}
     """)
-  if added is some(entry) { return http.json(201, json.encode(entry)) }
+  if added is some(entry) { return :added(entry) }
 
-  first = row.required(tx.one<Entry>("""
+  :on_file(row.required(tx.one<Entry>("""
     select {entry_columns} from {curves}
     where tightened_at = {new.tightened_at} and joint = {new.joint} and digest = {digest}
-    """))
-  http.json(200, json.encode(first))
+    """)))
 }
 
 // Digests are stored, so if this changed, a curve that was sent again would be filed twice.

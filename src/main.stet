@@ -22,6 +22,10 @@ import ./searches
 import ./spindles
 import ./windows
 
+// The claims of `file_curve` cover every curve that's saved, since nothing else can save one.
+claim never uses access.curves_of except [curves.save]
+claim never uses curves.save except [curves.file_curve]
+
 fn add_routes(edit router: http.Router<Text>) {
   people.add_routes(edit router)
   windows.add_routes(edit router)
