@@ -26,6 +26,10 @@ import ./windows
 claim never uses access.curves_of except [curves.save]
 claim never uses curves.save except [curves.file_curve]
 
+// Likewise for `publish`, and every version.
+claim never uses access.versions_to_publish except [windows.save]
+claim never uses windows.save except [windows.publish]
+
 fn add_routes(edit router: http.Router<Text>) {
   people.add_routes(edit router)
   windows.add_routes(edit router)

@@ -37,35 +37,75 @@ fn publish(
   joint: Name,
   new: NewVersion,
 ) -> Created<Published> {
+  claim before save(_, _, for_joint, limits, _, _) { for_joint == joint and limits == new.limits }
+
+  // It takes effect when `start_of_version` says, given the clock and its joint's last curve.
+  claim before save(_, _, _, _, effective_at, published_at) {
+    Clock.now returned published_at and any last_curve_of(_, _, of_joint) returned last_curve {
+      of_joint == joint
+        and timing.start_of_version(new.effective_at, published_at, last_curve)
+          == some(effective_at)
+    }
+  }
+
+  claim if succeeds { save returned _ }
+
+  // Only an empty window, a start that's too early or the database can have it refused.
+  claim if fails {
+    new.limits.min_torque > new.limits.max_torque
+      or new.limits.min_angle > new.limits.max_angle
+      or timing.start_of_version returned none
+      or last_curve_of failed _
+      or save failed _
+  }
+
   Limits { min_torque, max_torque, min_angle, max_angle } = new.limits
   error.check(min_torque <= max_torque, "min_torque is above max_torque", code: "empty_window")
   error.check(min_angle <= max_angle, "min_angle is above max_angle", code: "empty_window")
 
   now = Clock.now()
-  last_curve = tx.one<Moment>("""
-    select tightened_at from {access.curves(engineer.caller)} where joint = {joint}
-    order by tightened_at desc limit 1
-    """)
+  last_curve = last_curve_of(edit tx, engineer.caller, joint)
   effective_at = timing.start_of_version(new.effective_at, now, last_curve)
     else fail error.conflict(
       "a version can't take effect in the past, or at or before a tightening that's on file",
       code: "backdated",
     )
 
+  Created(save(edit tx, engineer, joint, new.limits, effective_at, published_at: now))
+}
+
+// A proof can't see what a statement does, so these two functions have them, and decide nothing but
+// the version's number.
+fn last_curve_of(edit tx: Tx, engineer: Engineer, joint: Str) -> Moment? {
+  tx.one<Moment>("""
+    select tightened_at from {access.curves(engineer)} where joint = {joint}
+    order by tightened_at desc limit 1
+    """)
+}
+
+fn save(
+  edit tx: Tx,
+  engineer: JointEngineer,
+  joint: Str,
+  limits: Limits,
+  effective_at: Moment,
+  published_at: Moment,
+) -> Published {
   versions = access.versions_to_publish(engineer)
   number = row.required(
     tx.one<Int>("select coalesce(max(number), 0) + 1 from {versions} where joint = {joint}")
   )
 
-  Created(row.required(tx.execute_one<Published>("""
+  Limits { min_torque, max_torque, min_angle, max_angle } = limits
+  row.required(tx.execute_one<Published>("""
     insert into {versions} (
       joint, number, effective_at, min_torque, max_torque, min_angle, max_angle,
       published_at, published_by)
     values (
       {joint}, {number}, {effective_at}, {min_torque}, {max_torque}, {min_angle}, {max_angle},
-      {now}, {engineer.caller.id})
+      {published_at}, {engineer.caller.id})
     returning *
-    """)))
+    """))
 }
 
 fn list_versions(_: Engineer, joint: Name, paging: owned.Wanted<100>) -> Page<Published> {
