@@ -1,5 +1,7 @@
 // Reports how a joint's curves would fare under one version of its window. Curves and versions
 // never change, so this is worked out for each request, and nothing is saved.
+part rejudging_proof
+
 import decimal
 import error
 import filters { Filter }

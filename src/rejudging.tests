@@ -1,4 +1,4 @@
-import ./judging { Sample }
+import ./judging { Sample, Torque }
 
 test "the filter for a new verdict agrees with the judge, on and around each limit" {
   limits = Limits { min_torque: 40, max_torque: 50, min_angle: 80, max_angle: 100 }
@@ -9,4 +9,13 @@ test "the filter for a new verdict agrees with the judge, on and around each lim
   record["final_torque"] = exact(final.torque)
   record["final_angle"] = exact(final.angle)
   expect within(limits).matches(record) == (version.judge(final).verdict == :ok)
+}
+
+// `scope_follows_the_judge` takes this for granted.
+test "a filter's decimals compare as the readings do" (reading: Torque, other: Torque, gap: i8) {
+  near = Torque.units(reading.units.saturating_add(gap))
+  for limit in [other, near, reading] {
+    order = decimal.Unbounded.of(reading).compare(decimal.Unbounded.of(limit))
+    expect order == if reading < limit { -1 } else if reading > limit { 1 } else { 0 }
+  }
 }

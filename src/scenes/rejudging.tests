@@ -1,6 +1,8 @@
 import keys { FakeKeys }
 import server/scenarios
-import ./steps { hired, ids_in, publish, with_results }
+import ./steps {
+  at, curve, hired, ids_in, new_spindle, publish, signed_in, with_results, with_server,
+}
 
 with scenarios
 with Keys, KeyChecks = FakeKeys.with_keys([("DATABASE_URL", "".bytes)])
@@ -44,5 +46,45 @@ test "a version re-judges only its own joint's curves, and has to exist" {
     _ = publish(root, 48)
     expect ids_in(root.get("{report}?filter={`joint = "axle" or id = 1`.percent_encode()}")) == [1]
     expect root.get("/joints/axle/versions/1/rejudged").status() == 404
+  })
+}
+
+test "the database selects a new verdict exactly, on and around each limit" {
+  // Each has a reading just under its minimum, its minimum, its maximum, and one just over that.
+  (torques, angles) = each(
+    (["39.999", "40", "50", "50.001"], ["79.999", "80", "100", "100.001"]),
+    (["-10.001", "-10", "-0.001", "0"], ["-0.001", "0", "9.999", "10"]),
+    (
+      ["9007199254740.992", "9007199254740.993", "9007199254740.995", "9007199254740.996"],
+      ["-720.501", "-720.5", "-90.25", "-90.249"],
+    ),
+  )
+
+  with_server(() => {
+    root = signed_in("root")
+    s1 = new_spindle(root, "s1")
+    var ok = List<Int>(), failed = List<Int>()
+    for i, torque in torques {
+      for j, angle in angles {
+        id = s1.post("/spindles/s1/curves", curve(at("08:00"), torque, angle: angle)).int_at("id")
+        if i is 1 | 2 and j is 1 | 2 { ok.push(id) } else { failed.push(id) }
+      }
+    }
+
+    _ = publish(root, 0)
+    expect root.post(
+      "/joints/hub/versions",
+      """
+        \{"limits": \{
+          "min_torque": {torques[1]}, "max_torque": {torques[2]},
+          "min_angle": {angles[1]}, "max_angle": {angles[2]}}}
+        """,
+    ).status() == 201
+
+    for (verdict, ids) in [("ok", ok), ("failed", failed)] {
+      page = root.get("{report}?rejudged={verdict}")
+      expect ids_in(page) == ids
+      for i in 0..ids.size { expect page.text_at("items.{i}.rejudged.verdict") == verdict }
+    }
   })
 }

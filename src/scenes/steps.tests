@@ -72,9 +72,10 @@ pub fn new_spindle(root: TestClient, name: Str) -> TestClient {
   with_key(name, add_key(root, name))
 }
 
-// A curve that peaks at 60 Nm, and ends at `torque` and 90 degrees.
-pub fn curve(tightened_at: Str, torque: Str = "45", joint: Str = "hub") -> Text {
-  samples = `[{"torque":0,"angle":0},{"torque":60,"angle":70},{"torque":` + torque + `,"angle":90}]`
+// A curve that peaks at 60 Nm, and ends at `torque` and `angle`.
+pub fn curve(tightened_at: Str, torque: Str = "45", joint: Str = "hub", angle: Str = "90") -> Text {
+  last = `{"torque":` + torque + `,"angle":` + angle + "}"
+  samples = `[{"torque":0,"angle":0},{"torque":60,"angle":70},` + last + "]"
   `{"joint":"` + joint + `","tightened_at":"` + tightened_at + `","samples":` + samples + "}"
 }
 
