@@ -41,6 +41,8 @@
   worked out on request, and isn't stored.
 - Results are in order of tightening unless a sort is given. A filter that tests for a verdict that
   doesn't exist, by `=`, `!=` or `in`, gets 400.
+- An unjudged curve's version and limits are null. It passes `version = null` and `version != 1`,
+  but no `<` or `>`, and sorts as the largest. Results that tie are in an order that doesn't change.
 - A search or an export gets 400 if it has a body, a parameter that its route doesn't read, or an
   empty `saved` or `rejudged`. An export doesn't read `limit` or `after`. An empty `filter` matches
   every result.

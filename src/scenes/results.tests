@@ -40,6 +40,7 @@ test "a mistake in a search is an error, and not an empty result" {
       expect search(root, mistake).status() == 400
     }
 
+    expect search(root, "version < null").status() == 400
     expect search(root, "(".repeat(3000) + "true" + ")".repeat(3000)).status() == 400
     expect root.get("/results?sort=digest").status() == 400
   })

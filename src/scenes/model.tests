@@ -1,0 +1,345 @@
+// Compares drawn searches of a drawn ledger with a plain reading of SPEC.md and README.md. The
+// model uses none of the server's code, nor the library's filters, so that they share no mistake.
+import json
+import keys { FakeKeys }
+import random { Rng }
+import time
+import server/scenarios { TestClient, move_clock }
+import ./steps { at, curve, new_spindle, signed_in, with_server }
+
+with scenarios
+with Keys, KeyChecks = FakeKeys.with_keys([("DATABASE_URL", "".bytes)])
+
+// ## The ledger
+
+type Reading = Decimal(3)
+data Range { low: Reading, high: Reading }
+data Window { joint: Text, number: Int, start: Text, torque: Range, angle: Range }
+
+const wide = Range { low: 40, high: 50 }
+const narrow = Range { low: 45.5, high: 50.001 }
+const signed = Range { low: -9, high: 100 }
+const point = Range { low: 50, high: 50 }
+
+// In order of publication. The hub's third replaces its second, and its fourth comes before both.
+const windows: List<Window> = [
+  Window { joint: "hub", number: 1, start: "10:00", torque: wide, angle: signed },
+  Window { joint: "hub", number: 2, start: "11:00", torque: point, angle: wide },
+  Window { joint: "axle", number: 1, start: "10:30", torque: signed, angle: wide },
+  Window { joint: "hub", number: 3, start: "11:00", torque: narrow, angle: signed },
+  Window { joint: "hub", number: 4, start: "10:30", torque: wide, angle: narrow },
+]
+
+// Hub has no window, and differs from hub only by its case.
+const joints: List<Text> = ["hub", "hub", "hub", "axle", "Hub"]
+const spindles: List<Text> = ["s_1", "sx1"]
+const times: List<Text> = ["09:30", "10:00", "10:30", "11:00", "11:30"]
+
+fn moment(time_of_day: Str) -> Moment { time.parse(at(time_of_day)) else panic("it's a time") }
+
+fn Window.verdict(self, torque: Reading, angle: Reading) -> Text {
+  is_ok = @torque.low <= torque <= @torque.high and @angle.low <= angle <= @angle.high
+  if is_ok { "ok" } else { "failed" }
+}
+
+fn window_at(joint: Str, when: Moment) -> Window? {
+  begun = windows.filter(window => window.joint == joint and moment(window.start) <= when)
+  begun.sorted_by(window => moment(window.start)).last()
+}
+
+// The value of one field. An unjudged curve's version and limits are `empty`.
+type Cell = empty | int(Int) | reading(Reading) | time(Moment) | text(Text)
+
+fn Cell.in_csv(self) -> Text {
+  match self {
+    :empty => ""
+    :int(number) => "{number}"
+    :reading(reading) => reading.text()
+    :time(when) => "{when}"
+    :text(text) => text
+  }
+}
+
+// Orders the cells of one field, with an empty one last.
+fn Cell.rank(self) -> (Bool, Int, Text) {
+  match self {
+    :empty => (true, 0, "")
+    :int(number) => (false, number, "")
+    :reading(reading) => (false, reading.units, "")
+    :time(when) => (false, when.micros(), "")
+    :text(text) => (false, 0, text)
+  }
+}
+
+const fields: List<Text> = [
+  "id", "spindle", "joint", "tightened_at", "received_at", "final_torque", "final_angle",
+  "verdict", "version", "min_torque", "max_torque", "min_angle", "max_angle",
+]
+
+// `cells` has one for each of `fields`.
+data Bolt { id: Int, joint: Text, torque: Reading, angle: Reading, cells: List<Cell> }
+
+// A verdict, a version's number and its limits.
+fn judged_cells(judge: Window?, torque: Reading, angle: Reading) -> List<Cell> {
+  window = judge else return [:text("unjudged"), :empty, :empty, :empty, :empty, :empty]
+  [
+    :text(window.verdict(torque, angle)),
+    :int(window.number),
+    :reading(window.torque.low),
+    :reading(window.torque.high),
+    :reading(window.angle.low),
+    :reading(window.angle.high),
+  ]
+}
+
+fn pick<T: Copy>(edit rng: Rng, choices: [T]) -> T {
+  rng.choice(choices) else panic("there's a choice")
+}
+
+fn near(edit rng: Rng, range: Range) -> Reading {
+  Reading.units(pick(edit rng, [range.low, range.high]).units + pick(edit rng, [-1, 0, 0, 1]))
+}
+
+fn fill_ledger(edit rng: Rng, root: TestClient) -> List<Bolt> {
+  for window in windows {
+    limits = json.object()
+      .put("min_torque", window.torque.low)
+      .put("max_torque", window.torque.high)
+      .put("min_angle", window.angle.low)
+      .put("max_angle", window.angle.high)
+    version = json.object().object("limits", limits).put("effective_at", at(window.start))
+    expect root.post("/joints/{window.joint}/versions", version.finish()).status() == 201
+  }
+
+  clients = spindles.map(name => new_spindle(root, name))
+  move_clock(3h)
+
+  var bolts = List<Bolt>()
+  while bolts.size < 20 {
+    (who, joint) = (rng.below(spindles.size), pick(edit rng, joints))
+    when = moment(pick(edit rng, times)) + 1us * rng.between(-1, 1)
+    judge = window_at(joint, when)
+    aim = judge else pick(edit rng, windows)
+    (torque, angle) = (near(edit rng, aim.torque), near(edit rng, aim.angle))
+
+    body = curve("{when}", torque.text(), joint, angle.text())
+    reply = clients[who].post("/spindles/{spindles[who]}/curves", body)
+    id = reply.int_at("id")
+    if bolts.any(bolt => bolt.id == id) { continue }
+
+    received_at = time.parse(reply.text_at("received_at")) else panic("it's a time")
+    sent: List<Cell> = [
+      :int(id),
+      :text(spindles[who]),
+      :text(joint),
+      :time(when),
+      :time(received_at),
+      :reading(torque),
+      :reading(angle),
+    ]
+    bolts.push(Bolt { id, joint, torque, angle, cells: sent + judged_cells(judge, torque, angle) })
+  }
+
+  bolts
+}
+
+// ## Searches
+
+// A filter as an engineer writes it, and the ids of the bolts that it should find.
+data Condition { text: Text, ids: List<Int> }
+
+fn condition(take text: Text, bolts: [Bolt], holds: fn(Bolt) -> Bool) -> Condition {
+  Condition { text, ids: bolts.filter(holds).map(bolt => bolt.id) }
+}
+
+fn Cell.in_filter(self) -> Text {
+  match self {
+    :empty => "null"
+    :text(text) => "'{text}'"
+    else => @in_csv()
+  }
+}
+
+fn holds(cell: Cell, operator: Str, value: Cell) -> Bool {
+  if operator == "=" { return cell == value }
+  if operator == "!=" { return cell != value }
+  if cell is :empty { return false }
+  (operator.has('<') and cell.rank() < value.rank())
+    or (operator.has('>') and cell.rank() > value.rank())
+    or (operator.has('=') and cell == value)
+}
+
+// Its values come from the ledger, so that some bolt is always exactly on the boundary.
+fn draw_comparison(edit rng: Rng, bolts: [Bolt]) -> Condition {
+  field = rng.below(fields.size)
+  (name, value) = (fields[field], pick(edit rng, bolts).cells[field])
+  other = pick(edit rng, bolts).cells[field]
+
+  if value is :text(_) and rng.chance(0.3) {
+    part = pick(edit rng, ["HU", "_", "s_", "l", "%"])
+    if rng.chance(0.5) {
+      return condition("{name} contains '{part}'", bolts, bolt => {
+        bolt.cells[field].in_csv().lower_ascii().contains(part.lower_ascii())
+      })
+    }
+
+    return condition("{name} starts_with '{part}'", bolts, bolt => {
+      bolt.cells[field].in_csv().lower_ascii().starts_with(part.lower_ascii())
+    })
+  }
+
+  if value is not :empty and other is not :empty and rng.chance(0.2) {
+    return condition("{name} in ({value.in_filter()}, {other.in_filter()})", bolts, bolt => {
+      bolt.cells[field] == value or bolt.cells[field] == other
+    })
+  }
+
+  // A null can only come after the first two, and results.tests has the refusal of another.
+  operators: List<Text> = ["=", "!=", "<", "<=", ">", ">="]
+  operator = operators[rng.below(if value is :empty { 2 } else { operators.size })]
+  condition("{name} {operator} {value.in_filter()}", bolts, bolt => {
+    holds(bolt.cells[field], operator, value)
+  })
+}
+
+fn draw_condition(edit rng: Rng, bolts: [Bolt], depth: Int) -> Condition {
+  if depth == 0 or rng.chance(0.3) { return draw_comparison(edit rng, bolts) }
+  (a, b) = (draw_condition(edit rng, bolts, depth - 1), draw_condition(edit rng, bolts, depth - 1))
+  match rng.below(3) {
+    0 => condition("not ({a.text})", bolts, bolt => not a.ids.has(bolt.id))
+    1 => condition("({a.text}) and ({b.text})", bolts, bolt => {
+      a.ids.has(bolt.id) and b.ids.has(bolt.id)
+    })
+    else =>
+      condition("{a.text} or {b.text}", bolts, bolt => a.ids.has(bolt.id) or b.ids.has(bolt.id))
+  }
+}
+
+data SortKey { field: Int, is_descending: Bool }
+
+fn draw_sort(edit rng: Rng) -> List<SortKey> {
+  chosen = rng.sample(List.filled_by(fields.size, i => i), rng.below(3))
+  chosen.map(field => SortKey { field, is_descending: rng.chance(0.5) })
+}
+
+fn sort_text(sort: [SortKey]) -> Text {
+  sort.map(key => "{if key.is_descending { "-" } else { "" }}{fields[key.field]}").join(",")
+}
+
+// Bolts that tie may come in either order.
+fn may_precede(first: Bolt, second: Bolt, sort: [SortKey]) -> Bool {
+  for key in sort {
+    (a, b) = (first.cells[key.field].rank(), second.cells[key.field].rank())
+    if a != b { return (a < b) != key.is_descending }
+  }
+
+  true
+}
+
+// A request, and what it should find. `judge` is the version of a re-judging.
+data Search { path: Text, query: Text, judge: Window?, found: List<Bolt>, sort: List<SortKey> }
+
+fn draw_search(edit rng: Rng, root: TestClient, bolts: [Bolt]) -> Search {
+  var path = "/results", query = "", found = copy bolts, sort = List<SortKey>()
+
+  if rng.chance(0.3) {
+    saved = draw_condition(edit rng, bolts, 1)
+    sort = draw_sort(edit rng)
+    body = json.object().put("filter", saved.text).put("sort", sort_text(sort)).finish()
+    expect root.put("/searches/mine", body).status() == 204
+    query += "&saved=mine"
+    found.retain(bolt => saved.ids.has(bolt.id))
+  }
+
+  if rng.chance(0.8) {
+    filter = draw_condition(edit rng, bolts, 2)
+    query += "&filter={filter.text.percent_encode()}"
+    found.retain(bolt => filter.ids.has(bolt.id))
+  }
+
+  own_sort = draw_sort(edit rng)
+  if not own_sort.is_empty() {
+    query += "&sort={sort_text(own_sort)}"
+    sort = own_sort
+  }
+
+  by_time = fields.find("tightened_at") else panic("it's a field")
+  if sort.is_empty() { sort = [SortKey { field: by_time, is_descending: false }] }
+
+  judge = if rng.chance(0.4) { some(pick(edit rng, windows)) } else { none }
+  if judge is some(window) {
+    path = "/joints/{window.joint}/versions/{window.number}/rejudged"
+    found.retain(bolt => bolt.joint == window.joint)
+    if rng.chance(0.6) {
+      wanted = pick(edit rng, ["ok", "failed"])
+      query += "&rejudged={wanted}"
+      found.retain(bolt => window.verdict(bolt.torque, bolt.angle) == wanted)
+    }
+  }
+
+  Search { path, query, judge, found, sort }
+}
+
+// ## The comparison
+
+// A page has the fields up to `version`, and of a re-judging's columns just the first two.
+const fields_in_a_page = 9
+
+fn Search.line_of(self, bolt: Bolt, is_page: Bool) -> Text {
+  rejudged = if @judge is none { [] } else { judged_cells(@judge, bolt.torque, bolt.angle) }
+  cells = if is_page {
+    copy bolt.cells[..fields_in_a_page] + rejudged.first_items(2)
+  } else {
+    bolt.cells + rejudged
+  }
+
+  cells.map(cell => cell.in_csv()).join(",")
+}
+
+// Follows `next` to the end, and writes each item as a line of CSV.
+fn Search.read_pages(self, root: TestClient, limit: Int) -> List<Text> {
+  var names = copy fields[..fields_in_a_page], lines = List<Text>(), after = ""
+  if @judge is not none { names += ["rejudged.verdict", "rejudged.version"] }
+
+  loop {
+    page = root.get("{@path}?limit={limit}{after}{@query}")
+    for i in 0..page.int_at("items.size") {
+      cells =
+        names.map(name => page.json_at("items.{i}.{name}").replace("null", "").replace(`"`, ""))
+      lines.push(cells.join(","))
+    }
+
+    expect page.int_at("items.size") <= limit and lines.size <= @found.size
+    next = json.parse(page.body).at("next").opt_text() else return lines
+    after = "&after={next}"
+  }
+}
+
+fn Search.check(self, lines: [Text], is_page: Bool) {
+  request = "{@path}?{@query}"  // so that a failure shows it
+  expect (request, lines.sorted())
+    == (request, @found.map(bolt => @line_of(bolt, is_page)).sorted())
+
+  in_order = lines.filter_map(line => @found.first_where(bolt => @line_of(bolt, is_page) == line))
+  for i in 1..in_order.size {
+    expect (request, may_precede(in_order[i - 1], in_order[i], @sort)) == (request, true)
+  }
+}
+
+test "pages and exports have what a plain reading finds, in its order" (seed: Int) {
+  set_time_limit(5m)
+  with_server(() => {
+    var rng = random.new(seed)
+    root = signed_in("root")
+    bolts = fill_ledger(edit rng, root)
+
+    for _ in 0..20 {
+      search = draw_search(edit rng, root, bolts)
+      search.check(search.read_pages(root, limit: pick(edit rng, [1, 3, 7])), is_page: true)
+
+      // A row that has a minus sign is sent with its cells in quotes.
+      file = root.get("{search.path}.csv?{search.query}").body
+      search.check(file.lines()[1..].map(line => line.replace(`"`, "")), is_page: false)
+    }
+  })
+}
