@@ -1,10 +1,8 @@
 // No route should be able to break the database's rules, so these send it plain statements.
 import keys { FakeKeys }
 import sql
-import server/db
 import server/scenarios { wait }
-import server/test_db
-import ./steps { at, curve, new_spindle, publish, signed_in, with_server }
+import ./steps { at, curve, is_accepted, new_spindle, publish, signed_in, with_server }
 
 with scenarios
 with Keys, KeyChecks = FakeKeys.with_keys([("DATABASE_URL", "".bytes)])
@@ -18,16 +16,6 @@ fn with_ledger(scene: fn()) {
     expect new_spindle(root, "s1").post("/spindles/s1/curves", curve(at("11:30"))).status() == 201
     scene()
   })
-}
-
-fn is_accepted(statement: Sql) -> Bool {
-  with db.Pool = db.new_pool(), db.Db = test_db.of_scene() {
-    db.transaction(tx => tx.execute(db.unchecked<sql.Statement>(statement))) catch _ {
-      return false
-    }
-  }
-
-  true
 }
 
 fn add_curve(time: Str, torque: Int, verdict: Str, version: Int?) -> Sql {

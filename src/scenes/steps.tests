@@ -1,6 +1,7 @@
 // Helpers for the tests that run the real server beside an empty database, on a simulated network
 // and clock. The clock starts just after 09:00 UTC on 2027-03-01.
 import json
+import sql
 import server/db { Schema }
 import server/scenarios { Reply, TestClient, anonymous, as_user, wait }
 import server/test_db
@@ -105,4 +106,15 @@ pub fn with_results(scene: fn(TestClient)) {
 
 pub fn ids_in(page: Reply) -> List<Int> {
   List.filled_by(page.int_at("items.size"), i => page.int_at("items.{i}.id"))
+}
+
+// Sends a statement straight to the scene's database, as another program would.
+pub fn is_accepted(statement: Sql) -> Bool {
+  with db.Pool = db.new_pool(), db.Db = test_db.of_scene() {
+    db.transaction(tx => tx.execute(db.unchecked<sql.Statement>(statement))) catch _ {
+      return false
+    }
+  }
+
+  true
 }

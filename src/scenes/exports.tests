@@ -1,0 +1,119 @@
+// Exports that are too large to be sent at once, and names that a spreadsheet would misread.
+import keys { FakeKeys }
+import server/scenarios {
+  TestClient, kill, send_sigterm, set_peer, wait, write_bytes, write_bytes_until,
+}
+import ./steps { at, curve, is_accepted, log_in, new_spindle, publish, signed_in, with_server }
+
+with scenarios
+with Keys, KeyChecks = FakeKeys.with_keys([("DATABASE_URL", "".bytes)])
+
+// Their export is about 400 KB, which is several of the server's batches.
+const curve_count = 4_000
+
+// Gives `scene` the admin and a spindle. The curves are a second apart from 06:00, in order of id.
+fn with_large_ledger(scene: fn(TestClient, TestClient)) {
+  with_server(() => {
+    root = signed_in("root")
+    s1 = new_spindle(root, "s1")
+    expect is_accepted("""
+      insert into curve (
+        spindle, joint, tightened_at, received_at, torques, angles, digest,
+        final_torque, final_angle, verdict)
+      select 's1', 'hub', {at("06:00")}::timestamptz + n * interval '1 second', now(),
+        array[45], array[90], '', 45, 90, 'unjudged'
+      from generate_series(1, {curve_count}) n
+      """)
+    _ = publish(root, 40)
+    scene(root, s1)
+  })
+}
+
+// Asks for an export and reads none of it, so the server sends its first rows and then has to wait.
+fn begin_download(path: Str) {
+  token = log_in("root", "root's password").text_at("token")
+  headers = "host: 127.0.0.1\r\nauthorization: Bearer {token}\r\nconnection: close\r\n"
+  expect write_bytes("download", "GET {path} HTTP/1.1\r\n{headers}\r\n", 0s).body == ""
+  wait(1s)
+}
+
+// `is_whole` is false if the last chunk never came, which is how a client knows that it broke off.
+data Download { file: Text, is_whole: Bool }
+
+fn finish_download() -> Download {
+  response = write_bytes_until("download", "", 1m, _ => false).body
+  expect response.starts_with("HTTP/1.1 200 ")
+
+  var file = "", rest = response.cut_text("\r\n\r\n").1 else ""
+  while rest.cut_text("\r\n") is (size_in_hex, some(chunk)) {
+    size = Int(size_in_hex.parse_digits(16) else panic("a chunk begins with its size"))
+    if size == 0 { return Download { file, is_whole: true } }
+    file.add(chunk.first_bytes(size))
+    rest = chunk.slice(size + 2, chunk.size) else break
+  }
+
+  Download { file, is_whole: false }
+}
+
+fn either_export() -> Str { each("/results.csv", "/joints/hub/versions/1/rejudged.csv") }
+
+test "an export shows the ledger at one moment, and doesn't hold up a spindle" {
+  path = either_export()
+  with_large_ledger((root, s1) => {
+    before = root.get(path).body
+    expect before.lines().size == 1 + curve_count
+    begin_download(path)
+
+    // These belong before the rows that have been sent, among the rest, and after them all.
+    for time in ["05:00", "07:00:00.5", "09:00:01"] {
+      expect s1.post("/spindles/s1/curves", curve(at(time))).status() == 201
+    }
+
+    expect finish_download() == Download { file: before, is_whole: true }
+    expect root.get(path).body.lines().size == 1 + curve_count + 3
+  })
+}
+
+test "an export that loses the database after some of its rows can't pass for a whole one" {
+  path = either_export()
+  with_large_ledger((_, _) => {
+    begin_download(path)
+    set_peer("sql", :down)
+
+    download = finish_download()
+    expect 1 < download.file.lines().size < curve_count
+    expect not download.is_whole
+  })
+}
+
+type Interruption = server_killed | server_stopped | client_stalled
+
+test "an export that the server gives up on ends with a broken connection" {
+  interruption = each(Interruption.all)
+  with_large_ledger((_, _) => {
+    begin_download("/results.csv")
+    match interruption {
+      :server_killed => kill()
+      :server_stopped => send_sigterm()
+      :client_stalled => wait(3m)
+    }
+
+    expect write_bytes("download", "", 1m).end is :truncated
+  })
+}
+
+test "an export puts a ' before a name that would be read as a number" {
+  with_server(() => {
+    root = signed_in("root")
+    for name in ["007", "1e5", "1.50", "7", "SP-007"] {
+      filed =
+        new_spindle(root, name).post("/spindles/{name}/curves", curve(at("08:00"), joint: name))
+      expect filed.text_at("spindle") == name and filed.text_at("joint") == name
+    }
+
+    names = root.get("/results.csv?sort=id").body
+      .lines()[1..]
+      .map(line => { line.replace(`"`, "").split(',').list()[1..3].join(" ") })
+    expect names == ["'007 '007", "'1e5 '1e5", "'1.50 '1.50", "7 7", "SP-007 SP-007"]
+  })
+}
