@@ -2,7 +2,7 @@
 import keys { FakeKeys }
 import sql
 import server/scenarios { wait }
-import ./steps { at, curve, is_accepted, new_spindle, publish, signed_in, with_server }
+import ./steps { at, curve, is_accepted, new_spindle, publish, register, signed_in, with_server }
 
 with scenarios
 with Keys, KeyChecks = FakeKeys.with_keys([("DATABASE_URL", "".bytes)])
@@ -18,23 +18,36 @@ fn with_ledger(scene: fn()) {
   })
 }
 
-fn add_curve(time: Str, torque: Int, verdict: Str, version: Int?) -> Sql {
+// The samples are arrays as Postgres writes them. Left out, they have just the final values.
+fn add_curve(
+  time: Str,
+  torque: Str,
+  verdict: Str,
+  version: Int?,
+  angle: Str = "90",
+  torques: Str? = none,
+  angles: Str? = none,
+) -> Sql {
   """
     insert into curve (
       spindle, joint, tightened_at, received_at, torques, angles, digest,
       final_torque, final_angle, verdict, version)
     values (
-      's1', 'hub', {at(time)}::timestamptz, now(), array[{torque}::numeric], array[90], '',
-      {torque}, 90, {verdict}, {version})
+      's1', 'hub', {at(time)}::timestamptz, now(),
+      coalesce({torques}::numeric[], array[{torque}::numeric]),
+      coalesce({angles}::numeric[], array[{angle}::numeric]),
+      uuid_send(gen_random_uuid()), {torque}::numeric, {angle}::numeric, {verdict}, {version})
     """
 }
 
-fn add_version(time: Str) -> Sql {
+// It's the hub's third, and was published just after 09:00.
+fn add_version(time: Str, min_torque: Int = 0, min_angle: Int = 0) -> Sql {
   """
     insert into window_version (
       joint, number, effective_at, min_torque, max_torque, min_angle, max_angle,
       published_at, published_by)
-    select joint, 3, {at(time)}::timestamptz, 0, 1, 0, 1, published_at, published_by
+    select joint, 3, {at(time)}::timestamptz, {min_torque}, 50, {min_angle}, 100,
+      published_at, published_by
     from window_version where number = 1
     """
 }
@@ -42,7 +55,7 @@ fn add_version(time: Str) -> Sql {
 test "the database refuses to change or delete a curve or a version" {
   with_ledger(() => {
     expect not is_accepted("update curve set verdict = 'failed'")
-    expect not is_accepted("delete from curve")
+    expect not is_accepted("delete from curve") and not is_accepted("truncate curve")
     expect not is_accepted("update window_version set max_torque = 99")
     expect not is_accepted("delete from window_version where number = 1")
     expect is_accepted("update spindle set registered_at = now()")
@@ -51,11 +64,11 @@ test "the database refuses to change or delete a curve or a version" {
 
 test "the database refuses a wrong verdict or version" {
   with_ledger(() => {
-    expect not is_accepted(add_curve("11:00", 45, "ok", 1))
-    expect not is_accepted(add_curve("11:00", 45, "unjudged", none))
-    expect not is_accepted(add_curve("11:00", 45, "failed", 2))
-    expect not is_accepted(add_curve("11:00", 51, "ok", 2))
-    expect is_accepted(add_curve("11:00", 45, "ok", 2))
+    expect not is_accepted(add_curve("11:00", "45", "ok", 1))
+    expect not is_accepted(add_curve("11:00", "45", "unjudged", none))
+    expect not is_accepted(add_curve("11:00", "45", "failed", 2))
+    expect not is_accepted(add_curve("11:00", "51", "ok", 2))
+    expect is_accepted(add_curve("11:00", "45", "ok", 2))
   })
 }
 
@@ -63,5 +76,69 @@ test "the database refuses a version that reaches back to a filed curve" {
   with_ledger(() => {
     expect not is_accepted(add_version("11:30"))
     expect is_accepted(add_version("11:31"))
+  })
+}
+
+test "the database accepts only the right verdict, on and around each limit" {
+  with_ledger(() => {
+    for (torque, angle, verdict) in [
+      ("40.999", "90", "failed"),
+      ("50.001", "90", "failed"),
+      ("45", "79.999", "failed"),
+      ("45", "100.001", "failed"),
+      ("41", "100", "ok"),
+      ("50", "80", "ok"),
+    ] {
+      for sent in ["ok", "failed", "unjudged"] {
+        expect is_accepted(add_curve("11:00", torque, sent, 2, angle)) == (sent == verdict)
+      }
+    }
+  })
+}
+
+test "the database refuses a verdict on a curve from before the first version" {
+  with_ledger(() => {
+    for verdict in ["ok", "failed"] {
+      expect not is_accepted(add_curve("09:59:59.999999", "45", verdict, 1))
+      expect not is_accepted(add_curve("09:59:59.999999", "45", verdict, none))
+    }
+
+    expect is_accepted(add_curve("09:59:59.999999", "45", "unjudged", none))
+  })
+}
+
+test "the database refuses the earlier of two versions that take effect together" {
+  with_server(() => {
+    root = signed_in("root")
+    _ = register(root, "s1")
+    _ = (publish(root, 40, at("11:00")), publish(root, 41, at("11:00")))
+    _ = publish(root, 42, at("10:00"))  // This is the last published, but not the last in force.
+    for version in 1..=3 {
+      expect is_accepted(add_curve("11:00", "45", "ok", version)) == (version == 2)
+    }
+  })
+}
+
+test "the database refuses final values that aren't the last sample's" {
+  with_ledger(() => {
+    expect is_accepted(add_curve("11:00", "45", "ok", 2, "90", `{60,45}`, `{70,90}`))
+    for (torques, angles) in [
+      (`{45,60}`, `{70,90}`),
+      (`{60,45}`, `{90,70}`),
+      (`{45}`, `{70,90}`),
+      (`{}`, `{}`),
+    ] {
+      expect not is_accepted(add_curve("11:00", "45", "ok", 2, "90", torques, angles))
+    }
+  })
+}
+
+test "the database refuses a version that's backdated, or that nothing could pass" {
+  with_server(() => {
+    _ = publish(signed_in("root"), 40, at("10:00"))
+    expect not is_accepted(add_version("08:59:59"))
+    expect not is_accepted(add_version("09:30", min_torque: 51))
+    expect not is_accepted(add_version("09:30", min_angle: 101))
+    expect is_accepted(add_version("09:30", min_torque: 50, min_angle: 100))
   })
 }
