@@ -120,5 +120,19 @@ pub Migrations is db.Schema {
           primary key (owner_id, name))
         """,
     ),
+
+    // A check passes on a null, so `final_is_last_sample` alone lets in any final values if the
+    // last sample is null or isn't where it looks. `not valid` skips the stored rows, which can't
+    // change.
+    db.step(
+      "samples_are_plain_lists",
+      """
+        alter table curve add constraint samples_are_plain_lists check (
+          array_ndims(torques) = 1 and array_lower(torques, 1) = 1
+          and array_ndims(angles) = 1 and array_lower(angles, 1) = 1
+          and array_position(torques, null) is null and array_position(angles, null) is null)
+        not valid
+        """,
+    ).ignorable(),
   ]
 }

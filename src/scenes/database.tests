@@ -127,6 +127,12 @@ test "the database refuses final values that aren't the last sample's" {
       (`{60,45}`, `{90,70}`),
       (`{45}`, `{70,90}`),
       (`{}`, `{}`),
+      (`{45,null}`, `{70,90}`),
+      (`{60,45}`, `{90,null}`),
+      (`[0:1]={45,60}`, `{70,90}`),
+      (`{60,45}`, `[0:1]={90,70}`),
+      (`{{45,60}}`, `{70,90}`),
+      (`{60,45}`, `{{90,70}}`),
     ] {
       expect not is_accepted(add_curve("11:00", "45", "ok", 2, "90", torques, angles))
     }
