@@ -1,9 +1,9 @@
 import keys { FakeKeys }
 import tasks
 import server/scenarios { Reply, anonymous, becomes_true, day, kill, start, wait }
-import server/test_db
 import ./steps {
-  add_key, at, curve, new_spindle, publish, register, signed_in, window, with_key, with_server,
+  add_key, at, curve, curve_count, new_spindle, publish, register, signed_in, window, with_key,
+  with_server,
 }
 
 with scenarios
@@ -12,8 +12,6 @@ with Keys, KeyChecks = FakeKeys.with_keys([("DATABASE_URL", "".bytes)])
 const path: Str = "/spindles/s1/curves"
 
 fn judged(reply: Reply) -> Text { "{reply.text_at("verdict")} by {reply.json_at("version")}" }
-
-fn curve_count() -> Int { test_db.rows("select id from curve").size }
 
 test "a late curve is judged by the version in force when it was tightened" {
   with_server(() => {
@@ -109,6 +107,16 @@ test "the oldest times and the largest readings are kept exactly" {
     shown = root.get("/curves/{new_spindle(root, "s1").post(path, body).int_at("id")}")
     expect shown.text_at("tightened_at") == "0000-01-01T00:00:00.000Z"
     expect shown.json_at("samples.2.torque") == "-9223372036854775.807"
+  })
+}
+
+test "a time finer than a microsecond isn't rounded up into the next version" {
+  with_server(() => {
+    root = signed_in("root")
+    s1 = new_spindle(root, "s1")
+    _ = publish(root, 40, at("09:01"))
+    expect judged(s1.post(path, curve(at("09:00:59.9999999")))) == "unjudged by null"
+    expect s1.post(path, curve(at("09:00:59.999999"))).status() == 200
   })
 }
 

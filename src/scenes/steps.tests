@@ -104,6 +104,8 @@ pub fn with_results(scene: fn(TestClient)) {
   })
 }
 
+pub fn curve_count() -> Int { test_db.rows("select id from curve").size }
+
 pub fn ids_in(page: Reply) -> List<Int> {
   List.filled_by(page.int_at("items.size"), i => page.int_at("items.{i}.id"))
 }
