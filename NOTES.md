@@ -47,6 +47,8 @@
   empty `saved` or `rejudged`. An export doesn't read `limit` or `after`. An empty `filter` matches
   every result.
 - With both `saved` and `filter`, a result has to match both. `sort` replaces the saved one's.
+- Each page is read when it's asked for. So if a late curve belongs on a page that has been read
+  already, the later pages don't have it.
 - An export shows the ledger at one moment, without the samples. It puts a ' before a name that a
   spreadsheet would read as a number, such as 007.
 - A spindle can have several keys at once. Each works until it's revoked, even if the admin who made

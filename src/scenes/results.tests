@@ -1,6 +1,6 @@
 import keys { FakeKeys }
 import server/scenarios { Reply, TestClient, anonymous }
-import ./steps { at, hired, ids_in, with_results }
+import ./steps { at, curve, hired, ids_in, new_spindle, with_results }
 
 with scenarios
 with Keys, KeyChecks = FakeKeys.with_keys([("DATABASE_URL", "".bytes)])
@@ -31,6 +31,18 @@ test "pages have every result once, even where the sort order ties" {
     third = root.get("/results?sort=-final_torque&limit=2&after={second.text_at("next")}")
     expect ids_in(first)[0] == 5 and ids_in(third) == [2]
     expect (ids_in(first) + ids_in(second)).sorted() == [1, 3, 4, 5]
+  })
+}
+
+test "a curve that's filed between two pages makes no result repeat or go missing" {
+  with_results(root => {
+    first = root.get("/results?limit=2")
+    s3 = new_spindle(root, "s3")
+    for time in ["08:00", "12:30"] { _ = s3.post("/spindles/s3/curves", curve(at(time))) }
+
+    // The first of those belongs on a page that has been read already.
+    expect ids_in(first) == [3, 2]
+    expect ids_in(root.get("/results?after={first.text_at("next")}")) == [4, 1, 7, 5]
   })
 }
 
