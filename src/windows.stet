@@ -54,9 +54,14 @@ fn publish(
   claim if fails {
     new.limits.min_torque > new.limits.max_torque
       or new.limits.min_angle > new.limits.max_angle
-      or timing.start_of_version returned none
       or last_curve_of failed _
       or save failed _
+      or any last_curve_of(_, _, of_joint) returned last_curve {
+        of_joint == joint
+          and any Clock.now returned now {
+            timing.start_of_version(new.effective_at, now, last_curve) is none
+          }
+      }
   }
 
   Limits { min_torque, max_torque, min_angle, max_angle } = new.limits
