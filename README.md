@@ -64,7 +64,8 @@ A search takes `filter`, `sort` (such as `-tightened_at,joint`) and `saved` (a s
 Its fields are `id`, `spindle`, `joint`, `tightened_at`, `received_at`, `final_torque`,
 `final_angle`, `verdict` (`ok`, `failed` or `unjudged`), `version`, and that version's `min_torque`,
 `max_torque`, `min_angle` and `max_angle`. A filter has `= != < <= > >=`, `in (…)`, `contains`,
-`starts_with`, `and`, `or` and `not`. A date by itself is midnight in UTC.
+`starts_with`, `and`, `or` and `not`. A date by itself is midnight in UTC. Conditions go in
+`filter`, so `?joint=hub` gets 400.
 
 Results, versions, joints, spindles and saved searches come in pages. If a reply has a `next`, pass
 that as `after`. `limit` makes a page smaller. A CSV file has every match.
@@ -72,26 +73,49 @@ that as `after`. `limit` makes a page smaller. A CSV file has every match.
 ## What's proved, checked and tested
 **Proved,** for all inputs, of the functions that decide:
 - Under a version, a curve is OK exactly when its final torque and angle are within the limits,
-  limits included, and otherwise it's failed. Re-judging uses the same function.
+  limits included, and otherwise it's failed.
 - Of a joint's versions, the one chosen is the latest to take effect at or before the tightening. A
   curve is unjudged exactly when there's none.
+- A curve is too far ahead exactly when it's dated more than five minutes from now. One that's let
+  in holds a new version back by at most that, and a microsecond.
 - A new version's start is accepted exactly when it isn't in the past and is after the joint's last
-  filed curve. Publishing it changes the judgement of no bolt that's already tightened or on file.
-- A caller is admitted as a spindle only if the library says that their key is that spindle's.
+  filed curve. With no time asked for, it gets the earliest such start. Publishing it changes the
+  judgement of no bolt that's already tightened or on file.
+- A caller is admitted as a spindle exactly when the library says that their key is that spindle's.
+- The filter for `rejudged=ok` or `failed` picks exactly the joint's curves to which that version
+  gives that verdict. This assumes that the library compares decimals exactly, which is tested.
 
-The proofs don't cover reading the versions, the last curve or the key from the database, taking a
-curve's last sample, or writing the reply. Those are tested, and partly checked as below.
+**Proved,** of the two routes that write to the ledger:
+- Filing hands its insert the curve as it was sent, the spindle that was admitted, the last sample,
+  and that sample's judgement under the versions that it read for the joint. It never does so for a
+  curve that's too far ahead, and it only replies with success once the insert has returned.
+- Publishing hands its insert the joint and the limits as they were sent, and the start that's
+  decided as above, from the clock and the last curve that it read for the joint.
+- A request that reaches its handler is refused only for a wrong key, a curve that's too far ahead,
+  an empty window, a start that's too early, or a failure of the database.
+- Only those inserts use the functions in src/access.stet that allow writes to curves and versions.
+
+The proofs stop at SQL. They don't cover which rows a statement reads, which column gets each value,
+a version's number, or turning a filter into SQL. Nor do they cover reading a request or writing a
+reply, including the new verdict that a re-judging shows. Those are tested, and partly checked as
+below.
 
 **Checked by the database on every write,** even another program's:
 - No curve or version is changed or deleted.
 - A curve's final values are its last sample's, its version is the one in force, and its verdict
   follows that version's limits.
-- No version takes effect at or before a filed curve of its joint.
+- No version takes effect before its `published_at`, or at or before a filed curve of its joint.
 
 **Only tested:**
 - An acknowledged curve is kept and filed once, despite crashes, lost replies and repeats.
-- Roles, sessions, revoking keys, and the limit on a fast clock.
-- Searches, saved searches, exports and the re-judging reports.
+- Roles, sessions and keys. Nothing is filed with a key once its revoking has been answered.
+- Searches, saved searches, exports and re-judgings have every match and no others, in order. Drawn
+  filters and sorts are compared with a plain reading, page by page and as CSV.
+- A search with a parameter that it wouldn't read is refused.
+- An export shows the ledger at one moment. If it breaks off, the response is left incomplete, so a
+  client has to heed that error.
+- Nobody can tell what searches someone else has saved. Passwords, tokens and keys aren't logged or
+  sent to the database.
 - Two real copies, with spindles and a publisher racing, agree with a plain reading of the spec.
 
 Measured by hand on four cores, with a million curves on file: a page of results by joint, spindle,

@@ -22,7 +22,8 @@ import ./searches
 import ./spindles
 import ./windows
 
-// The claims of `file_curve` cover every curve that's saved, since nothing else can save one.
+// The claims of `file_curve` cover every curve that's saved, as long as `curves_of` is the only
+// function in access.stet that allows it.
 claim never uses access.curves_of except [curves.save]
 claim never uses curves.save except [curves.file_curve]
 
