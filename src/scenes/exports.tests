@@ -3,7 +3,9 @@ import keys { FakeKeys }
 import server/scenarios {
   TestClient, kill, send_sigterm, set_peer, wait, write_bytes, write_bytes_until,
 }
-import ./steps { at, curve, is_accepted, log_in, new_spindle, publish, signed_in, with_server }
+import ./steps {
+  at, curve, hired, is_accepted, log_in, new_spindle, publish, signed_in, with_server,
+}
 
 with scenarios
 with Keys, KeyChecks = FakeKeys.with_keys([("DATABASE_URL", "".bytes)])
@@ -30,10 +32,10 @@ fn with_large_ledger(scene: fn(TestClient, TestClient)) {
 }
 
 // Asks for an export and reads none of it, so the server sends its first rows and then has to wait.
-fn begin_download(path: Str) {
+fn begin_download(path: Str, connection: Str = "download") {
   token = log_in("root", "root's password").text_at("token")
   headers = "host: 127.0.0.1\r\nauthorization: Bearer {token}\r\nconnection: close\r\n"
-  expect write_bytes("download", "GET {path} HTTP/1.1\r\n{headers}\r\n", 0s).body == ""
+  expect write_bytes(connection, "GET {path} HTTP/1.1\r\n{headers}\r\n", 0s).body == ""
   wait(1s)
 }
 
@@ -71,6 +73,17 @@ test "an export shows the ledger at one moment, and doesn't hold up a spindle" {
 
     expect finish_download() == Download { file: before, is_whole: true }
     expect root.get(path).body.lines().size == 1 + curve_count + 3
+  })
+}
+
+test "four slow downloads don't hold up someone else's export" {
+  with_large_ledger((root, _) => {
+    quinn = hired(root, "quinn", "quality_engineer")
+    for n in 0..4 { begin_download("/results.csv", connection: "download {n}") }
+
+    asked = Clock.now()
+    expect quinn.get("/results.csv?filter=id%3D1").body.lines().size == 2
+    expect Clock.now() - asked < 1s
   })
 }
 
