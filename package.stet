@@ -10,3 +10,7 @@ limits src/main.stet
   only src/spindles may use api_keys_sql.device_key_rights
   only src/people may use members.allowed_by_app
   nobody may use db.unchecked
+
+  // A long read keeps its connection, so the file that writes to a client can't begin one.
+  only src/matches may use db.each_batch, db.long_snapshot, db_query.Query.each_record_batch
+  only src/evidence may use http.BodyWriter.add

@@ -32,8 +32,8 @@ fn with_large_ledger(scene: fn(TestClient, TestClient)) {
 }
 
 // Asks for an export and reads none of it, so the server sends its first rows and then has to wait.
-fn begin_download(path: Str, connection: Str = "download") {
-  token = log_in("root", "root's password").text_at("token")
+fn begin_download(path: Str, connection: Str = "download", by: Str = "root") {
+  token = log_in(by, "{by}'s password").text_at("token")
   headers = "host: 127.0.0.1\r\nauthorization: Bearer {token}\r\nconnection: close\r\n"
   expect write_bytes(connection, "GET {path} HTTP/1.1\r\n{headers}\r\n", 0s).body == ""
   wait(1s)
@@ -42,8 +42,8 @@ fn begin_download(path: Str, connection: Str = "download") {
 // `is_whole` is false if the last chunk never came, which is how a client knows that it broke off.
 data Download { file: Text, is_whole: Bool }
 
-fn finish_download() -> Download {
-  response = write_bytes_until("download", "", 1m, _ => false).body
+fn finish_download(connection: Str = "download") -> Download {
+  response = write_bytes_until(connection, "", 1m, _ => false).body
   expect response.starts_with("HTTP/1.1 200 ")
 
   var file = "", rest = response.cut_text("\r\n\r\n").1 else ""
@@ -84,6 +84,31 @@ test "four slow downloads don't hold up someone else's export" {
     asked = Clock.now()
     expect quinn.get("/results.csv?filter=id%3D1").body.lines().size == 2
     expect Clock.now() - asked < 1s
+  })
+}
+
+test "downloads that wait for their clients hold up nobody else, and all end whole" {
+  set_time_limit(5m)
+  path = "{either_export()}?sort={each("tightened_at", "-id")}"
+  with_large_ledger((root, s1) => {
+    whole = Download { file: root.get(path).body, is_whole: true }
+
+    // That's more downloads than the server has connections.
+    var waiting = List<Text>()
+    for name in ["ann", "bob", "cy", "di", "ed", "flo"] {
+      _ = hired(root, name, "quality_engineer")
+      for n in 0..3 {
+        begin_download(path, connection: "{name} {n}", by: name)
+        waiting.push("{name} {n}")
+      }
+    }
+
+    asked = Clock.now()
+    expect root.get(path).body == whole.file and root.get("/results").status() == 200
+    expect s1.post("/spindles/s1/curves", curve(at("08:00"))).status() == 201
+    expect Clock.now() - asked < 1s
+
+    for connection in waiting { expect finish_download(connection) == whole }
   })
 }
 
