@@ -51,6 +51,8 @@
   already, the later pages don't have it.
 - An export shows the ledger at one moment, without the samples. It puts a ' before a name that a
   spreadsheet would read as a number, such as 007.
+- A person can download four exports at once from each copy of the server. A fifth waits up to 20 s
+  for one to end, and then gets 429. An export of more than about 130 million results gets 507.
 - A spindle can have several keys at once. Each works until it's revoked, even if the admin who made
   it has left.
 - An admin sets a person's first password, so that person should change it. There's no reset: if

@@ -113,7 +113,7 @@ below.
   filters and sorts are compared with a plain reading, page by page and as CSV.
 - A search with a parameter that it wouldn't read is refused.
 - An export shows the ledger at one moment. If it breaks off, the response is left incomplete, so a
-  client has to heed that error.
+  client has to heed that error. A slow download holds up nobody else.
 - Nobody can tell what searches someone else has saved. Passwords, tokens and keys aren't logged or
   sent to the database.
 - Two real copies, with spindles and a publisher racing, agree with a plain reading of the spec.

@@ -1,10 +1,9 @@
 // Turns the filter and the sort order that an engineer writes into a query on the ledger.
 import error
 import filters { Filter }
-import sql
 import server/db_query { column }
 import ./access { Engineer }
-import ./evidence { Evidence }
+import ./evidence
 import ./judging { Verdict }
 
 pub fn parse_filter(text: Str) -> Filter {
@@ -41,15 +40,8 @@ pub fn query(engineer: Engineer, filter: Filter, sort: Str) -> db_query.Query {
 fn describe_curves(engineer: Engineer) -> db_query.Table {
   from constants
 
-  rows: sql.Rows<Evidence> = """
-    select c.id, c.spindle, c.joint, c.tightened_at, c.received_at, c.final_torque, c.final_angle,
-      c.verdict, c.version, v.min_torque, v.max_torque, v.min_angle, v.max_angle
-    from {access.curves(engineer)} c
-    left join {access.versions()} v on v.joint = c.joint and v.number = c.version
-    """
-
   db_query.table(
-    rows,
+    evidence.rows(engineer),
     fields: [
       column("id", :int),
       column("spindle", :text),

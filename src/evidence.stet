@@ -1,16 +1,24 @@
 // Results as CSV, each beside the limits that it was judged by.
 import csv
+import error
 import sql { Row }
 import time
 import server/db
 import server/db_query
 import server/http
 import server/sheets
+import server/slots
+import ./access { Engineer }
 import ./curves { Entry }
 import ./judging { Angle, Torque, Version }
+import ./matches
 
-// If the server is overloaded, exports give way to the spindles.
-pub const route_options = http.Options { priority: :low }
+// If the server is overloaded, exports give way to the spindles. Each keeps 8 bytes for a match,
+// so this much memory is enough for 100 million.
+pub const route_options = http.Options { priority: :low, memory: 1 << 30 }
+
+// Bounds the memory that one person's slow downloads can hold.
+const max_downloads_each = 4
 
 // The limits are none if the curve is unjudged.
 pub data Evidence {
@@ -22,6 +30,26 @@ pub data Evidence {
 }
 
 pub Evidence is Row
+
+pub fn rows(engineer: Engineer) -> sql.Rows<Evidence> {
+  """
+    select c.id, c.spindle, c.joint, c.tightened_at, c.received_at, c.final_torque, c.final_angle,
+      c.verdict, c.version, v.min_torque, v.max_torque, v.min_angle, v.max_angle
+    from {access.curves(engineer)} c
+    left join {access.versions()} v on v.joint = c.joint and v.number = c.version
+    """
+}
+
+// Returns the results that have these ids, in the same order.
+fn with_ids(engineer: Engineer, ids: [Int]) -> List<Evidence> {
+  found = db.all<Evidence>("""
+    select e.* from unnest({ids}::bigint[]) with ordinality wanted (id, place)
+    join {rows(engineer)} e on e.id = wanted.id
+    order by wanted.place
+    """)
+  if found.size != ids.size { panic("a curve is never deleted") }
+  found
+}
 
 const header: List<Text> = [
   "id", "spindle", "joint", "tightened_at", "received_at", "final_torque", "final_angle",
@@ -64,28 +92,32 @@ fn rejudged_cells(entry: Entry, version: Version) -> List<Text> {
   ]
 }
 
-// Sends every row of `query`, from one snapshot. The file is written as it's read, so it can be of
-// any size. If that fails partway, the response breaks off, and so can't pass for a whole one.
+// Sends every row of `query`, as the ledger was at one moment. Results never change, so it's enough
+// to find their ids at that moment, and no connection is held while a slow client reads. If this
+// fails partway, the response breaks off, and so can't pass for a whole one.
 pub fn send(
+  engineer: Engineer,
   edit out: http.Stream,
   file_name: Str,
   query: db_query.Query,
   rejudged_by: Version? = none,
 ) {
-  rows = query.select<Evidence>()
-  out.send_with(http.bytes(200, sheets.content_type, []).as_attachment(file_name), to => {
-    var sheet = csv.Writer.for_people(',', [:general, :words, :words])
-    sheet.write_row(if rejudged_by is none { header } else { header + rejudged_header })
-    to.add(sheet.take_text())  // Every cell is ASCII, so Excel needs no byte-order mark.
+  slots.run_when_free("downloads of {engineer.id}", () => max_downloads_each, 20s, () => {
+    batches = matches.ids(query)
+    out.send_with(http.bytes(200, sheets.content_type, []).as_attachment(file_name), to => {
+      var sheet = csv.Writer.for_people(',', [:general, :words, :words])
+      sheet.write_row(if rejudged_by is none { header } else { header + rejudged_header })
+      to.add(sheet.take_text())  // Every cell is ASCII, so Excel needs no byte-order mark.
 
-    db.each_batch(rows, batch => {
-      for row in batch {
-        var cells = row.cells()
-        if rejudged_by is some(version) { cells += rejudged_cells(row.entry, version) }
-        sheet.write_row(cells)
+      for ids in batches {
+        for row in with_ids(engineer, ids) {
+          var cells = row.cells()
+          if rejudged_by is some(version) { cells += rejudged_cells(row.entry, version) }
+          sheet.write_row(cells)
+        }
+
+        to.add(sheet.take_text())
       }
-
-      to.add(sheet.take_text())
     })
-  })
+  }) else fail error.new(429, "wait for one of your downloads to end", code: "too_many_downloads")
 }

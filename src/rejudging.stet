@@ -64,7 +64,7 @@ fn export_rejudged(
 ) {
   version = find_version(joint, number)
   query = search.query(engineer, request, ["rejudged"], scope(joint, version, only))
-  evidence.send(edit out, "{joint}-rejudged-by-{number}.csv", query, rejudged_by: version)
+  evidence.send(engineer, edit out, "{joint}-rejudged-by-{number}.csv", query, rejudged_by: version)
 }
 
 fn find_version(joint: Name, number: Int) -> Version {

@@ -70,5 +70,5 @@ fn list_results(
 }
 
 fn export_results(engineer: Engineer, edit out: http.Stream, request: Request, search: Search) {
-  evidence.send(edit out, "results.csv", search.query(engineer, request, also_reads: []))
+  evidence.send(engineer, edit out, "results.csv", search.query(engineer, request, also_reads: []))
 }

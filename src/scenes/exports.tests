@@ -1,5 +1,6 @@
 // Exports that are too large to be sent at once, and names that a spreadsheet would misread.
 import keys { FakeKeys }
+import tasks
 import server/scenarios {
   TestClient, kill, send_sigterm, set_peer, wait, write_bytes, write_bytes_until,
 }
@@ -109,6 +110,23 @@ test "downloads that wait for their clients hold up nobody else, and all end who
     expect Clock.now() - asked < 1s
 
     for connection in waiting { expect finish_download(connection) == whole }
+  })
+}
+
+test "a person's fifth download waits for one of their four to end, or is refused" {
+  with_large_ledger((root, _) => {
+    for n in 0..4 { begin_download("/results.csv", connection: "download {n}") }
+    expect root.get("/results.csv").text_at("code") == "too_many_downloads"
+
+    (fifth, first) = tasks.all(
+      () => root.get("/results.csv"),
+      () => {
+        wait(5s)
+        finish_download("download 0")
+      },
+    )
+
+    expect first == Download { file: fifth.body, is_whole: true }
   })
 }
 
