@@ -14,3 +14,6 @@ limits src/main.stet
   // A long read keeps its connection, so the file that writes to a client can't begin one.
   only src/matches may use db.each_batch, db.long_snapshot, db_query.Query.each_record_batch
   only src/evidence may use http.BodyWriter.add
+
+  // A search can be slow, so one file runs them all, and limits how many run at once.
+  only src/matches may use server/db_query except db_query.build, db_query.table, db_query.column

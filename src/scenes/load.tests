@@ -3,20 +3,24 @@ import keys { FakeKeys }
 import sql
 import tasks
 import server/db
-import server/scenarios { TestClient, wait }
+import server/scenarios { Reply, TestClient, wait }
 import server/test_db
-import ./steps { at, curve, is_accepted, new_spindle, publish, signed_in, with_server }
+import ./steps {
+  at, curve, hired, is_accepted, new_spindle, register, signed_in, window, with_server,
+}
 
 with scenarios
 with Keys, KeyChecks = FakeKeys.with_keys([("DATABASE_URL", "".bytes)])
 
 // A statement takes none of a scene's time. So to stand for a search of a large ledger, the axle
-// has a curve that can't be read while `slow_down_axle` holds a lock.
+// has a curve that can't be read while `slow_down_axle` holds a lock. The database's rules
+// don't run on a table that has such a policy, so no version can be published afterward.
 fn with_ledger(scene: fn(TestClient, TestClient)) {
   with_server(() => {
     root = signed_in("root")
     s1 = new_spindle(root, "s1")
     expect s1.post("/spindles/s1/curves", curve(at("08:00"), joint: "axle")).status() == 201
+    expect root.post("/joints/axle/versions", window(40)).status() == 201
     expect is_accepted("alter table curve enable row level security, force row level security")
     expect is_accepted("""
       create policy slow on curve
@@ -54,5 +58,69 @@ test "an engineer's sixteen slow searches don't hold up a spindle" {
     )
 
     expect searches.all(page => page.status() == 200)
+  })
+}
+
+const searching_routes: List<Text> = [
+  "/results",
+  "/results.csv",
+  "/joints/axle/versions/1/rejudged",
+  "/joints/axle/versions/1/rejudged.csv",
+]
+
+// Has each of `people` engineers send eight slow searches to each of `paths` at once, and returns
+// their replies. `other_work` runs meanwhile, and has to end within a second.
+fn beside_slow_searches(
+  root: TestClient,
+  people: Int,
+  paths: [Text],
+  other_work: concurrent fn(),
+) -> List<Reply> {
+  engineers = List.filled_by(people, n => hired(root, "quinn{n}", "quality_engineer"))
+  searches = engineers.flat_map(engineer => paths.map(path => (engineer, path)))
+
+  (_, replies, _) = tasks.all(
+    () => slow_down_axle(10s),
+    () => {
+      wait(1s)
+      tasks.map_index(searches.size * 8, i => searches[i / 8].0.get(searches[i / 8].1))
+    },
+    () => {
+      wait(2s)
+      began = Clock.now()
+      other_work()
+      expect Clock.now() - began < 1s
+    },
+  )
+
+  replies
+}
+
+fn has_the_axle(reply: Reply) -> Bool { reply.status() == 200 and reply.body.contains("s1") }
+
+test "whoever searches, and by whichever route, filing and other writes go on" {
+  set_time_limit(5m)
+  people = each(2, 9)
+  path = each(searching_routes)
+  with_ledger((root, s1) => {
+    replies = beside_slow_searches(root, people, [path], () => {
+      expect register(root, "s2").status() == 201
+      expect s1.post("/spindles/s1/curves", curve(at("08:00"))).status() == 201
+    })
+
+    expect replies.all(has_the_axle)
+  })
+}
+
+test "one engineer's slow searches don't hold up another's" {
+  set_time_limit(5m)
+  with_ledger((root, _) => {
+    replies = beside_slow_searches(root, people: 1, searching_routes, () => {
+      for path in ["/results", "/results.csv"] {
+        expect root.get("{path}?filter={`joint = "hub"`.percent_encode()}").status() == 200
+      }
+    })
+
+    expect replies.all(has_the_axle)
   })
 }
