@@ -51,8 +51,10 @@
   already, the later pages don't have it.
 - An export shows the ledger at one moment, without the samples. It puts a ' before a name that a
   spreadsheet would read as a number, such as 007.
-- A person can download four exports at once from each copy of the server. A fifth waits up to 20 s
-  for one to end, and then gets 429. An export of more than about 130 million results gets 507.
+- Each copy of the server runs eight searches at once, and two for one person. An export counts as
+  one until it has found its matches, and a person can download four at once. A request over a limit
+  waits up to 20 s for its turn, and then gets 429 if the limit is that person's, or else 503.
+- An export of more than 100 million results may get 507, before any row is sent.
 - A spindle can have several keys at once. Each works until it's revoked, even if the admin who made
   it has left.
 - An admin sets a person's first password, so that person should change it. There's no reset: if

@@ -14,6 +14,7 @@ creates its own tables. Any number of copies can share one database.
 | `ADMIN_NAME`, `ADMIN_PASSWORD` | The first admin. Start it with a new name to add another |
 | `HOST`, `PORT` | Where it listens, which is 127.0.0.1:8080 by default |
 | `HOSTS` | The names that it answers to, once it's deployed |
+| `SQL_POOL` | Its connections to the database, 16 by default. Searches can take 8, so don't lower it |
 
 With the server running, and the admin's two settings in your shell:
 
@@ -113,7 +114,8 @@ below.
   filters and sorts are compared with a plain reading, page by page and as CSV.
 - A search with a parameter that it wouldn't read is refused.
 - An export shows the ledger at one moment. If it breaks off, the response is left incomplete, so a
-  client has to heed that error. A slow download holds up nobody else.
+  client has to heed that error.
+- Slow searches don't hold up a spindle, and a slow download holds up nobody else.
 - Nobody can tell what searches someone else has saved. Passwords, tokens and keys aren't logged or
   sent to the database.
 - Two real copies, with spindles and a publisher racing, agree with a plain reading of the spec.

@@ -103,7 +103,7 @@ pub fn send(
   rejudged_by: Version? = none,
 ) {
   slots.run_when_free("downloads of {engineer.id}", () => max_downloads_each, 20s, () => {
-    batches = matches.ids(query)
+    batches = matches.ids(engineer, query)
     out.send_with(http.bytes(200, sheets.content_type, []).as_attachment(file_name), to => {
       var sheet = csv.Writer.for_people(',', [:general, :words, :words])
       sheet.write_row(if rejudged_by is none { header } else { header + rejudged_header })

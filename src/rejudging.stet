@@ -15,6 +15,7 @@ import ./access { Engineer }
 import ./curves { Entry }
 import ./evidence
 import ./judging { Judgement, Limits, Version }
+import ./matches
 import ./names { Name }
 import ./results { Search }
 
@@ -45,7 +46,7 @@ fn list_rejudged(
   version = find_version(joint, number)
   wanted = scope(joint, version, only)
   query = search.query(engineer, request, ["rejudged", "after", "limit"], wanted)
-  page = query.page<Entry>(paging.page())
+  page = matches.page(engineer, query, paging.page())
   items = page.items.map(entry => {
     Rejudged { entry: format.Flat(entry), rejudged: version.judge(entry.final()) }
   })

@@ -11,6 +11,7 @@ import ./access { Engineer }
 import ./criteria
 import ./curves { Entry }
 import ./evidence
+import ./matches
 import ./names { Name }
 import ./searches
 
@@ -66,7 +67,8 @@ fn list_results(
   search: Search,
   paging: owned.Wanted<1_000>,
 ) -> Page<Entry> {
-  search.query(engineer, request, also_reads: ["after", "limit"]).page<Entry>(paging.page())
+  query = search.query(engineer, request, also_reads: ["after", "limit"])
+  matches.page(engineer, query, paging.page())
 }
 
 fn export_results(engineer: Engineer, edit out: http.Stream, request: Request, search: Search) {

@@ -124,3 +124,21 @@ test "one engineer's slow searches don't hold up another's" {
     expect replies.all(has_the_axle)
   })
 }
+
+test "a search that gets no turn in twenty seconds is refused, and isn't taken for an empty one" {
+  // Each has one search too many, for one person or for the server.
+  (people, count, refusal) = each((1, 3, 429), (5, 9, 503))
+  with_ledger((root, _) => {
+    engineers = List.filled_by(people, n => hired(root, "quinn{n}", "quality_engineer"))
+    (_, replies) = tasks.all(
+      () => slow_down_axle(25s),
+      () => {
+        wait(1s)
+        tasks.map_index(count, i => engineers[i % people].get("/results"))
+      },
+    )
+
+    expect replies.filter(reply => not has_the_axle(reply)).map(reply => reply.status())
+      == [refusal]
+  })
+}
