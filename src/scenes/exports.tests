@@ -173,3 +173,15 @@ test "an export puts a ' before a name that would be read as a number" {
     expect names == ["'007 '007", "'1e5 '1e5", "'1.50 '1.50", "7 7", "SP-007 SP-007"]
   })
 }
+
+test "an export has the time that's on file, even from a clock that was reset to the year 0" {
+  with_server(() => {
+    root = signed_in("root")
+    filed = new_spindle(root, "s1").post("/spindles/s1/curves", curve("0000-01-01T00:00:00+01:00"))
+    expect filed.text_at("tightened_at") == "-000001-12-31T23:00:00.000Z"
+
+    // Its minus sign could begin a formula, so it gets a '.
+    cells = root.get("/results.csv").body.lines()[1].replace(`"`, "").split(',').list()
+    expect cells[3] == "'{filed.text_at("tightened_at")}"
+  })
+}
