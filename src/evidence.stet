@@ -2,7 +2,6 @@
 import csv
 import error
 import sql { Row }
-import time
 import server/db
 import server/db_query
 import server/http
@@ -62,8 +61,8 @@ fn Evidence.cells(self) -> List<Text> {
     "{entry.id}",
     entry.spindle,
     entry.joint,
-    time.format(entry.tightened_at),
-    time.format(entry.received_at),
+    "{entry.tightened_at}",
+    "{entry.received_at}",
     entry.final_torque.text(),
     entry.final_angle.text(),
     entry.verdict.name,
