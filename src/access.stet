@@ -55,6 +55,10 @@ pub fn admit_spindle(edit tx: db.Tx, caller: http.SignedIn<Text>, named: Str) ->
 
   claim every api_keys_sql.lock_device(_, _) returned owner { succeeds == (owner == named) }
 
+  // Nobody is refused until the library has been asked about their key.
+  claim if fails { api_keys_sql.lock_device called }
+  claim before api_keys_sql.lock_device(_, asked) { identical(asked, caller) }
+
   name = api_keys_sql.lock_device(edit tx, caller)
   if name != named {
     fail error.forbidden("this key is another spindle's", code: "wrong_spindle")
