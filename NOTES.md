@@ -10,6 +10,16 @@
   effect after its joint's last filed curve, so a fast clock can hold it back by that long.
 - **What are a curve's final torque and angle?** We take its last sample, and not its peak. So a
   spindle has to end the curve at shut-off, before the torque falls away.
+- **Should one over-precise sample cost a whole curve?** It gets 400 today, even if that sample isn't
+  the last. So a spindle that sends floats such as 44.10000000000001 files nothing. We could round
+  the earlier samples, but the curve on file would then differ from the one that was sent.
+- **Should a version that hasn't taken effect be withdrawable?** It isn't. One that's dated 2028 in
+  place of 2027 takes over in 2028, from whatever is in force then, unless it's corrected first.
+- **Should a key end when the admin who made it leaves?** It doesn't, so that the line keeps running.
+  But that admin saw the key, and can file curves as the spindle until someone revokes it.
+- **Is an export for spreadsheets or for programs?** A name such as MAR12 or SEP-1 is written as it
+  is, and a spreadsheet may turn it into a date. A ' before each name that has a digit would stop
+  that, but a program would then have to remove it.
 
 ## Rules that must always hold
 1. A curve is OK exactly when its final torque and its final angle are both within the limits,
@@ -40,7 +50,7 @@
 - Any of a joint's versions can re-judge any of its curves, including unjudged ones. The report is
   worked out on request, and isn't stored.
 - Results are in order of tightening unless a sort is given. A filter that tests for a verdict that
-  doesn't exist, by `=`, `!=` or `in`, gets 400.
+  doesn't exist, by `=`, `!=` or `in`, gets 400. By `contains` or `like`, it just finds nothing.
 - An unjudged curve's version and limits are null. It passes `version = null` and `version != 1`,
   but no `<` or `>`, and sorts as the largest. Results that tie are in an order that doesn't change.
 - A search or an export gets 400 if it has a body, a parameter that its route doesn't read, or an
@@ -48,7 +58,10 @@
   every result.
 - With both `saved` and `filter`, a result has to match both. `sort` replaces the saved one's.
 - Each page is read when it's asked for. So if a late curve belongs on a page that has been read
-  already, the later pages don't have it.
+  already, the later pages don't have it. Send the same search with each `after`, since one from
+  another search isn't always refused.
+- Only searches and exports refuse a parameter that they don't read. So a version whose
+  `effective_at` is in the URL, and not in the body, takes effect at once.
 - An export shows the ledger at one moment, without the samples. It puts a ' before a name that a
   spreadsheet would read as a number, such as 007.
 - Each copy of the server runs eight searches at once, and two for one person. An export counts as

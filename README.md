@@ -81,7 +81,8 @@ that as `after`. `limit` makes a page smaller. A CSV file has every match.
   in holds a new version back by at most that, and a microsecond.
 - A new version's start is accepted exactly when it isn't in the past and is after the joint's last
   filed curve. With no time asked for, it gets the earliest such start. Publishing it changes the
-  judgement of no bolt that's already tightened or on file.
+  judgement of no bolt that's already tightened or on file. The time of a tightening is always the
+  one that its spindle reports, so a wrong clock can get a curve the wrong version.
 - A caller is admitted as a spindle exactly when the library says that their key is that spindle's.
 - The filter for `rejudged=ok` or `failed` picks exactly the joint's curves to which that version
   gives that verdict. This assumes that the library compares decimals exactly, which is tested.
@@ -101,7 +102,8 @@ a version's number, or turning a filter into SQL. Nor do they cover reading a re
 reply, including the new verdict that a re-judging shows. Those are tested, and partly checked as
 below.
 
-**Checked by the database on every write,** even another program's:
+**Checked by the database on every write,** even another program's, unless the tables' owner turns
+the checks off:
 - No curve or version is changed or deleted.
 - A curve's final values are its last sample's, its version is the one in force, and its verdict
   follows that version's limits.
@@ -121,5 +123,6 @@ below.
 - Two real copies, with spindles and a publisher racing, agree with a plain reading of the spec.
 
 Measured by hand on four cores, with a million curves on file: a page of results by joint, spindle,
-verdict or time took about 20 ms, and exporting them all took 7 s, with the server under 40 MB. Forty
-spindles filed 600 curves a second, of 450 samples each, or 200 a second on a single joint.
+verdict or time took about 20 ms, and exporting them all took 6 s, or 14 s in order of torque, with
+the server under 40 MB. Forty spindles filed 600 curves a second, of 450 samples each, or 200 a second
+on a single joint.
