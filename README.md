@@ -124,5 +124,5 @@ the checks off:
 
 Measured by hand on four cores, with a million curves on file: a page of results by joint, spindle,
 verdict or time took about 20 ms, and exporting them all took 6 s, or 14 s in order of torque, with
-the server under 40 MB. Forty spindles filed 600 curves a second, of 450 samples each, or 200 a second
-on a single joint.
+the server under 40 MB. Forty spindles filed 600 curves a second, of 450 samples each, or 200 a
+second on a single joint.
