@@ -1,25 +1,9 @@
 # Notes
 
 ## Open questions
-- **May a version take effect in the past?** We say no. The spec wants a verdict that doesn't
-  depend on when its curve arrives, and that never changes. A backdated version would break one or
-  the other, since of two bolts tightened together, the one reported late would get the new limits.
-  To see past curves under new limits, re-judge them.
-- **What if a spindle's clock is fast?** We file a curve that's dated up to five minutes ahead, and
-  refuse a later one, since the window for that moment isn't settled yet. A new version has to take
-  effect after its joint's last filed curve, so a fast clock can hold it back by that long.
-- **What are a curve's final torque and angle?** We take its last sample, and not its peak. So a
-  spindle has to end the curve at shut-off, before the torque falls away.
 - **Should one over-precise sample cost a whole curve?** It gets 400 today, even if that sample isn't
   the last. So a spindle that sends floats such as 44.10000000000001 files nothing. We could round
   the earlier samples, but the curve on file would then differ from the one that was sent.
-- **Should a version that hasn't taken effect be withdrawable?** It isn't. One that's dated 2028 in
-  place of 2027 takes over in 2028, from whatever is in force then, unless it's corrected first.
-- **Should a key end when the admin who made it leaves?** It doesn't, so that the line keeps running.
-  But that admin saw the key, and can file curves as the spindle until someone revokes it.
-- **Is an export for spreadsheets or for programs?** A name such as MAR12 or SEP-1 is written as it
-  is, and a spreadsheet may turn it into a date. A ' before each name that has a digit would stop
-  that, but a program would then have to remove it.
 
 ## Rules that must always hold
 1. A curve is OK exactly when its final torque and its final angle are both within the limits,
@@ -30,12 +14,18 @@
 4. A spindle's key files curves for that spindle, and does nothing else.
 5. A curve that was acknowledged is never lost, and one that's sent twice is filed once.
 6. A search or an export has every result that matches, and no others.
+7. No version is backdated: it takes effect no earlier than it's published, and after its joint's
+   last filed curve. To see past curves under new limits, re-judge them.
 
 ## Other rules
 - Torques and angles have at most three decimal places, and may be negative. A finer one gets 400
   and isn't rounded, since rounding could change a verdict. Times need an offset, and are kept to
   the microsecond.
 - A curve's body may be up to 2 MB, and needs at least one sample.
+- A curve's final torque and angle are its last sample's, and not its peak. So a spindle has to end
+  the curve at shut-off, before the torque falls away.
+- A spindle's clock may be five minutes fast, and a curve that's dated later than that gets 422. So
+  a fast clock can hold a new version back by that long.
 - A curve is a repeat if its spindle, joint, time and samples all match one on file. If anything
   differs, both are kept.
 - A joint needs no setting up. A curve for one with no window, as after a typing mistake, is filed
@@ -63,7 +53,8 @@
 - Only searches and exports refuse a parameter that they don't read. So a version whose
   `effective_at` is in the URL, and not in the body, takes effect at once.
 - An export shows the ledger at one moment, without the samples. It puts a ' before a name that a
-  spreadsheet would read as a number, such as 007.
+  spreadsheet would read as a number, such as 007. It writes a name such as SEP-1 as it is, though a
+  spreadsheet may turn that into a date.
 - Each copy of the server runs eight searches at once, and two for one person. An export counts as
   one until it has found its matches, and a person can download four at once. A request over a limit
   waits up to 20 s for its turn, and then gets 429 if the limit is that person's, or else 503.

@@ -161,7 +161,7 @@ test "an export that the server gives up on ends with a broken connection" {
 test "an export puts a ' before a name that would be read as a number" {
   with_server(() => {
     root = signed_in("root")
-    for name in ["007", "1e5", "1.50", "7", "SP-007"] {
+    for name in ["007", "1e5", "1.50", "7", "SP-007", "SEP-1"] {
       filed =
         new_spindle(root, name).post("/spindles/{name}/curves", curve(at("08:00"), joint: name))
       expect filed.text_at("spindle") == name and filed.text_at("joint") == name
@@ -170,7 +170,7 @@ test "an export puts a ' before a name that would be read as a number" {
     names = root.get("/results.csv?sort=id").body
       .lines()[1..]
       .map(line => { line.replace(`"`, "").split(',').list()[1..3].join(" ") })
-    expect names == ["'007 '007", "'1e5 '1e5", "'1.50 '1.50", "7 7", "SP-007 SP-007"]
+    expect names == ["'007 '007", "'1e5 '1e5", "'1.50 '1.50", "7 7", "SP-007 SP-007", "SEP-1 SEP-1"]
   })
 }
 
