@@ -73,11 +73,19 @@ pub fn new_spindle(root: TestClient, name: Str) -> TestClient {
   with_key(name, add_key(root, name))
 }
 
+// Each sample is a torque and an angle, as they're written in JSON.
+pub fn curve_of(tightened_at: Str, samples: [(Str, Str)], joint: Str = "hub") -> Text {
+  items = samples.map(((torque, angle)) => `{"torque":` + torque + `,"angle":` + angle + "}")
+  json.object()
+    .put("joint", joint)
+    .put("tightened_at", tightened_at)
+    .raw_list("samples", items)
+    .finish()
+}
+
 // A curve that peaks at 60 Nm, and ends at `torque` and `angle`.
 pub fn curve(tightened_at: Str, torque: Str = "45", joint: Str = "hub", angle: Str = "90") -> Text {
-  last = `{"torque":` + torque + `,"angle":` + angle + "}"
-  samples = `[{"torque":0,"angle":0},{"torque":60,"angle":70},` + last + "]"
-  `{"joint":"` + joint + `","tightened_at":"` + tightened_at + `","samples":` + samples + "}"
+  curve_of(tightened_at, [("0", "0"), ("60", "70"), (torque, angle)], joint)
 }
 
 // Runs `scene` on a ledger whose hub has allowed 40 to 50 Nm since 10:00, and gives it the admin.
