@@ -1,5 +1,6 @@
 // Compares drawn searches of a drawn ledger with a plain reading of SPEC.md and README.md. The
 // model uses none of the server's code, nor the library's filters, so that they share no mistake.
+import big
 import json
 import keys { FakeKeys }
 import random { Rng }
@@ -12,8 +13,32 @@ with Keys, KeyChecks = FakeKeys.with_keys([("DATABASE_URL", "".bytes)])
 
 // ## The ledger
 
-type Reading = Decimal(3)
-data Range { low: Reading, high: Reading }
+// A count of the 40th decimal place.
+type Reading = big.Integer
+
+fn power_of_ten(exponent: Size) -> big.Integer { big.Integer.from_int(10).pow(exponent) }
+
+// In full, with three places, and more only where it needs them.
+fn written(reading: Reading) -> Text {
+  var digits = reading.abs().decimal().pad_start(41, '0')
+  digits.insert(digits.size - 40, ".")
+  for _ in 3..40 {
+    if digits.ends_with("0") { _ = digits.pop() }
+  }
+
+  if reading.negative { "-{digits}" } else { digits }
+}
+
+type Limit = Decimal(3)
+
+fn as_reading(limit: Limit) -> Reading { power_of_ten(37).mul_int(limit.units) }
+
+data Range { low: Limit, high: Limit }
+
+fn Range.has(self, reading: Reading) -> Bool {
+  reading.compare(as_reading(@low)) >= 0 and reading.compare(as_reading(@high)) <= 0
+}
+
 data Window { joint: Text, number: Int, start: Text, torque: Range, angle: Range }
 
 const wide = Range { low: 40, high: 50 }
@@ -38,8 +63,7 @@ const times: List<Text> = ["09:30", "10:00", "10:30", "11:00", "11:30"]
 fn moment(time_of_day: Str) -> Moment { time.parse(at(time_of_day)) else panic("it's a time") }
 
 fn Window.verdict(self, torque: Reading, angle: Reading) -> Text {
-  is_ok = @torque.low <= torque <= @torque.high and @angle.low <= angle <= @angle.high
-  if is_ok { "ok" } else { "failed" }
+  if @torque.has(torque) and @angle.has(angle) { "ok" } else { "failed" }
 }
 
 fn window_at(joint: Str, when: Moment) -> Window? {
@@ -54,7 +78,7 @@ fn Cell.in_csv(self) -> Text {
   match self {
     :empty => ""
     :int(number) => "{number}"
-    :reading(reading) => reading.text()
+    :reading(reading) => written(reading)
     :time(when) => "{when}"
     :text(text) => text
   }
@@ -65,7 +89,8 @@ fn Cell.rank(self) -> (Bool, Int, Text) {
   match self {
     :empty => (true, 0, "")
     :int(number) => (false, number, "")
-    :reading(reading) => (false, reading.units, "")
+    // This gives every reading the same number of digits, and no sign.
+    :reading(reading) => (false, 0, reading.add(power_of_ten(50).mul_int(5)).decimal())
     :time(when) => (false, when.micros(), "")
     :text(text) => (false, 0, text)
   }
@@ -85,10 +110,10 @@ fn judged_cells(judge: Window?, torque: Reading, angle: Reading) -> List<Cell> {
   [
     :text(window.verdict(torque, angle)),
     :int(window.number),
-    :reading(window.torque.low),
-    :reading(window.torque.high),
-    :reading(window.angle.low),
-    :reading(window.angle.high),
+    :reading(as_reading(window.torque.low)),
+    :reading(as_reading(window.torque.high)),
+    :reading(as_reading(window.angle.low)),
+    :reading(as_reading(window.angle.high)),
   ]
 }
 
@@ -96,8 +121,11 @@ fn pick<T: Copy>(edit rng: Rng, choices: [T]) -> T {
   rng.choice(choices) else panic("there's a choice")
 }
 
+// On a limit, or one away from it in the third place, the last or any between.
 fn near(edit rng: Rng, range: Range) -> Reading {
-  Reading.units(pick(edit rng, [range.low, range.high]).units + pick(edit rng, [-1, 0, 0, 1]))
+  places: [Int; 3] = [3, 40, rng.between(4, 39)]
+  gap = power_of_ten(40 - pick(edit rng, places)).mul_int(pick(edit rng, [-1, 0, 0, 1]))
+  as_reading(pick(edit rng, [range.low, range.high])).add(gap)
 }
 
 fn fill_ledger(edit rng: Rng, root: TestClient) -> List<Bolt> {
@@ -122,7 +150,7 @@ fn fill_ledger(edit rng: Rng, root: TestClient) -> List<Bolt> {
     aim = judge else pick(edit rng, windows)
     (torque, angle) = (near(edit rng, aim.torque), near(edit rng, aim.angle))
 
-    body = curve("{when}", torque.text(), joint, angle.text())
+    body = curve("{when}", written(torque), joint, written(angle))
     reply = clients[who].post("/spindles/{spindles[who]}/curves", body)
     id = reply.int_at("id")
     if bolts.any(bolt => bolt.id == id) { continue }

@@ -1,5 +1,6 @@
 // Readings with more than three decimal places, as a controller's floating-point numbers have.
 import keys { FakeKeys }
+import random { Rng }
 import server/scenarios { Reply, TestClient, wait }
 import ./steps {
   at, curve, curve_count, curve_of, ids_in, is_accepted, new_spindle, publish, signed_in, window,
@@ -120,5 +121,96 @@ test "a reading may have 40 places, and a limit three" {
     expect s1.post(path, curve_of(at("08:00"), [("1e-40", "0"), ("45", "90")])).status() == 201
     expect s1.post(path, curve_of(at("08:01"), [("1e-41", "0"), ("45", "90")])).status() == 400
     expect root.post("/joints/hub/versions", window(40).replace("40", "40.0001")).status() == 400
+  })
+}
+
+// ## Drawn readings
+
+// A number as its digits, so that these tests do no arithmetic on it. `whole` has no leading zero
+// unless it's 0, and `fraction` has no trailing zero.
+data Number { sign: Text, whole: Text, fraction: Text }
+
+// Runs of 0 and 9 are where a carry or a dropped zero would show.
+fn draw_digits(edit rng: Rng, count: Int) -> Text {
+  usual = rng.choice(["0", "9", ""]) else panic("there's a choice")
+  List
+    .filled_by(count, _ => {
+      if usual == "" or rng.chance(0.1) { "{rng.below(10)}" } else { "{usual}" }
+    })
+    .join("")
+}
+
+fn draw_number(edit rng: Rng, places: Int) -> Number {
+  size = rng.below(15)
+  whole = if rng.chance(0.3) { "0" } else { "{rng.between(1, 9)}{draw_digits(edit rng, size)}" }
+  fraction = if places == 0 { "" } else { "{draw_digits(edit rng, places - 1)}{rng.between(1, 9)}" }
+  Number { sign: if rng.chance(0.3) { "-" } else { "" }, whole, fraction }
+}
+
+fn Number.shown(self) -> Text {
+  if @whole == "0" and @fraction == "" { return "0.000" }
+  "{@sign}{@whole}.{@fraction.pad_end(3, '0')}"
+}
+
+// One of the ways to write it in JSON: plainly, with spare zeros, or with its point moved.
+fn Number.spelled(self, edit rng: Rng) -> Text {
+  zeros = "0".repeat(rng.between(1, 50))
+  digits = "{@whole}{@fraction}"
+  match rng.below(4) {
+    0 => @shown()
+    1 => "{@sign}{@whole}.{@fraction}{zeros}"
+    2 => "{@sign}0.{zeros}{digits}E+{zeros.size + @whole.size}"
+    else => {
+      significant = digits[digits.skip(0, "0")..].pad_start(1, '0')
+      "{@sign}{significant}e-{@fraction.size}"
+    }
+  }
+}
+
+// The numbers are each sample's torque and angle in turn.
+fn send(edit rng: Rng, spindle: TestClient, numbers: [Number]) -> Reply {
+  texts = numbers.map(number => number.spelled(edit rng))
+  samples = List.filled_by(texts.size / 2, i => (texts[2 * i][..], texts[2 * i + 1][..]))
+  spindle.post(path, curve_of(at("08:00"), samples))
+}
+
+test "any readings of up to 40 places are kept as they were sent, and filed once" (seed: Int) {
+  set_time_limit(5m)
+  with_server(() => {
+    var rng = random.new(seed)
+    root = signed_in("root")
+    s1 = new_spindle(root, "s1")
+
+    for most_places in [3, 4, 17, 40, 40, 40] {
+      var numbers = List.filled_by(20, _ => {
+        places = rng.between(0, most_places)
+        draw_number(edit rng, places)
+      })
+
+      filed = send(edit rng, s1, numbers)
+      expect filed.status() == 201
+
+      shown = root.get("/curves/{filed.int_at("id")}")
+      for i, number in numbers {
+        name = if i % 2 == 0 { "torque" } else { "angle" }
+        expect shown.json_at("samples.{i / 2}.{name}") == number.shown()
+        if i >= numbers.size - 2 { expect filed.json_at("final_{name}") == number.shown() }
+      }
+
+      again = send(edit rng, s1, numbers)
+      expect again.status() == 200 and again.body == filed.body
+
+      // A change to any one reading's last place makes another curve, and one more place is
+      // refused.
+      changed = rng.below(numbers.size)
+      fraction = numbers[changed].fraction.pad_end(40, '0')
+      last = if fraction.ends_with("1") { "2" } else { "1" }
+      numbers[changed].fraction = "{fraction[..39]}{last}"
+      expect send(edit rng, s1, numbers).status() == 201
+      numbers[changed].fraction += "1"
+      expect send(edit rng, s1, numbers).status() == 400
+    }
+
+    expect curve_count() == 12
   })
 }
