@@ -1,9 +1,7 @@
 # Notes
 
 ## Open questions
-- **Should one over-precise sample cost a whole curve?** It gets 400 today, even if that sample isn't
-  the last. So a spindle that sends floats such as 44.10000000000001 files nothing. We could round
-  the earlier samples, but the curve on file would then differ from the one that was sent.
+There are none.
 
 ## Rules that must always hold
 1. A curve is OK exactly when its final torque and its final angle are both within the limits,
@@ -12,22 +10,26 @@
    arrives. If there was none, it's unjudged, and never OK or failed.
 3. A stored verdict never changes, whatever is published or re-judged later.
 4. A spindle's key files curves for that spindle, and does nothing else.
-5. A curve that was acknowledged is never lost, and one that's sent twice is filed once.
+5. A curve that was acknowledged is never lost, and one that's sent twice is filed once, even if an
+   earlier release filed it.
 6. A search or an export has every result that matches, and no others.
 7. No version is backdated: it takes effect no earlier than it's published, and after its joint's
    last filed curve. To see past curves under new limits, re-judge them.
+8. A curve on file is the curve that was sent, to the last digit. Nothing rounds a reading, whether
+   it's kept, judged, re-judged, filtered, sorted or shown.
 
 ## Other rules
-- Torques and angles have at most three decimal places, and may be negative. A finer one gets 400
-  and isn't rounded, since rounding could change a verdict. Times need an offset, and are kept to
-  the microsecond.
+- A reading's places are counted with the number written out in full, without its trailing zeros.
+  One reading of more than 40 places gets its curve 400, and so does a limit of more than three its
+  version. Both may be in quotes, and run from -9223372036854775.808 to 9223372036854775.807.
+- Times need an offset, and are kept to the microsecond.
 - A curve's body may be up to 2 MB, and needs at least one sample.
 - A curve's final torque and angle are its last sample's, and not its peak. So a spindle has to end
   the curve at shut-off, before the torque falls away.
 - A spindle's clock may be five minutes fast, and a curve that's dated later than that gets 422. So
   a fast clock can hold a new version back by that long.
-- A curve is a repeat if its spindle, joint, time and samples all match one on file. If anything
-  differs, both are kept.
+- A curve is a repeat if its spindle, joint, time and samples all match one on file. Samples match
+  if they're equal as numbers, however they're written. If anything differs, both are kept.
 - A joint needs no setting up. A curve for one with no window, as after a typing mistake, is filed
   as unjudged.
 - A name has 1 to 64 ASCII letters, digits, dots, dashes and underscores, and begins with a letter

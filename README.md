@@ -61,6 +61,14 @@ before it may. Bodies are JSON, and `?` marks a field that can be left out.
 | `POST /login`, `/logout`, `PUT /password` | Anyone with an account | Take `{name, password}`, nothing, and `{password, new_password}` |
 | `GET /healthz` | Anyone | Says whether it's ready |
 
+A sample's torque and angle may have up to 40 decimal places, written plainly or with an exponent,
+and a version's limits may have three. Replies and exports write a reading in full, with three
+places, and more only where it needs them. A spreadsheet keeps just 15 of those digits.
+
+**Nothing is rounded, so a floating-point reading can just miss a limit.** A controller that holds
+45.1 in a 32-bit float sends 45.099998474121094, which is below a minimum of 45.1, and so is failed.
+Likewise, 50.0004 is above a maximum of 50.
+
 A search takes `filter`, `sort` (such as `-tightened_at,joint`) and `saved` (a saved search's name).
 Its fields are `id`, `spindle`, `joint`, `tightened_at`, `received_at`, `final_torque`,
 `final_angle`, `verdict` (`ok`, `failed` or `unjudged`), `version`, and that version's `min_torque`,
@@ -74,7 +82,7 @@ that as `after`. `limit` makes a page smaller. A CSV file has every match.
 ## What's proved, checked and tested
 **Proved,** for all inputs, of the functions that decide:
 - Under a version, a curve is OK exactly when its final torque and angle are within the limits,
-  limits included, and otherwise it's failed.
+  limits included, and otherwise it's failed. That's to the 40th decimal place.
 - Of a joint's versions, the one chosen is the latest to take effect at or before the tightening. A
   curve is unjudged exactly when there's none.
 - A curve is too far ahead exactly when it's dated more than five minutes from now. One that's let
@@ -85,7 +93,8 @@ that as `after`. `limit` makes a page smaller. A CSV file has every match.
   one that its spindle reports, so a wrong clock can get a curve the wrong version.
 - A caller is admitted as a spindle exactly when the library says that their key is that spindle's.
 - The filter for `rejudged=ok` or `failed` picks exactly the joint's curves to which that version
-  gives that verdict. This assumes that the library compares decimals exactly, which is tested.
+  gives that verdict. This assumes that the library compares a reading's text with a limit exactly,
+  which is tested.
 
 **Proved,** of the two routes that write to the ledger:
 - Filing hands its insert the curve as it was sent, the spindle that was admitted, the last sample,
@@ -110,7 +119,10 @@ the checks off:
 - No version takes effect before its `published_at`, or at or before a filed curve of its joint.
 
 **Only tested:**
-- An acknowledged curve is kept and filed once, despite crashes, lost replies and repeats.
+- An acknowledged curve is kept and filed once, despite crashes, lost replies and repeats. That
+  includes one from a release that kept only three places.
+- A reading is read, stored and shown to its last digit, however it's written. Drawn numbers of up
+  to 40 places are compared with what comes back.
 - Roles, sessions and keys. Nothing is filed with a key once its revoking has been answered.
 - Searches, saved searches, exports and re-judgings have every match and no others, in order. Drawn
   filters and sorts are compared with a plain reading, page by page and as CSV.

@@ -9,8 +9,9 @@ import server/http { Response, SignedIn }
 import server/row
 import server/verbs { Verbs }
 import ./access { Engineer }
-import ./judging { Angle, Judgement, Sample, Torque, Verdict, Version }
+import ./judging { Judgement, Sample, Verdict, Version }
 import ./names { Name }
+import ./readings { Reading }
 import ./timing
 
 pub fn add_routes(edit router: http.Router<Text>) {
@@ -31,8 +32,8 @@ pub data Entry {
   joint: Text,
   tightened_at: Moment,
   received_at: Moment,
-  final_torque: Torque,
-  final_angle: Angle,
+  final_torque: Reading,
+  final_angle: Reading,
   verdict: Verdict,
   version: Int?,
 }
@@ -117,7 +118,7 @@ fn save(
     values (
       {filer.name}, {new.joint}, {new.tightened_at}, {received_at},
       {torques}::numeric[], {angles}::numeric[], {digest},
-      {final.torque}, {final.angle}, {judgement.verdict}, {judgement.version})
+      {final.torque}::numeric, {final.angle}::numeric, {judgement.verdict}, {judgement.version})
     on conflict (spindle, tightened_at, joint, digest) do nothing
     returning {entry_columns}
     """)
@@ -133,14 +134,26 @@ fn save(
 fn digest_of(samples: [Sample]) -> List<u8> {
   var bytes = List<u8>()
   for sample in samples {
-    bytes.put_be64(u64.wrap(sample.torque.units))
-    bytes.put_be64(u64.wrap(sample.angle.units))
+    bytes.put_be64(u64.wrap(sample.torque.floor.units))
+    bytes.put_be64(u64.wrap(sample.angle.floor.units))
+  }
+
+  // A curve that needs only three places has no more than that, like those that are on file.
+  if samples.any(sample => sample.torque.rest > 0 or sample.angle.rest > 0) {
+    for sample in samples {
+      for rest in [sample.torque.rest, sample.angle.rest] {
+        bytes.put_be64(u64.wrap(rest >> 64))
+        bytes.put_be64(u64.wrap(rest))
+      }
+    }
+
+    bytes.push(0)  // An odd length keeps the rests from passing for more samples of such a curve.
   }
 
   copy sha256.sha256(bytes)[..]
 }
 
-data StoredCurve is Row { entry: Entry, torques: List<Torque>, angles: List<Angle> }
+data StoredCurve is Row { entry: Entry, torques: List<Reading>, angles: List<Reading> }
 data ShownCurve is Json { entry: format.Flat<Entry>, samples: List<Sample> }
 
 fn show_curve(engineer: Engineer, id: Int) -> ShownCurve {

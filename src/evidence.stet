@@ -9,8 +9,9 @@ import server/sheets
 import server/slots
 import ./access { Engineer }
 import ./curves { Entry }
-import ./judging { Angle, Torque, Version }
+import ./judging { Version }
 import ./matches
+import ./readings { Limit }
 
 // If the server is overloaded, exports give way to the spindles. Each keeps 8 bytes for a match,
 // so this much memory is enough for 100 million.
@@ -22,10 +23,10 @@ const max_downloads_each = 4
 // The limits are none if the curve is unjudged.
 pub data Evidence {
   entry: Entry,
-  min_torque: Torque?,
-  max_torque: Torque?,
-  min_angle: Angle?,
-  max_angle: Angle?,
+  min_torque: Limit?,
+  max_torque: Limit?,
+  min_angle: Limit?,
+  max_angle: Limit?,
 }
 
 pub Evidence is Row

@@ -3,16 +3,13 @@ must not panic
 
 import json { Json }
 import sql { Row }
-
-// Both are exact, so a reading that equals a limit is never pushed past it by rounding.
-pub type Torque = Decimal(3)  // newton metres
-pub type Angle = Decimal(3)   // degrees
+import ./readings { Limit, Reading, value_of }
 
 // One point of a curve.
-pub data Sample { torque: Torque, angle: Angle }
+pub data Sample { torque: Reading, angle: Reading }
 pub Sample is Json
 
-pub data Limits { min_torque: Torque, max_torque: Torque, min_angle: Angle, max_angle: Angle }
+pub data Limits { min_torque: Limit, max_torque: Limit, min_angle: Limit, max_angle: Limit }
 pub Limits is Json
 pub Limits is Row
 
@@ -30,8 +27,8 @@ pub data Judgement { verdict: Verdict, version: Int? }
 pub Judgement is Json
 
 spec fn is_within(final: Sample, limits: Limits) -> Bool {
-  limits.min_torque <= final.torque <= limits.max_torque
-    and limits.min_angle <= final.angle <= limits.max_angle
+  value_of(limits.min_torque) <= final.torque.value() <= value_of(limits.max_torque)
+    and value_of(limits.min_angle) <= final.angle.value() <= value_of(limits.max_angle)
 }
 
 // Whether `version` is the latest to take effect at or before `at`. Of two that take effect
@@ -48,8 +45,9 @@ pub fn Version.judge(self, final: Sample) -> Judgement {
   claim result.verdict == if is_within(final, @limits) { :ok } else { :failed }
   claim result.version == some(@number)
 
-  is_torque_out = final.torque < @limits.min_torque or final.torque > @limits.max_torque
-  is_angle_out = final.angle < @limits.min_angle or final.angle > @limits.max_angle
+  is_torque_out =
+    final.torque.is_below(@limits.min_torque) or final.torque.is_above(@limits.max_torque)
+  is_angle_out = final.angle.is_below(@limits.min_angle) or final.angle.is_above(@limits.max_angle)
   Judgement { verdict: if is_torque_out or is_angle_out { :failed } else { :ok }, version: @number }
 }
 

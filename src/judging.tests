@@ -1,25 +1,27 @@
+import ./samples { sample }
+
 const noon = Moment.from_seconds(1_803_902_400)
 const usual = Limits { min_torque: 40, max_torque: 50, min_angle: 80, max_angle: 100 }
 const tighter = Limits { ..usual, min_torque: 46 }
-const final = Sample { torque: 45, angle: 90 }
+const final = sample("45", "90")
 
 const first = Version { number: 1, effective_at: noon, limits: usual }
 const second = Version { number: 2, effective_at: noon + 1h, limits: tighter }
 
-fn verdict_on(torque: Torque, angle: Angle) -> Verdict {
-  first.judge(Sample { torque, angle }).verdict
-}
+fn verdict_on(torque: Str, angle: Str) -> Verdict { first.judge(sample(torque, angle)).verdict }
 
 test "a reading on a limit is OK, and one just past any limit fails" {
   for (torque, angle) in [
     (usual.min_torque, usual.max_angle),
     (usual.max_torque, usual.min_angle),
   ] {
-    expect verdict_on(torque, angle) == :ok
+    expect verdict_on(torque.text(), angle.text()) == :ok
   }
 
-  expect verdict_on(39.999, 90) == :failed and verdict_on(50.001, 90) == :failed
-  expect verdict_on(45, 79.999) == :failed and verdict_on(45, 100.001) == :failed
+  places = each(3, 4, 40)
+  (under, over) = ("9".repeat(places), "{"0".repeat(places - 1)}1")
+  expect verdict_on("39.{under}", "90") == :failed and verdict_on("50.{over}", "90") == :failed
+  expect verdict_on("45", "79.{under}") == :failed and verdict_on("45", "100.{over}") == :failed
 }
 
 test "a version counts from the very moment that it takes effect, in any order of versions" {

@@ -17,6 +17,7 @@ import ./evidence
 import ./judging { Judgement, Limits, Version }
 import ./matches
 import ./names { Name }
+import ./readings { Limit, Reading, value_of }
 import ./results { Search }
 
 pub fn add_routes(edit router: http.Router<Text>) {
@@ -93,4 +94,4 @@ fn within(limits: Limits) -> Filter {
   ])
 }
 
-fn exact<D: Decimal>(reading: D) -> filters.Value { :decimal(decimal.Unbounded.of(reading)) }
+fn exact(limit: Limit) -> filters.Value { :decimal(decimal.Unbounded.of(limit)) }

@@ -18,10 +18,10 @@ pub proof fn scope_follows_the_judge(joint: Name, version: Version, only: Only, 
   c = filters.compare("final_angle", :at_least, exact(limits.min_angle))
   d = filters.compare("final_angle", :at_most, exact(limits.max_angle))
   prove selects(of_joint, entry) == some(entry.joint == joint)
-  prove selects(a, entry) == some(entry.final_torque >= limits.min_torque)
-  prove selects(b, entry) == some(entry.final_torque <= limits.max_torque)
-  prove selects(c, entry) == some(entry.final_angle >= limits.min_angle)
-  prove selects(d, entry) == some(entry.final_angle <= limits.max_angle)
+  prove selects(a, entry) == some(entry.final_torque.value() >= value_of(limits.min_torque))
+  prove selects(b, entry) == some(entry.final_torque.value() <= value_of(limits.max_torque))
+  prove selects(c, entry) == some(entry.final_angle.value() >= value_of(limits.min_angle))
+  prove selects(d, entry) == some(entry.final_angle.value() <= value_of(limits.max_angle))
   comparisons_combine(of_joint, a, b, c, d, entry)
 }
 
@@ -56,8 +56,8 @@ spec fn selects(filter: Filter, entry: Entry) -> Bool? {
 
 spec fn field_of(entry: Entry, name: filters.Name) -> filters.Value? {
   if name.text == "joint" { return :text(entry.joint) }
-  if name.text == "final_torque" { return :decimal(decimal.Unbounded.of(entry.final_torque)) }
-  if name.text == "final_angle" { return :decimal(decimal.Unbounded.of(entry.final_angle)) }
+  if name.text == "final_torque" { return :decimal(try as_stored(entry.final_torque)) }
+  if name.text == "final_angle" { return :decimal(try as_stored(entry.final_angle)) }
   none
 }
 
@@ -69,6 +69,10 @@ spec fn is_wanted(verdict: judging.Verdict, only: Only) -> Bool {
   }
 }
 
-spec fn keeps_order<D: Decimal>(a: D, b: D) -> Bool {
-  decimal.Unbounded.of(a).compare(decimal.Unbounded.of(b)) == (a.units - b.units).sign()
+// The database is given a reading as its text.
+spec fn as_stored(reading: Reading) -> decimal.Unbounded? { decimal.Unbounded.read(reading.text()) }
+
+spec fn keeps_order(reading: Reading, limit: Limit) -> Bool {
+  as_stored(reading) is some(stored)
+    and stored.compare(decimal.Unbounded.of(limit)) == (reading.value() - value_of(limit)).sign()
 }

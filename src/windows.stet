@@ -9,7 +9,7 @@ import server/row
 import server/row_ids { Id }
 import server/verbs { Verbs }
 import ./access { Engineer, JointEngineer, Versions }
-import ./judging { Angle, Limits, Torque }
+import ./judging { Limits }
 import ./names { Name }
 import ./timing
 

@@ -7,6 +7,7 @@ import io
 import json
 import os
 import random
+import struct
 import subprocess
 import time
 from concurrent.futures import ThreadPoolExecutor
@@ -36,6 +37,10 @@ def call(expected, *request, **options):
     status, text = send(*request, **options)
     assert status == expected, (request[:2], status, text)
     return json.loads(text, parse_float=Decimal)
+
+
+def as_sent(value):
+    return json.loads(json.dumps(value), parse_float=Decimal)
 
 
 def wait_until_up(port):
@@ -107,14 +112,27 @@ def check_busy_line(admin):
         assert (row["verdict"], row["version"]) == judge(versions, when, final), row
 
 
-def check_largest_curve(admin):
-    key = add_spindle(admin, "large")
-    count = (MAX_BODY - 100) // len('{"torque":1,"angle":1},')
-    samples = [{"torque": i % 10, "angle": i % 7} for i in range(count)]
+def check_largest_curve(admin, key, sample_at):
+    """Every sample has to take as many bytes as the first."""
+    count = (MAX_BODY - 100) // len(json.dumps(sample_at(0), separators=(",", ":")) + ",")
+    samples = [sample_at(i) for i in range(count)]
     curve = {"joint": "axle", "tightened_at": "2020-01-01T00:00:00Z", "samples": samples}
     entry = call(201, "POST", "/spindles/large/curves", key, curve)
     assert call(200, "POST", "/spindles/large/curves", key, curve, port=PORTS[1]) == entry
-    assert call(200, "GET", f"/curves/{entry['id']}", admin)["samples"] == samples
+    assert call(200, "GET", f"/curves/{entry['id']}", admin)["samples"] == as_sent(samples)
+
+
+def check_floating_point_curves(admin, key):
+    """Controllers make readings from 32-bit floats, from counts, and from pound-feet."""
+    for make in [
+        lambda count: struct.unpack("f", struct.pack("f", count / 100))[0],
+        lambda count: count * 0.01,
+        lambda count: count / 100 * 1.3558179483314004,
+    ]:
+        samples = [{"torque": make(i * 10 - 3), "angle": make(i * 21)} for i in range(450)]
+        curve = {"joint": "axle", "tightened_at": "2020-01-01T00:00:00Z", "samples": samples}
+        entry = call(201, "POST", "/spindles/large/curves", key, curve)
+        assert call(200, "GET", f"/curves/{entry['id']}", admin)["samples"] == as_sent(samples)
 
 
 def main():
@@ -129,7 +147,12 @@ def main():
             wait_until_up(port)
         admin = call(200, "POST", "/login", None, {"name": "root", "password": PASSWORD})["token"]
         check_busy_line(admin)
-        check_largest_curve(admin)
+
+        # The most samples, and then the most digits once they're written out in full.
+        key = add_spindle(admin, "large")
+        check_largest_curve(admin, key, lambda i: {"torque": i % 10, "angle": i % 7})
+        check_largest_curve(admin, key, lambda i: {"torque": float(f"{1 + i % 9}e-40"), "angle": -1e-40})
+        check_floating_point_curves(admin, key)
     finally:
         for server in servers:
             server.terminate()

@@ -94,7 +94,7 @@ test "a curve that can't be judged exactly is refused" {
     s1 = new_spindle(signed_in("root"), "s1")
     empty = `{"joint":"hub","tightened_at":"2027-03-01T08:00:00Z","samples":[]}`
     expect s1.post(path, empty).status() == 400
-    expect s1.post(path, curve(at("08:00"), torque: "50.0004")).status() == 400
+    expect s1.post(path, curve(at("08:00"), torque: "50.{"0".repeat(40)}4")).status() == 400
     expect s1.post(path, curve("2027-03-01T08:00:00")).status() == 400
     expect curve_count() == 0
   })
