@@ -1,7 +1,7 @@
 import keys { FakeKeys }
 import tasks
 import server/scenarios { anonymous }
-import ./steps { at, hired, publish, signed_in, window, with_server }
+import ./steps { at, curve, hired, new_spindle, publish, signed_in, window, with_server }
 
 with scenarios
 with Keys, KeyChecks = FakeKeys.with_keys([("DATABASE_URL", "".bytes)])
@@ -35,6 +35,20 @@ test "a version is refused if it's backdated, or if nothing could pass it" {
     expect root.post("/joints/hub/versions", no_angle).text_at("code") == "empty_window"
     expect root.get("/joints/hub/versions").int_at("items.size") == 0
     expect publish(root, 50, "9999-12-31T23:59:59Z").status() == 201
+  })
+}
+
+test "a version whose time is in the URL is refused, and doesn't take effect at once" {
+  with_server(() => {
+    root = signed_in("root")
+    _ = publish(root, 40)
+    misread = root.post("/joints/hub/versions?effective_at=2028-01-01T00:00:00Z", window(46))
+    expect misread.status() == 400 and misread.text_at("code") == "unknown_parameter"
+    expect root.get("/joints/hub/versions").int_at("items.size") == 1
+
+    // No curve should be lost over a parameter.
+    filed = new_spindle(root, "s1").post("/spindles/s1/curves?try=2", curve(at("09:01")))
+    expect filed.status() == 201 and filed.text_at("verdict") == "ok"
   })
 }
 
