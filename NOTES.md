@@ -17,6 +17,8 @@ There are none.
    last filed curve. To see past curves under new limits, re-judge them.
 8. A curve on file is the curve that was sent, to the last digit. Nothing rounds a reading, whether
    it's kept, judged, re-judged, filtered, sorted or shown.
+9. A request that changes versions, spindles, keys, people or saved searches does nothing if its URL
+   has a parameter. No curve is lost over one.
 
 ## Other rules
 - A reading's places are counted with the number written out in full, without its trailing zeros.
@@ -52,8 +54,9 @@ There are none.
 - Each page is read when it's asked for. So if a late curve belongs on a page that has been read
   already, the later pages don't have it. Send the same search with each `after`, since one from
   another search isn't always refused.
-- Only searches and exports refuse a parameter that they don't read. So a version whose
-  `effective_at` is in the URL, and not in the body, takes effect at once.
+- Changing a password counts as changing a person, so it refuses a parameter in its URL. Logging in
+  and out ignore one, and so does a read that isn't a search or an export. A caller who may not make
+  a change gets 401 or 403 first.
 - An export shows the ledger at one moment, without the samples. It puts a ' before a name that a
   spreadsheet would read as a number, such as 007. It writes a name such as SEP-1 as it is, though a
   spreadsheet may turn that into a date.

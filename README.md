@@ -44,7 +44,9 @@ api $me /joints/hub/versions/2/rejudged.csv -G -d rejudged=failed --data-urlenco
 
 ## Routes
 The roles are `quality_engineer`, `joint_engineer` and `admin`, and each may do all that those
-before it may. Bodies are JSON, and `?` marks a field that can be left out.
+before it may. Bodies are JSON, and `?` marks a field that can be left out. A request that
+changes versions, spindles, keys, people or saved searches gets 400 and `unknown_parameter` if its
+URL has a parameter. Filing a curve ignores any.
 
 | Route | Who | What it does |
 |-|-|-|
@@ -126,7 +128,8 @@ the checks off:
 - Roles, sessions and keys. Nothing is filed with a key once its revoking has been answered.
 - Searches, saved searches, exports and re-judgings have every match and no others, in order. Drawn
   filters and sorts are compared with a plain reading, page by page and as CSV.
-- A search with a parameter that it wouldn't read is refused.
+- A search with a parameter that it wouldn't read is refused. So is a change with any, on every
+  route but filing and logging in and out, and it saves nothing.
 - An export shows the ledger at one moment. If it breaks off, the response is left incomplete, so a
   client has to heed that error.
 - Slow searches don't hold up a spindle, and a slow download holds up nobody else.

@@ -15,6 +15,7 @@ import server/session_sql
 import ./access { Role }
 import ./curves
 import ./database
+import ./parameters
 import ./people
 import ./rejudging
 import ./results
@@ -62,7 +63,15 @@ fn main() {
   with Db = opened, session.Sessions = session_sql.in_db() {
     members.add_admin_from_env("ADMIN_NAME", "ADMIN_PASSWORD", access.accounts, Int(Role.admin))
     cores.each(config.core_count(port), _ => {
-      http.serve(host, port, http_config, access.sign_in, http.json_errors, add_routes)
+      http.serve(
+        host,
+        port,
+        http_config,
+        access.sign_in,
+        http.json_errors,
+        add_routes,
+        order: parameters.RefusedOnChanges {},
+      )
     })
   }
 }

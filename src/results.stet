@@ -1,7 +1,6 @@
 // Engineers search the ledger, and export what they find.
 import error
 import filters { Filter }
-import url
 import server/db { Page }
 import server/db_query
 import server/http { Request }
@@ -13,6 +12,7 @@ import ./curves { Entry }
 import ./evidence
 import ./matches
 import ./names { Name }
+import ./parameters
 import ./searches
 
 pub fn add_routes(edit router: http.Router<Text>) {
@@ -52,8 +52,7 @@ pub fn Search.query(
 // The router ignores what a route doesn't read. That would drop a condition such as `?joint=axle`,
 // and the reply would pass for that joint's results.
 fn refuse_unread(request: Request, known: [Text]) {
-  (_, query) = request.target().cut('?')
-  if request.has_body() or url.parse_query(query else "").any(given => not known.has(given.name)) {
+  if request.has_body() or parameters.of(request).any(given => not known.has(given.name)) {
     fail error.bad_request(
       "this search has a body or an unknown parameter: put its conditions in the parameter `filter`",
       code: "unknown_parameter",
