@@ -1,12 +1,16 @@
 import keys { FakeKeys }
 import server/scenarios { Reply, TestClient, anonymous }
-import ./steps { at, curve, hired, ids_in, new_spindle, with_results }
+import ./steps { at, curve, hired, ids_in, new_spindle, signed_in, with_results, with_server }
 
 with scenarios
 with Keys, KeyChecks = FakeKeys.with_keys([("DATABASE_URL", "".bytes)])
 
 fn search(engineer: TestClient, filter: Str) -> Reply {
   engineer.get("/results?filter={filter.percent_encode()}")
+}
+
+fn torques_in(page: Reply) -> List<Text> {
+  List.filled_by(page.int_at("items.size"), i => page.json_at("items.{i}.final_torque"))
 }
 
 test "a quality engineer searches by joint, spindle, verdict and time" {
@@ -43,6 +47,26 @@ test "a curve that's filed between two pages makes no result repeat or go missin
     // The first of those belongs on a page that has been read already.
     expect ids_in(first) == [3, 2]
     expect ids_in(root.get("/results?after={first.text_at("next")}")) == [4, 1, 7, 5]
+  })
+}
+
+test "a second page that leaves out the sort or the filter is refused" {
+  with_server(() => {
+    root = signed_in("root")
+    s1 = new_spindle(root, "s1")
+    for n in 0..6 {
+      _ = s1.post("/spindles/s1/curves", curve(at("0{n}:00"), "{n}", joint: "axle"))
+    }
+
+    (filter, sort) = ("filter={`joint = "axle"`.percent_encode()}", "sort=-tightened_at")
+    first = root.get("/results?{filter}&{sort}&limit=2")
+    expect torques_in(first) == ["5.000", "4.000"]
+
+    after = "after={first.text_at("next")}"
+    expect root.get("/results?{filter}&limit=2&{after}").status() == 400
+    expect root.get("/results?{sort}&limit=2&{after}").status() == 400
+    expect torques_in(root.get("/results?{filter}&{sort}&limit=10&{after}"))
+      == ["3.000", "2.000", "1.000", "0.000"]
   })
 }
 
