@@ -111,6 +111,16 @@ def check_busy_line(admin):
         assert (row["spindle"], moment(row["tightened_at"])) == (spindle, when), row
         assert (row["verdict"], row["version"]) == judge(versions, when, final), row
 
+    # Each page comes from the copy that didn't give its `after`.
+    paged, after = [], ""
+    for turn in range(len(rows)):
+        page = call(200, "GET", f"/results?limit=100&after={after}", admin, port=PORTS[turn % 2])
+        paged += [str(item["id"]) for item in page["items"]]
+        after = page.get("next")
+        if not after:
+            break
+    assert paged == [row["id"] for row in rows]
+
 
 def check_largest_curve(admin, key, sample_at):
     """Every sample has to take as many bytes as the first."""

@@ -1,0 +1,116 @@
+// Following `next` gives the rest of the same search, or a refusal.
+import json
+import keys { FakeKeys }
+import server/scenarios { Reply, TestClient, kill, start }
+import ./steps { at, curve, hired, ids_in, new_spindle, signed_in, window, with_server }
+
+with scenarios
+with Keys, KeyChecks = FakeKeys.with_keys([("DATABASE_URL", "".bytes)])
+
+fn save(engineer: TestClient, name: Str, filter: Str, sort: Str = "") {
+  search = json.object().put("filter", filter).put("sort", sort).finish()
+  expect engineer.put("/searches/{name}", search).status() == 204
+}
+
+// Each joint has two versions, and two curves that they'd pass and two that they'd fail. The admin
+// has saved two searches, which match every curve.
+fn with_ledger(scene: fn(TestClient)) {
+  with_server(() => {
+    root = signed_in("root")
+    s1 = new_spindle(root, "s1")
+    for joint in ["hub", "axle"] {
+      for i, torque in ["45", "30", "46", "31"] {
+        _ = s1.post("/spindles/s1/curves", curve(at("0{i}:00"), torque, joint))
+      }
+
+      for _ in 0..2 { _ = root.post("/joints/{joint}/versions", window(40)) }
+    }
+
+    for name in ["a", "b"] { save(root, name, "id > 0") }
+    scene(root)
+  })
+}
+
+fn is_refused(reply: Reply) -> Bool { reply.status() == 400 }
+
+test "an after gives the rest of its own search, and is refused by every other" {
+  set_time_limit(5m)
+
+  // Many of these find the same results in the same order, so only the search tells them apart.
+  var searches = List<Text>()
+  for (path, has_verdicts) in [
+    ("/results", false),
+    ("/joints/hub/versions/1/rejudged", true),
+    ("/joints/hub/versions/2/rejudged", false),
+    ("/joints/axle/versions/1/rejudged", false),
+  ] {
+    searches += ["{path}?", "{path}?filter=id%3E0&sort=-id&saved=a"]
+    if has_verdicts { searches += ["{path}?rejudged=ok", "{path}?rejudged=failed"] }
+  }
+
+  for query in [
+    "filter=id%3E0", "filter=id%3E1", "sort=-tightened_at", "sort=received_at", "sort=id",
+    "sort=-id", "saved=a", "saved=b", "saved=a&sort=-id", "saved=a&filter=id%3E0",
+    "filter=id%3E0&sort=-id",
+  ] {
+    searches.push("/results?{query}")
+  }
+
+  with_ledger(root => {
+    for own in searches {
+      after = root.get("{own}&limit=1").text_at("next")
+      expect ids_in(root.get("{own}&after={after}")) == ids_in(root.get(own))[1..]
+      expect (own, searches.filter(search => not is_refused(root.get("{search}&after={after}"))))
+        == (own, [copy own])
+    }
+  })
+}
+
+test "an after is refused while its saved search isn't as it was" {
+  search =
+    each("/results?saved=a", "/results?saved=a&sort=id", "/joints/hub/versions/1/rejudged?saved=a")
+  with_ledger(root => {
+    second_page = "{search}&after={root.get("{search}&limit=1").text_at("next")}"
+    rest = root.get(second_page).body
+
+    save(root, "a", "id > 2")
+    expect is_refused(root.get(second_page))
+    save(root, "a", "id > 0", sort: "-tightened_at")
+    expect is_refused(root.get(second_page))
+    _ = root.delete("/searches/a")
+    expect root.get(second_page).status() == 404
+
+    save(root, "a", "id > 0")
+    expect root.get(second_page).body == rest
+
+    // Someone else's search of that name is another search, unless it says the same.
+    quinn = hired(root, "quinn", "quality_engineer")
+    save(quinn, "a", "id > 2")
+    expect is_refused(quinn.get(second_page))
+  })
+}
+
+test "an after works after a restart, and with the parameters in any order" {
+  with_ledger(root => {
+    after = root.get("/results?filter=id%3C5&sort=-id&limit=1").text_at("next")
+    kill()
+    start([])
+    expect ids_in(root.get("/results?limit=2&after={after}&sort=-id&filter=id%3c5")) == [3, 2]
+  })
+}
+
+test "an after that was damaged, or came from another list, is refused" {
+  with_ledger(root => {
+    after = root.get("/results?limit=1").text_at("next")
+    for wrong in [
+      "1",
+      ".",
+      copy after[1..],
+      copy after[..after.size - 1],
+      "{after}0",
+      root.get("/joints?limit=1").text_at("next"),
+    ] {
+      expect is_refused(root.get("/results?after={wrong}"))
+    }
+  })
+}
