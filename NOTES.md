@@ -19,6 +19,7 @@ There are none.
    it's kept, judged, re-judged, filtered, sorted or shown.
 9. A request that changes versions, spindles, keys, people or saved searches does nothing if its URL
    has a parameter. No curve is lost over one.
+10. Following `next` gives the rest of the same search, or a refusal.
 
 ## Other rules
 - A reading's places are counted with the number written out in full, without its trailing zeros.
@@ -52,8 +53,10 @@ There are none.
   every result.
 - With both `saved` and `filter`, a result has to match both. `sort` replaces the saved one's.
 - Each page is read when it's asked for. So if a late curve belongs on a page that has been read
-  already, the later pages don't have it. Send the same search with each `after`, since one from
-  another search isn't always refused.
+  already, the later pages don't have it.
+- The order of a search's parameters and their percent-encoding don't matter to its `after`, but any
+  other change of spelling does. If its saved search has been deleted, it gets 404.
+- Only a search or a re-judging checks where its `after` came from. Other lists don't.
 - Changing a password counts as changing a person, so it refuses a parameter in its URL. Logging in
   and out ignore one, and so does a read that isn't a search or an export. A caller who may not make
   a change gets 401 or 403 first.

@@ -81,6 +81,10 @@ Its fields are `id`, `spindle`, `joint`, `tightened_at`, `received_at`, `final_t
 Results, versions, joints, spindles and saved searches come in pages. If a reply has a `next`, pass
 that as `after`. `limit` makes a page smaller. A CSV file has every match.
 
+In a search or a re-judging, send an `after` with the same path, `filter`, `sort`, `saved` and
+`rejudged` as the search that gave it. With any others, or if that saved search has changed, it gets
+400 and `wrong_search`. `limit` may differ. It works after a restart, and on any copy of the server.
+
 ## What's proved, checked and tested
 **Proved,** for all inputs, of the functions that decide:
 - Under a version, a curve is OK exactly when its final torque and angle are within the limits,
@@ -128,6 +132,7 @@ the checks off:
 - Roles, sessions and keys. Nothing is filed with a key once its revoking has been answered.
 - Searches, saved searches, exports and re-judgings have every match and no others, in order. Drawn
   filters and sorts are compared with a plain reading, page by page and as CSV.
+- An `after` gives the rest of its own search, and any other search refuses it.
 - A search with a parameter that it wouldn't read is refused. So is a change with any, on every
   route but filing and logging in and out, and it saves nothing.
 - An export shows the ledger at one moment. If it breaks off, the response is left incomplete, so a

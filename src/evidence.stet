@@ -3,7 +3,6 @@ import csv
 import error
 import sql { Row }
 import server/db
-import server/db_query
 import server/http
 import server/sheets
 import server/slots
@@ -99,7 +98,7 @@ pub fn send(
   engineer: Engineer,
   edit out: http.Stream,
   file_name: Str,
-  query: db_query.Query,
+  query: matches.Query,
   rejudged_by: Version? = none,
 ) {
   slots.run_when_free("downloads of {engineer.id}", () => max_downloads_each, 20s, () => {

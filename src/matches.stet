@@ -6,20 +6,33 @@ import server/db { Page }
 import server/db_query
 import server/slots
 import ./access { Engineer }
+import ./cursors
 import ./curves { Entry }
 
-pub fn page(engineer: Engineer, query: db_query.Query, wanted: db.PageRequest) -> Page<Entry> {
-  in_turn(engineer, () => query.page<Entry>(wanted))
+// `identity` is the same for each page of a search, and differs for any other search.
+pub data Query { rows: db_query.Query, identity: Text }
+
+pub fn page(engineer: Engineer, query: Query, take wanted: db.PageRequest) -> Page<Entry> {
+  if wanted.after is some(after) {
+    wanted.after = cursors.unmarked(after, query.identity) else fail error.bad_request(
+      "`after` isn't from this search: send the search that gave it, or start again",
+      code: "wrong_search",
+    )
+  }
+
+  var found = in_turn(engineer, () => query.rows.page<Entry>(wanted))
+  found.next = found.next.map(cursor => cursors.marked(cursor, query.identity))
+  found
 }
 
 data Match is Row { id: Int }
 
 // Returns the ids of every match at one moment, in order. They're in batches, since one list would
 // need twice the memory as it grew.
-pub fn ids(engineer: Engineer, query: db_query.Query) -> List<List<Int>> {
+pub fn ids(engineer: Engineer, query: Query) -> List<List<Int>> {
   in_turn(engineer, () => {
     var batches = List<List<Int>>()
-    db.each_batch(query.select<Match>(), batch => batches.push(batch.map(found => found.id)))
+    db.each_batch(query.rows.select<Match>(), batch => batches.push(batch.map(found => found.id)))
     batches
   })
 }

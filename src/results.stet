@@ -1,8 +1,8 @@
 // Engineers search the ledger, and export what they find.
 import error
 import filters { Filter }
+import json
 import server/db { Page }
-import server/db_query
 import server/http { Request }
 import server/owned
 import server/verbs { Verbs }
@@ -13,7 +13,7 @@ import ./evidence
 import ./matches
 import ./names { Name }
 import ./parameters
-import ./searches
+import ./searches { SavedSearch }
 
 pub fn add_routes(edit router: http.Router<Text>) {
   router.read("GET /results", list_results)
@@ -36,17 +36,26 @@ pub fn Search.query(
   request: Request,
   also_reads: [Text],
   scope: Filter = filters.everything(),
-) -> db_query.Query {
+) -> matches.Query {
   refuse_unread(request, search_parameters + also_reads)
 
   var conditions: List<Filter> = [scope, criteria.parse_filter(@filter)], sort = copy @sort
-  if @saved is some(name) {
-    saved = searches.find(engineer, name)
+  stored = @saved.map(name => searches.find(engineer, name))
+  if stored is some(saved) {
     conditions.push(criteria.parse_filter(saved.filter))
     if sort.is_blank() { sort = saved.sort }
   }
 
-  criteria.query(engineer, :all_of(conditions), sort)
+  matches.Query {
+    rows: criteria.query(engineer, :all_of(conditions), sort),
+    identity: identity_of(request, stored),
+  }
+}
+
+// Every parameter counts but the two that choose a page, so one that's added later does too.
+fn identity_of(request: Request, saved: SavedSearch?) -> Text {
+  given = parameters.of(request).filter(each => each.name is not "after" | "limit")
+  json.encode((request.path, given.map(each => (each.name, each.value)).sorted(), saved))
 }
 
 // The router ignores what a route doesn't read. That would drop a condition such as `?joint=axle`,

@@ -31,7 +31,9 @@ fn with_ledger(scene: fn(TestClient)) {
   })
 }
 
-fn is_refused(reply: Reply) -> Bool { reply.status() == 400 }
+fn is_refused(reply: Reply) -> Bool {
+  reply.status() == 400 and reply.text_at("code") == "wrong_search"
+}
 
 test "an after gives the rest of its own search, and is refused by every other" {
   set_time_limit(5m)
