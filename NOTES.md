@@ -23,8 +23,8 @@ There are none.
 
 ## Other rules
 - A reading's places are counted with the number written out in full, without its trailing zeros.
-  One reading of more than 40 places gets its curve 400, and so does a limit of more than three its
-  version. Both may be in quotes, and run from -9223372036854775.808 to 9223372036854775.807.
+  A curve gets 400 if any reading has more than 40, and a version if any limit has more than three.
+  Both may be in quotes, and run from -9223372036854775.808 to 9223372036854775.807.
 - Times need an offset, and are kept to the microsecond.
 - A curve's body may be up to 2 MB, and needs at least one sample.
 - A curve's final torque and angle are its last sample's, and not its peak. So a spindle has to end

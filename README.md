@@ -6,7 +6,8 @@ search the results, re-judge them under another version, and export them as CSV.
 
 ## Running it
 Build it with `stet release`, which writes the program to out/. It needs Postgres 14 or later, and
-creates its own tables. Any number of copies can share one database.
+creates its own tables. Any number of copies can share one database. A release that kept only
+three decimal places gives 500 for a result with more, so don't leave one running beside this one.
 
 | Setting | Meaning |
 |-|-|
