@@ -1,7 +1,8 @@
 # Notes
 
 ## Open questions
-There are none.
+- Should a version be able to take a joint's `bolts` away? For now `"bolts": null` counts as left
+  out, so once a joint has a count, a later version can change it but not remove it.
 
 ## Rules that must always hold
 1. A curve is OK exactly when its final torque and its final angle are both within the limits,
@@ -20,6 +21,10 @@ There are none.
 9. A request that changes versions, spindles, keys, people or saved searches does nothing if its URL
    has a parameter. No curve is lost over one.
 10. Following `next` gives the rest of the same search, or a refusal.
+11. A part is `ok` exactly when no bolt is missing and every attempt that isn't superseded is OK, in
+    whatever order its curves arrived.
+12. A list of parts has every part that matches, once, and no others.
+13. Retightening changes no stored verdict, and hides no result.
 
 ## Other rules
 - A reading's places are counted with the number written out in full, without its trailing zeros.
@@ -31,8 +36,24 @@ There are none.
   the curve at shut-off, before the torque falls away.
 - A spindle's clock may be five minutes fast, and a curve that's dated later than that gets 422. So
   a fast clock can hold a new version back by that long.
-- A curve is a repeat if its spindle, joint, time and samples all match one on file. Samples match
-  if they're equal as numbers, however they're written. If anything differs, both are kept.
+- A curve has both a `part`, which is a name, and a `position` from 1 to 999, or neither. Otherwise
+  it gets 400. Null means left out.
+- A curve is a repeat if its spindle, joint, time, part, position and samples all match one on file.
+  Samples match if they're equal as numbers, however they're written. If anything differs, both are
+  kept.
+- A bolt is a part, a joint and a position, and its attempts are its curves, from any spindle. One is
+  superseded if another was tightened later. A bolt's verdict is the worst of those that aren't:
+  `failed`, then `unjudged`, then `ok`. A curve with no part is never superseded.
+- A version's `bolts` is from 1 to 999. Left out, it's that of the joint's last published version.
+- On a part, a joint needs positions 1 to `bolts`, by the version that judged the part's latest curve
+  on that joint. With no such version or count, it needs none. A needed position with no curve is a
+  `missing` bolt, and a position that isn't needed counts like any other.
+- A part is `failed` if any bolt is, or else `incomplete` if any is unjudged or missing, or else `ok`.
+- A list of parts has each part with a matching result, even a superseded one, in ASCII order. Its
+  standing and counts come from all of its curves. The list is a search, and its CSV file is an
+  export, so their rules hold for it. But `sort` gets 400, and a saved search's is ignored.
+- A part's re-judged standing is what it would be if that version, with its limits and its `bolts`,
+  had judged all of that joint's curves. Other joints count as stored.
 - A joint needs no setting up. A curve for one with no window, as after a typing mistake, is filed
   as unjudged.
 - A name has 1 to 64 ASCII letters, digits, dots, dashes and underscores, and begins with a letter
@@ -48,9 +69,9 @@ There are none.
   doesn't exist, by `=`, `!=` or `in`, gets 400. By `contains` or `like`, it just finds nothing.
 - An unjudged curve's version and limits are null. It passes `version = null` and `version != 1`,
   but no `<` or `>`, and sorts as the largest. Results that tie are in an order that doesn't change.
-- A search or an export gets 400 if it has a body, a parameter that its route doesn't read, or an
-  empty `saved` or `rejudged`. An export doesn't read `limit` or `after`. An empty `filter` matches
-  every result.
+- A search or an export gets 400 if it has a body, a parameter that its route doesn't read, an
+  empty or unknown `rejudged` or `standing`, or an empty `saved`. An export doesn't read `limit` or
+  `after`. An empty `filter` matches every result.
 - With both `saved` and `filter`, a result has to match both. `sort` replaces the saved one's.
 - Each page is read when it's asked for. So if a late curve belongs on a page that has been read
   already, the later pages don't have it.
