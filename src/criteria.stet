@@ -56,6 +56,8 @@ fn describe_curves(engineer: Engineer) -> db_query.Table {
       column("max_torque", :decimal),
       column("min_angle", :decimal),
       column("max_angle", :decimal),
+      column("part", :text),
+      column("position", :int),
     ],
     rule: filters.everything(),
   )

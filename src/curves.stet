@@ -9,6 +9,7 @@ import server/http { Response, SignedIn }
 import server/row
 import server/verbs { Verbs }
 import ./access { Engineer }
+import ./bolts { Position }
 import ./judging { Judgement, Sample, Verdict, Version }
 import ./names { Name }
 import ./readings { Reading }
@@ -36,6 +37,8 @@ pub data Entry {
   final_angle: Reading,
   verdict: Verdict,
   version: Int?,
+  part: Text? = none,
+  position: Int? = none,
 }
 
 pub Entry is Json { writes_null = true }
@@ -43,11 +46,22 @@ pub Entry is Row
 
 pub fn Entry.final(self) -> Sample { Sample { torque: @final_torque, angle: @final_angle } }
 
-const entry_columns: Sql =
-  "id, spindle, joint, tightened_at, received_at, final_torque, final_angle, verdict, version"
+const entry_columns: Sql = """
+  id, spindle, joint, tightened_at, received_at, final_torque, final_angle, verdict, version,
+  part, "position"
+  """
 
 type Samples = List<Sample> where not it.is_empty(), "can't be empty"
-data NewCurve is Json { joint: Name, tightened_at: Moment, samples: Samples }
+
+data NewCurve {
+  joint: Name,
+  tightened_at: Moment,
+  samples: Samples,
+  part: Name? = none,
+  position: Position? = none,
+} where (part is none) == (position is none), "needs both a part and a position, or neither"
+
+NewCurve is Json
 
 // Replies 201 for a new curve, and 200 with the first entry for one that's sent again.
 fn file_curve(caller: SignedIn<Text>, edit tx: Tx, spindle: Str, new: NewCurve) -> Response {
@@ -110,15 +124,16 @@ fn save(
 ) -> Saved {
   curves = access.curves_of(filer)
   (torques, angles) = (new.samples.map(each => each.torque), new.samples.map(each => each.angle))
-  digest = digest_of(new.samples)
+  digest = digest_of(new.samples) + place_of(new)
   added = tx.execute_one<Entry>("""
     insert into {curves} (
       spindle, joint, tightened_at, received_at, torques, angles, digest,
-      final_torque, final_angle, verdict, version)
+      final_torque, final_angle, verdict, version, part, "position")
     values (
       {filer.name}, {new.joint}, {new.tightened_at}, {received_at},
       {torques}::numeric[], {angles}::numeric[], {digest},
-      {final.torque}::numeric, {final.angle}::numeric, {judgement.verdict}, {judgement.version})
+      {final.torque}::numeric, {final.angle}::numeric, {judgement.verdict}, {judgement.version},
+      {new.part}, {new.position})
     on conflict (spindle, tightened_at, joint, digest) do nothing
     returning {entry_columns}
     """)
@@ -151,6 +166,13 @@ fn digest_of(samples: [Sample]) -> List<u8> {
   }
 
   copy sha256.sha256(bytes)[..]
+}
+
+// This is stored after the digest, so that a repeat has to match in its part and position too. It's
+// empty for a curve that has neither, like those that earlier releases filed.
+fn place_of(new: NewCurve) -> List<u8> {
+  (some(part), some(position)) = (new.part, new.position) else return []
+  "{part}/{position}".into_bytes()
 }
 
 data StoredCurve is Row { entry: Entry, torques: List<Reading>, angles: List<Reading> }

@@ -13,6 +13,12 @@ test "so does the digest of a curve with finer readings" {
     == "0b07dbf34e95286891d051fa931a9def3b9a8ab7405455504f90f670e4d8a275"
 }
 
+test "and so do a part and a position" {
+  curve = NewCurve { joint: "hub", tightened_at: Moment.epoch(), samples: [sample("45", "90")] }
+  expect place_of(curve).is_empty()
+  expect place_of(NewCurve { ..curve, part: "A-1", position: 12 }) == "A-1/12".bytes
+}
+
 test "a fine curve isn't taken for a longer one that has the same numbers as its samples" {
   expect digest_of([sample("1e-40", "0")])
     != digest_of([sample("0", "0"), sample("0", "0.001"), sample("0", "0")])

@@ -134,5 +134,23 @@ pub Migrations is db.Schema {
         not valid
         """,
     ).ignorable(),
+
+    // Parts are listed in ASCII order, whatever the database's locale is.
+    db.step(
+      "add_curve_part",
+      """
+        alter table curve add column part text collate "C", add column position bigint,
+        add constraint part_has_position check (
+          (part is null) = (position is null) and position between 1 and 999)
+        not valid
+        """,
+    ),
+    db.step(
+      "index_curve_by_bolt",
+      """
+        create index concurrently if not exists curve_by_bolt
+        on curve (part, joint, position, tightened_at) where part is not null
+        """,
+    ),
   ]
 }

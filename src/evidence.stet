@@ -33,7 +33,8 @@ pub Evidence is Row
 pub fn rows(engineer: Engineer) -> sql.Rows<Evidence> {
   """
     select c.id, c.spindle, c.joint, c.tightened_at, c.received_at, c.final_torque, c.final_angle,
-      c.verdict, c.version, v.min_torque, v.max_torque, v.min_angle, v.max_angle
+      c.verdict, c.version, v.min_torque, v.max_torque, v.min_angle, v.max_angle,
+      c.part, c."position"
     from {access.curves(engineer)} c
     left join {access.versions()} v on v.joint = c.joint and v.number = c.version
     """
@@ -91,6 +92,17 @@ fn rejudged_cells(entry: Entry, version: Version) -> List<Text> {
   ]
 }
 
+// These come last, after any re-judging's.
+const bolt_header: List<Text> = ["part", "position"]
+
+fn bolt_cells(entry: Entry) -> List<Text> {
+  [entry.part else "", entry.position.map(position => "{position}") else ""]
+}
+
+fn format_of(column: Str) -> csv.ColumnFormat {
+  if column is "spindle" | "joint" | "part" { :words } else { :general }
+}
+
 // Sends every row of `query`, as the ledger was at one moment. Results never change, so it's enough
 // to find their ids at that moment, and no connection is held while a slow client reads. If this
 // fails partway, the response breaks off, and so can't pass for a whole one.
@@ -104,14 +116,16 @@ pub fn send(
   slots.run_when_free("downloads of {engineer.id}", () => max_downloads_each, 20s, () => {
     batches = matches.ids(engineer, query)
     out.send_with(http.bytes(200, sheets.content_type, []).as_attachment(file_name), to => {
-      var sheet = csv.Writer.for_people(',', [:general, :words, :words])
-      sheet.write_row(if rejudged_by is none { header } else { header + rejudged_header })
+      columns = header + (if rejudged_by is none { [] } else { rejudged_header }) + bolt_header
+      var sheet = csv.Writer.for_people(',', columns.map(column => format_of(column)))
+      sheet.write_row(columns)
       to.add(sheet.take_text())  // Every cell is ASCII, so Excel needs no byte-order mark.
 
       for ids in batches {
         for row in with_ids(engineer, ids) {
           var cells = row.cells()
           if rejudged_by is some(version) { cells += rejudged_cells(row.entry, version) }
+          cells += bolt_cells(row.entry)
           sheet.write_row(cells)
         }
 

@@ -4,7 +4,7 @@ import server/access_test { Customer }
 import server/request_search
 import server/scenarios
 import server/test_db
-import ./steps { at, curve, hired, new_spindle, publish, signed_in, with_server }
+import ./steps { at, curve, hired, new_spindle, on_part, publish, signed_in, with_server }
 
 with scenarios
 with Keys, KeyChecks = FakeKeys.with_keys([("DATABASE_URL", "".bytes)])
@@ -19,7 +19,7 @@ fn set_up(name: Str) -> Customer {
   version = publish(jo, 40)
   (version_id, jo_id) = (version.int_at("id"), version.text_at("published_by"))
   _ = new_spindle(root, "{name}-2").post("/spindles/{name}-2/curves", curve(at("08:00")))
-  id = spindle.post("/spindles/{name}/curves", curve(at("08:00"))).int_at("id")
+  id = spindle.post("/spindles/{name}/curves", on_part(curve(at("08:00")), name, 1)).int_at("id")
   _ = quinn.get("/curves/{id}")
 
   for saved in ["{name}-1", "{name}-2"] {

@@ -139,6 +139,22 @@ test "the database refuses final values that aren't the last sample's" {
   })
 }
 
+test "the database refuses a part without a position, and a position without a part" {
+  with_ledger(() => {
+    places: List<(Text?, Int?)> = [("A", none), (none, 1), ("A", 0), ("A", 1000), ("A", 999)]
+    for (part, position) in places {
+      expect (position == 999) == is_accepted("""
+        insert into curve (
+          spindle, joint, tightened_at, received_at, torques, angles, digest,
+          final_torque, final_angle, verdict, part, position)
+        values (
+          's1', 'axle', now(), now(), array[45], array[90], '', 45, 90, 'unjudged',
+          {part}, {position})
+        """)
+    }
+  })
+}
+
 test "the database refuses a version that's backdated, or that nothing could pass" {
   with_server(() => {
     _ = publish(signed_in("root"), 40, at("10:00"))

@@ -6,7 +6,7 @@ import keys { FakeKeys }
 import random { Rng }
 import time
 import server/scenarios { TestClient, move_clock }
-import ./steps { at, curve, new_spindle, signed_in, with_server }
+import ./steps { at, curve, new_spindle, on_part, signed_in, with_server }
 
 with scenarios
 with Keys, KeyChecks = FakeKeys.with_keys([("DATABASE_URL", "".bytes)])
@@ -58,6 +58,7 @@ const windows: List<Window> = [
 // Hub has no window, and differs from hub only by its case.
 const joints: List<Text> = ["hub", "hub", "hub", "axle", "Hub"]
 const spindles: List<Text> = ["s_1", "sx1"]
+const parts: List<Text> = ["a", "B", "b_1"]
 const times: List<Text> = ["09:30", "10:00", "10:30", "11:00", "11:30"]
 
 fn moment(time_of_day: Str) -> Moment { time.parse(at(time_of_day)) else panic("it's a time") }
@@ -71,7 +72,7 @@ fn window_at(joint: Str, when: Moment) -> Window? {
   begun.sorted_by(window => moment(window.start)).last()
 }
 
-// The value of one field. An unjudged curve's version and limits are `empty`.
+// The value of one field. It's `empty` if the curve is unjudged or has no part.
 type Cell = empty | int(Int) | reading(Reading) | time(Moment) | text(Text)
 
 fn Cell.in_csv(self) -> Text {
@@ -98,8 +99,11 @@ fn Cell.rank(self) -> (Bool, Int, Text) {
 
 const fields: List<Text> = [
   "id", "spindle", "joint", "tightened_at", "received_at", "final_torque", "final_angle",
-  "verdict", "version", "min_torque", "max_torque", "min_angle", "max_angle",
+  "verdict", "version", "min_torque", "max_torque", "min_angle", "max_angle", "part", "position",
 ]
+
+const first_limit = 9
+const after_limits = 13
 
 // `cells` has one for each of `fields`.
 data Bolt { id: Int, joint: Text, torque: Reading, angle: Reading, cells: List<Cell> }
@@ -150,7 +154,14 @@ fn fill_ledger(edit rng: Rng, root: TestClient) -> List<Bolt> {
     aim = judge else pick(edit rng, windows)
     (torque, angle) = (near(edit rng, aim.torque), near(edit rng, aim.angle))
 
-    body = curve("{when}", written(torque), joint, written(angle))
+    var body = curve("{when}", written(torque), joint, written(angle))
+    var place: List<Cell> = [:empty, :empty]
+    if rng.chance(0.8) {
+      (part, position) = (pick(edit rng, parts), rng.between(1, 2))
+      body = on_part(body, part, position)
+      place = [:text(part), :int(position)]
+    }
+
     reply = clients[who].post("/spindles/{spindles[who]}/curves", body)
     id = reply.int_at("id")
     if bolts.any(bolt => bolt.id == id) { continue }
@@ -165,7 +176,8 @@ fn fill_ledger(edit rng: Rng, root: TestClient) -> List<Bolt> {
       :reading(torque),
       :reading(angle),
     ]
-    bolts.push(Bolt { id, joint, torque, angle, cells: sent + judged_cells(judge, torque, angle) })
+    cells = sent + judged_cells(judge, torque, angle) + place
+    bolts.push(Bolt { id, joint, torque, angle, cells })
   }
 
   bolts
@@ -310,24 +322,23 @@ fn draw_search(edit rng: Rng, root: TestClient, bolts: [Bolt]) -> Search {
 
 // ## The comparison
 
-// A page has the fields up to `version`, and of a re-judging's columns just the first two.
-const fields_in_a_page = 9
-
+// A page has no limits, so of a re-judging's columns it has just the first two.
 fn Search.line_of(self, bolt: Bolt, is_page: Bool) -> Text {
   rejudged = if @judge is none { [] } else { judged_cells(@judge, bolt.torque, bolt.angle) }
   cells = if is_page {
-    copy bolt.cells[..fields_in_a_page] + rejudged.first_items(2)
+    copy bolt.cells[..first_limit] + rejudged.first_items(2)
   } else {
-    bolt.cells + rejudged
+    copy bolt.cells[..after_limits] + rejudged
   }
 
-  cells.map(cell => cell.in_csv()).join(",")
+  (cells + bolt.cells[after_limits..]).map(cell => cell.in_csv()).join(",")
 }
 
 // Follows `next` to the end, and writes each item as a line of CSV.
 fn Search.read_pages(self, root: TestClient, limit: Int) -> List<Text> {
-  var names = copy fields[..fields_in_a_page], lines = List<Text>(), after = ""
+  var names = copy fields[..first_limit], lines = List<Text>(), after = ""
   if @judge is not none { names += ["rejudged.verdict", "rejudged.version"] }
+  names.extend(fields[after_limits..])
 
   loop {
     page = root.get("{@path}?limit={limit}{after}{@query}")

@@ -36,7 +36,9 @@ test "a recall finds the bolts that passed then and would fail now" {
     [header, row] = root.get("{report}.csv?{recall}").body.lines() else panic("one row matches")
     expect header.split(',').count() == row.split(',').count()
     expect header.contains(",max_angle,rejudged_verdict,rejudged_version,")
-    expect row.ends_with(",ok,1,40.000,50.000,80.000,100.000,failed,2,48.000,50.000,80.000,100.000")
+    expect row.ends_with(
+      ",ok,1,40.000,50.000,80.000,100.000,failed,2,48.000,50.000,80.000,100.000,,"
+    )
   })
 }
 

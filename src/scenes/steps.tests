@@ -88,6 +88,13 @@ pub fn curve(tightened_at: Str, torque: Str = "45", joint: Str = "hub", angle: S
   curve_of(tightened_at, [("0", "0"), ("60", "70"), (torque, angle)], joint)
 }
 
+// Adds a field to a body. `value` is JSON.
+pub fn with_field(body: Str, name: Str, value: Str) -> Text { "\{\"{name}\":{value},{body[1..]}" }
+
+pub fn on_part(curve: Str, part: Str, position: Int) -> Text {
+  with_field(with_field(curve, "part", json.quote(part)), "position", "{position}")
+}
+
 // Runs `scene` on a ledger whose hub has allowed 40 to 50 Nm since 10:00, and gives it the admin.
 // The curves arrive in this order, so these are their ids:
 //

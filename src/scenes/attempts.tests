@@ -1,0 +1,103 @@
+// Curves that say which bolt they tightened.
+import keys { FakeKeys }
+import server/db { Schema }
+import server/scenarios
+import server/test_db
+import ../database
+import ../main
+import ./steps {
+  add_key, with_key, at, curve, curve_count, curve_of, new_spindle, on_part, publish, signed_in,
+  with_field, with_server,
+}
+
+with scenarios
+with Keys, KeyChecks = FakeKeys.with_keys([("DATABASE_URL", "".bytes)])
+
+const path: Str = "/spindles/s1/curves"
+
+test "a curve has both a part and a position, or neither" {
+  with_server(() => {
+    s1 = new_spindle(signed_in("root"), "s1")
+    body = curve(at("08:00"))
+    for (part, position) in [
+      (`"A"`, "null"),
+      ("null", "1"),
+      (`"A"`, "0"),
+      (`"A"`, "1000"),
+      (`"A"`, "1.5"),
+      (`""`, "1"),
+      (`"A 1"`, "1"),
+      ("7", "1"),
+    ] {
+      sent = with_field(with_field(body, "part", part), "position", position)
+      expect (sent, s1.post(path, sent).status()) == (sent, 400)
+    }
+
+    expect s1.post(path, with_field(body, "part", `"A"`)).status() == 400
+    expect s1.post(path, with_field(body, "position", "1")).status() == 400
+    expect curve_count() == 0
+
+    filed = s1.post(path, on_part(body, "A", 999))
+    expect filed.text_at("part") == "A" and filed.int_at("position") == 999
+
+    neither = s1.post(path, with_field(with_field(body, "part", "null"), "position", "null"))
+    expect neither.json_at("part") == "null" and neither.json_at("position") == "null"
+    expect neither.status() == 201 and s1.post(path, body).body == neither.body
+  })
+}
+
+test "a repeat has to match in its part and its position" {
+  with_server(() => {
+    s1 = new_spindle(signed_in("root"), "s1")
+    body = curve(at("08:00"))
+    places = [("A", 1), ("a", 1), ("A", 2), ("A", 11), ("A1", 1)]
+    curves = places.map(((part, position)) => on_part(body, part, position)) + [body]
+
+    filed = curves.map(sent => s1.post(path, sent))
+    for i, sent in curves {
+      again = s1.post(path, sent)
+      expect filed[i].status() == 201 and again.status() == 200 and again.body == filed[i].body
+    }
+  })
+}
+
+test "a curve from before there were parts has none, and is known when it's sent again" {
+  test_db.run(
+    main.main,
+    database.Migrations.steps[..19],
+    settings: ["ADMIN_NAME=root", "ADMIN_PASSWORD=root's password"],
+    inserts: [
+      "insert into spindle (name) values ('s1')",
+      """
+        insert into curve (
+          spindle, joint, tightened_at, received_at, torques, angles, digest,
+          final_torque, final_angle, verdict)
+        values (
+          's1', 'axle', '2027-03-01T08:00:00Z', now(), array[5, 44.5], array[0, 91],
+          decode('cf998e10d7c96072b2d25532d4e59f1605c229ebfad86bebbe5c30bb83c54074', 'hex'),
+          44.5, 91, 'unjudged')
+        """,
+    ],
+    () => {
+      root = signed_in("root")
+      body = curve_of(at("08:00"), [("5", "0"), ("44.5", "91")], joint: "axle")
+      again = with_key("s1", add_key(root, "s1")).post(path, body)
+      expect again.status() == 200 and again.int_at("id") == 1
+
+      shown = root.get("/curves/1")
+      expect shown.json_at("part") == "null" and shown.json_at("position") == "null"
+    },
+  )
+}
+
+test "both exports end with the part and the position, and put a ' before a part such as 007" {
+  with_server(() => {
+    root = signed_in("root")
+    _ = new_spindle(root, "s1").post(path, on_part(curve(at("08:00")), "007", 12))
+    _ = publish(root, 40)
+    for export in ["/results.csv", "/joints/hub/versions/1/rejudged.csv"] {
+      [header, row] = root.get(export).body.replace(`"`, "").lines() else panic("one row matches")
+      expect header.ends_with("max_angle,part,position") and row.ends_with(",'007,12")
+    }
+  })
+}
