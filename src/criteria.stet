@@ -58,6 +58,7 @@ fn describe_curves(engineer: Engineer) -> db_query.Table {
       column("max_angle", :decimal),
       column("part", :text),
       column("position", :int),
+      column("superseded", :bool),
     ],
     rule: filters.everything(),
   )

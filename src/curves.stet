@@ -8,7 +8,7 @@ import server/db { Tx }
 import server/http { Response, SignedIn }
 import server/row
 import server/verbs { Verbs }
-import ./access { Engineer }
+import ./access { Curves, Engineer }
 import ./bolts { Position }
 import ./judging { Judgement, Sample, Verdict, Version }
 import ./names { Name }
@@ -46,10 +46,32 @@ pub Entry is Row
 
 pub fn Entry.final(self) -> Sample { Sample { torque: @final_torque, angle: @final_angle } }
 
-const entry_columns: Sql = """
+pub const entry_columns: Sql = """
   id, spindle, joint, tightened_at, received_at, final_torque, final_angle, verdict, version,
   part, "position"
   """
+
+// An entry never changes, but a later attempt at its bolt supersedes it.
+pub data Result { entry: Entry, superseded: Bool }
+pub Result is Row
+
+pub fn results(curves: sql.Rows<Curves>) -> sql.Rows<Result> {
+  """
+    select {entry_columns}, c.part is not null and exists (
+        select 1 from {curves} later
+        where later.part = c.part and later.joint = c.joint and later."position" = c."position"
+          and later.tightened_at > c.tightened_at
+      ) as superseded
+    from {curves} c
+    """
+}
+
+pub data ShownResult { entry: format.Flat<Entry>, superseded: Bool }
+pub ShownResult is Json
+
+pub fn Result.shown(self) -> ShownResult {
+  ShownResult { entry: format.Flat(@entry), superseded: @superseded }
+}
 
 type Samples = List<Sample> where not it.is_empty(), "can't be empty"
 
@@ -175,14 +197,18 @@ fn place_of(new: NewCurve) -> List<u8> {
   "{part}/{position}".into_bytes()
 }
 
-data StoredCurve is Row { entry: Entry, torques: List<Reading>, angles: List<Reading> }
-data ShownCurve is Json { entry: format.Flat<Entry>, samples: List<Sample> }
+data StoredCurve is Row { found: Result, torques: List<Reading>, angles: List<Reading> }
+data ShownCurve is Json { found: format.Flat<ShownResult>, samples: List<Sample> }
 
 fn show_curve(engineer: Engineer, id: Int) -> ShownCurve {
-  stored = error.found(db.find<StoredCurve>(access.curves(engineer), id))
+  curves = access.curves(engineer)
+  stored = error.found(db.one<StoredCurve>("""
+    select r.*, c.torques, c.angles from {results(curves)} r join {curves} c on c.id = r.id
+    where r.id = {id}
+    """))
   samples = List.filled_by(stored.torques.size, i => {
     Sample { torque: stored.torques[i], angle: stored.angles[i] }
   })
 
-  ShownCurve { entry: format.Flat(stored.entry), samples }
+  ShownCurve { found: format.Flat(stored.found.shown()), samples }
 }

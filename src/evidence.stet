@@ -12,7 +12,7 @@ import ./judging { Version }
 import ./matches
 import ./readings { Limit }
 
-// If the server is overloaded, exports give way to the spindles. Each keeps 8 bytes for a match,
+// If the server is overloaded, exports give way to the spindles. Each keeps 9 bytes for a match,
 // so this much memory is enough for 100 million.
 pub const route_options = http.Options { priority: :low, memory: 1 << 30 }
 
@@ -22,6 +22,7 @@ const max_downloads_each = 4
 // The limits are none if the curve is unjudged.
 pub data Evidence {
   entry: Entry,
+  superseded: Bool,
   min_torque: Limit?,
   max_torque: Limit?,
   min_angle: Limit?,
@@ -32,22 +33,22 @@ pub Evidence is Row
 
 pub fn rows(engineer: Engineer) -> sql.Rows<Evidence> {
   """
-    select c.id, c.spindle, c.joint, c.tightened_at, c.received_at, c.final_torque, c.final_angle,
-      c.verdict, c.version, v.min_torque, v.max_torque, v.min_angle, v.max_angle,
-      c.part, c."position"
-    from {access.curves(engineer)} c
-    left join {access.versions()} v on v.joint = c.joint and v.number = c.version
+    select r.*, v.min_torque, v.max_torque, v.min_angle, v.max_angle
+    from {curves.results(access.curves(engineer))} r
+    left join {access.versions()} v on v.joint = r.joint and v.number = r.version
     """
 }
 
-// Returns the results that have these ids, in the same order.
-fn with_ids(engineer: Engineer, ids: [Int]) -> List<Evidence> {
+// Returns a batch's results in its order, as they were when they were found.
+fn read_batch(engineer: Engineer, batch: matches.Batch) -> List<Evidence> {
   found = db.all<Evidence>("""
-    select e.* from unnest({ids}::bigint[]) with ordinality wanted (id, place)
-    join {rows(engineer)} e on e.id = wanted.id
+    select {curves.entry_columns}, wanted.superseded, min_torque, max_torque, min_angle, max_angle
+    from unnest({batch.ids}::bigint[], {batch.superseded}::boolean[])
+      with ordinality wanted (curve_id, superseded, place)
+    join {rows(engineer)} e on e.id = wanted.curve_id
     order by wanted.place
     """)
-  if found.size != ids.size { panic("a curve is never deleted") }
+  if found.size != batch.ids.size { panic("a curve is never deleted") }
   found
 }
 
@@ -93,19 +94,20 @@ fn rejudged_cells(entry: Entry, version: Version) -> List<Text> {
 }
 
 // These come last, after any re-judging's.
-const bolt_header: List<Text> = ["part", "position"]
+const bolt_header: List<Text> = ["part", "position", "superseded"]
 
-fn bolt_cells(entry: Entry) -> List<Text> {
-  [entry.part else "", entry.position.map(position => "{position}") else ""]
+fn Evidence.bolt_cells(self) -> List<Text> {
+  [@entry.part else "", @entry.position.map(position => "{position}") else "", "{@superseded}"]
 }
 
 fn format_of(column: Str) -> csv.ColumnFormat {
   if column is "spindle" | "joint" | "part" { :words } else { :general }
 }
 
-// Sends every row of `query`, as the ledger was at one moment. Results never change, so it's enough
-// to find their ids at that moment, and no connection is held while a slow client reads. If this
-// fails partway, the response breaks off, and so can't pass for a whole one.
+// Sends every row of `query`, as the ledger was at one moment. Only a result's `superseded` can
+// change, so it's enough to find that and its id at that moment, and no connection is held while a
+// slow client reads. If this fails partway, the response breaks off, and so can't pass for a whole
+// one.
 pub fn send(
   engineer: Engineer,
   edit out: http.Stream,
@@ -114,18 +116,18 @@ pub fn send(
   rejudged_by: Version? = none,
 ) {
   slots.run_when_free("downloads of {engineer.id}", () => max_downloads_each, 20s, () => {
-    batches = matches.ids(engineer, query)
+    batches = matches.batches(engineer, query)
     out.send_with(http.bytes(200, sheets.content_type, []).as_attachment(file_name), to => {
       columns = header + (if rejudged_by is none { [] } else { rejudged_header }) + bolt_header
       var sheet = csv.Writer.for_people(',', columns.map(column => format_of(column)))
       sheet.write_row(columns)
       to.add(sheet.take_text())  // Every cell is ASCII, so Excel needs no byte-order mark.
 
-      for ids in batches {
-        for row in with_ids(engineer, ids) {
+      for batch in batches {
+        for row in read_batch(engineer, batch) {
           var cells = row.cells()
           if rejudged_by is some(version) { cells += rejudged_cells(row.entry, version) }
-          cells += bolt_cells(row.entry)
+          cells += row.bolt_cells()
           sheet.write_row(cells)
         }
 

@@ -7,12 +7,12 @@ import server/db_query
 import server/slots
 import ./access { Engineer }
 import ./cursors
-import ./curves { Entry }
+import ./curves { Result }
 
 // `identity` is the same for each page of a search, and differs for any other search.
 pub data Query { rows: db_query.Query, identity: Text }
 
-pub fn page(engineer: Engineer, query: Query, take wanted: db.PageRequest) -> Page<Entry> {
+pub fn page(engineer: Engineer, query: Query, take wanted: db.PageRequest) -> Page<Result> {
   if wanted.after is some(after) {
     wanted.after = cursors.unmarked(after, query.identity) else fail error.bad_request(
       "`after` isn't from this search: send the search that gave it, or start again",
@@ -20,20 +20,29 @@ pub fn page(engineer: Engineer, query: Query, take wanted: db.PageRequest) -> Pa
     )
   }
 
-  var found = in_turn(engineer, () => query.rows.page<Entry>(wanted))
+  var found = in_turn(engineer, () => query.rows.page<Result>(wanted))
   found.next = found.next.map(cursor => cursors.marked(cursor, query.identity))
   found
 }
 
-data Match is Row { id: Int }
+data Match is Row { id: Int, superseded: Bool }
 
-// Returns the ids of every match at one moment, in order. They're in batches, since one list would
-// need twice the memory as it grew.
-pub fn ids(engineer: Engineer, query: Query) -> List<List<Int>> {
+// Some matches, as two lists of the same size, which take about half the memory of a list of Match.
+pub data Batch { ids: List<Int>, superseded: List<Bool> }
+
+// Returns every match at one moment, in order. They're in batches, since one list would need twice
+// the memory as it grew.
+pub fn batches(engineer: Engineer, query: Query) -> List<Batch> {
   in_turn(engineer, () => {
-    var batches = List<List<Int>>()
-    db.each_batch(query.rows.select<Match>(), batch => batches.push(batch.map(found => found.id)))
-    batches
+    var all = List<Batch>()
+    db.each_batch(query.rows.select<Match>(), found => {
+      all.push(Batch {
+        ids: found.map(each => each.id),
+        superseded: found.map(each => each.superseded),
+      })
+    })
+
+    all
   })
 }
 

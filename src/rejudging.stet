@@ -12,7 +12,7 @@ import server/http { Request }
 import server/owned
 import server/verbs { Verbs }
 import ./access { Engineer }
-import ./curves { Entry }
+import ./curves { Entry, ShownResult }
 import ./evidence
 import ./judging { Judgement, Limits, Version }
 import ./matches
@@ -32,8 +32,7 @@ type NewVerdict = ok | failed
 data Only { rejudged: NewVerdict? = none }
 Only is http.Query { null_is_none = false }
 
-// `entry` has the original verdict.
-data Rejudged is Json { entry: format.Flat<Entry>, rejudged: Judgement }
+data Rejudged is Json { original: format.Flat<ShownResult>, rejudged: Judgement }
 
 fn list_rejudged(
   engineer: Engineer,
@@ -48,8 +47,8 @@ fn list_rejudged(
   wanted = scope(joint, version, only)
   query = search.query(engineer, request, ["rejudged", "after", "limit"], wanted)
   page = matches.page(engineer, query, paging.page())
-  items = page.items.map(entry => {
-    Rejudged { entry: format.Flat(entry), rejudged: version.judge(entry.final()) }
+  items = page.items.map(found => {
+    Rejudged { original: format.Flat(found.shown()), rejudged: version.judge(found.entry.final()) }
   })
 
   Page { items, next: page.next }

@@ -8,7 +8,7 @@ import server/owned
 import server/verbs { Verbs }
 import ./access { Engineer }
 import ./criteria
-import ./curves { Entry }
+import ./curves { ShownResult }
 import ./evidence
 import ./matches
 import ./names { Name }
@@ -74,9 +74,10 @@ fn list_results(
   request: Request,
   search: Search,
   paging: owned.Wanted<1_000>,
-) -> Page<Entry> {
+) -> Page<ShownResult> {
   query = search.query(engineer, request, also_reads: ["after", "limit"])
-  matches.page(engineer, query, paging.page())
+  page = matches.page(engineer, query, paging.page())
+  Page { items: page.items.map(found => found.shown()), next: page.next }
 }
 
 fn export_results(engineer: Engineer, edit out: http.Stream, request: Request, search: Search) {

@@ -18,8 +18,9 @@ fn set_up(name: Str) -> Customer {
 
   version = publish(jo, 40)
   (version_id, jo_id) = (version.int_at("id"), version.text_at("published_by"))
-  _ = new_spindle(root, "{name}-2").post("/spindles/{name}-2/curves", curve(at("08:00")))
-  id = spindle.post("/spindles/{name}/curves", on_part(curve(at("08:00")), name, 1)).int_at("id")
+  body = on_part(curve(at("08:00")), name, 1)
+  _ = new_spindle(root, "{name}-2").post("/spindles/{name}-2/curves", body)
+  id = spindle.post("/spindles/{name}/curves", body).int_at("id")
   _ = quinn.get("/curves/{id}")
 
   for saved in ["{name}-1", "{name}-2"] {

@@ -6,8 +6,8 @@ import server/test_db
 import ../database
 import ../main
 import ./steps {
-  add_key, with_key, at, curve, curve_count, curve_of, new_spindle, on_part, publish, signed_in,
-  with_field, with_server,
+  add_key, with_key, at, curve, curve_count, curve_of, ids_in, new_spindle, on_part, publish,
+  signed_in, with_field, with_server,
 }
 
 with scenarios
@@ -86,18 +86,50 @@ test "a curve from before there were parts has none, and is known when it's sent
 
       shown = root.get("/curves/1")
       expect shown.json_at("part") == "null" and shown.json_at("position") == "null"
+      expect shown.json_at("superseded") == "false"
     },
   )
 }
 
-test "both exports end with the part and the position, and put a ' before a part such as 007" {
+test "an attempt is superseded by a later one at its own bolt, whichever arrived first" {
+  with_server(() => {
+    root = signed_in("root")
+    (s1, s2) = (new_spindle(root, "s1"), new_spindle(root, "s2"))
+    first = on_part(curve(at("08:00")), "A", 1)
+    filed = s1.post(path, first)
+    for other in [
+      on_part(curve(at("08:00"), torque: "46"), "A", 1),
+      on_part(curve(at("08:30")), "A", 2),
+      on_part(curve(at("08:30")), "a", 1),
+      on_part(curve(at("08:30"), joint: "axle"), "A", 1),
+      curve(at("07:00")),
+      curve(at("08:30")),
+    ] {
+      expect s1.post(path, other).status() == 201
+    }
+
+    expect ids_in(root.get("/results?filter=superseded")) == []
+    late = s1.post(path, on_part(curve(at("07:59:59.999999")), "A", 1)).int_at("id")
+    expect ids_in(root.get("/results?filter=superseded")) == [late]
+
+    _ = s2.post("/spindles/s2/curves", on_part(curve(at("08:00:00.000001")), "A", 1))
+    expect ids_in(root.get("/results?filter=superseded")) == [late, 1, 2]
+    expect root.get("/curves/1").json_at("superseded") == "true"
+
+    // The reply to filing has only what never changes.
+    expect not filed.contains("superseded") and s1.post(path, first).body == filed.body
+  })
+}
+
+test "both exports end with the bolt's columns, and put a ' before a part such as 007" {
   with_server(() => {
     root = signed_in("root")
     _ = new_spindle(root, "s1").post(path, on_part(curve(at("08:00")), "007", 12))
     _ = publish(root, 40)
     for export in ["/results.csv", "/joints/hub/versions/1/rejudged.csv"] {
       [header, row] = root.get(export).body.replace(`"`, "").lines() else panic("one row matches")
-      expect header.ends_with("max_angle,part,position") and row.ends_with(",'007,12")
+      expect header.ends_with("max_angle,part,position,superseded")
+        and row.ends_with(",'007,12,false")
     }
   })
 }

@@ -5,7 +5,7 @@ import server/scenarios {
   TestClient, kill, send_sigterm, set_peer, wait, write_bytes, write_bytes_until,
 }
 import ./steps {
-  at, curve, hired, is_accepted, log_in, new_spindle, publish, signed_in, with_server,
+  at, curve, hired, is_accepted, log_in, new_spindle, on_part, publish, signed_in, with_server,
 }
 
 with scenarios
@@ -14,7 +14,8 @@ with Keys, KeyChecks = FakeKeys.with_keys([("DATABASE_URL", "".bytes)])
 // Their export is about 400 KB, which is several of the server's batches.
 const curve_count = 4_000
 
-// Gives `scene` the admin and a spindle. The curves are a second apart from 06:00, in order of id.
+// Gives `scene` the admin and a spindle. The curves are a second apart from 06:00, in order of id,
+// and each is on a part of its own.
 fn with_large_ledger(scene: fn(TestClient, TestClient)) {
   with_server(() => {
     root = signed_in("root")
@@ -22,9 +23,9 @@ fn with_large_ledger(scene: fn(TestClient, TestClient)) {
     expect is_accepted("""
       insert into curve (
         spindle, joint, tightened_at, received_at, torques, angles, digest,
-        final_torque, final_angle, verdict)
+        final_torque, final_angle, verdict, part, position)
       select 's1', 'hub', {at("06:00")}::timestamptz + n * interval '1 second', now(),
-        array[45], array[90], '', 45, 90, 'unjudged'
+        array[45], array[90], '', 45, 90, 'unjudged', 'P' || n, 1
       from generate_series(1, {curve_count}) n
       """)
     _ = publish(root, 40)
@@ -74,6 +75,19 @@ test "an export shows the ledger at one moment, and doesn't hold up a spindle" {
 
     expect finish_download() == Download { file: before, is_whole: true }
     expect root.get(path).body.lines().size == 1 + curve_count + 3
+  })
+}
+
+test "an export shows what was superseded at its moment, and not what's retightened as it's sent" {
+  path = "{either_export()}?filter={each("", "not%20superseded")}"
+  with_large_ledger((root, s1) => {
+    before = root.get(path).body
+    begin_download(path)
+
+    last = on_part(curve(at("08:00")), "P{curve_count}", 1)
+    expect s1.post("/spindles/s1/curves", last).status() == 201
+    expect root.get("/curves/{curve_count}").json_at("superseded") == "true"
+    expect finish_download() == Download { file: before, is_whole: true }
   })
 }
 

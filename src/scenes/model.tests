@@ -73,11 +73,12 @@ fn window_at(joint: Str, when: Moment) -> Window? {
 }
 
 // The value of one field. It's `empty` if the curve is unjudged or has no part.
-type Cell = empty | int(Int) | reading(Reading) | time(Moment) | text(Text)
+type Cell = empty | bool(Bool) | int(Int) | reading(Reading) | time(Moment) | text(Text)
 
 fn Cell.in_csv(self) -> Text {
   match self {
     :empty => ""
+    :bool(is_true) => "{is_true}"
     :int(number) => "{number}"
     :reading(reading) => written(reading)
     :time(when) => "{when}"
@@ -89,6 +90,7 @@ fn Cell.in_csv(self) -> Text {
 fn Cell.rank(self) -> (Bool, Int, Text) {
   match self {
     :empty => (true, 0, "")
+    :bool(is_true) => (false, if is_true { 1 } else { 0 }, "")
     :int(number) => (false, number, "")
     // This gives every reading the same number of digits, and no sign.
     :reading(reading) => (false, 0, reading.add(power_of_ten(50).mul_int(5)).decimal())
@@ -100,6 +102,7 @@ fn Cell.rank(self) -> (Bool, Int, Text) {
 const fields: List<Text> = [
   "id", "spindle", "joint", "tightened_at", "received_at", "final_torque", "final_angle",
   "verdict", "version", "min_torque", "max_torque", "min_angle", "max_angle", "part", "position",
+  "superseded",
 ]
 
 const first_limit = 9
@@ -180,7 +183,18 @@ fn fill_ledger(edit rng: Rng, root: TestClient) -> List<Bolt> {
     bolts.push(Bolt { id, joint, torque, angle, cells })
   }
 
-  bolts
+  bolts.map(bolt => {
+    is_superseded = bolts.any(other => supersedes(other, bolt))
+    Bolt { ..bolt, cells: bolt.cells + [:bool(is_superseded)] }
+  })
+}
+
+fn Bolt.cell(self, field: Str) -> Cell { @cells[fields.find(field) else panic("it's a field")] }
+
+fn supersedes(later: Bolt, earlier: Bolt) -> Bool {
+  earlier.cell("part") is not :empty
+    and ["part", "joint", "position"].all(field => later.cell(field) == earlier.cell(field))
+    and later.cell("tightened_at").rank() > earlier.cell("tightened_at").rank()
 }
 
 // ## Searches

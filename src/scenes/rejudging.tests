@@ -37,7 +37,7 @@ test "a recall finds the bolts that passed then and would fail now" {
     expect header.split(',').count() == row.split(',').count()
     expect header.contains(",max_angle,rejudged_verdict,rejudged_version,")
     expect row.ends_with(
-      ",ok,1,40.000,50.000,80.000,100.000,failed,2,48.000,50.000,80.000,100.000,,"
+      ",ok,1,40.000,50.000,80.000,100.000,failed,2,48.000,50.000,80.000,100.000,,,false"
     )
   })
 }

@@ -120,10 +120,10 @@ test "an export has each matching result, with the limits that it was judged by"
 
     received = ["3", "2", "1"].map(id => root.get("/curves/{id}").text_at("received_at"))
     expect file.body.lines() == [
-      "id,spindle,joint,tightened_at,received_at,final_torque,final_angle,verdict,version,min_torque,max_torque,min_angle,max_angle,part,position",
-      "3,s1,hub,{at("09:30:00.000")},{received[0]},45.000,90.000,unjudged,,,,,,,",
-      "2,s2,hub,{at("11:00:00.000")},{received[1]},39.000,90.000,failed,1,40.000,50.000,80.000,100.000,,",
-      "1,s1,hub,{at("12:00:00.000")},{received[2]},45.000,90.000,ok,1,40.000,50.000,80.000,100.000,,",
+      "id,spindle,joint,tightened_at,received_at,final_torque,final_angle,verdict,version,min_torque,max_torque,min_angle,max_angle,part,position,superseded",
+      "3,s1,hub,{at("09:30:00.000")},{received[0]},45.000,90.000,unjudged,,,,,,,,false",
+      "2,s2,hub,{at("11:00:00.000")},{received[1]},39.000,90.000,failed,1,40.000,50.000,80.000,100.000,,,false",
+      "1,s1,hub,{at("12:00:00.000")},{received[2]},45.000,90.000,ok,1,40.000,50.000,80.000,100.000,,,false",
     ]
   })
 }
