@@ -75,6 +75,9 @@
 - With both `saved` and `filter`, a result has to match both. `sort` replaces the saved one's.
 - Each page is read when it's asked for. So if a late curve belongs on a page that has been read
   already, the later pages don't have it.
+- A retightening can reorder a search that's sorted by `superseded`. So all of its pages show the
+  ledger as it was at the first. In the rare case that a curve with a part was being saved at that
+  moment, its `after` may get 400 and `wrong_search`, and the search has to start again.
 - The order of a search's parameters and their percent-encoding don't matter to its `after`, but any
   other change of spelling does. If its saved search has been deleted, it gets 404.
 - Only a search or a re-judging checks where its `after` came from. Other lists don't.

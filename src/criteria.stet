@@ -1,8 +1,9 @@
 // Turns the filter and the sort order that an engineer writes into a query on the ledger.
 import error
 import filters { Filter }
+import sql
 import server/db_query { column }
-import ./access { Engineer }
+import ./access { Curves, Engineer }
 import ./evidence
 import ./judging { Verdict }
 
@@ -31,17 +32,28 @@ fn is_unknown_verdict(field: filters.Name, value: filters.Value) -> Bool {
   field.text == "verdict" and value is :text(word) and Verdict.from_name(word) is none
 }
 
-// With no sort order, the earliest tightening comes first.
-pub fn query(engineer: Engineer, filter: Filter, sort: Str) -> db_query.Query {
+pub data Criteria { filter: Filter, order: List<filters.Sort> }
+
+// With no sort order, the earliest tightening comes first. Building the query finds any mistake.
+pub fn checked(engineer: Engineer, take filter: Filter, sort: Str) -> Criteria {
   order = filters.parse_sort(if sort.is_blank() { "tightened_at" } else { sort })
-  db_query.build("curves", filter, order, _ => describe_curves(engineer))
+  criteria = Criteria { filter, order }
+  _ = criteria.query(access.curves(engineer))
+  criteria
 }
 
-fn describe_curves(engineer: Engineer) -> db_query.Table {
-  from constants
+pub fn Criteria.query(self, curves: sql.Rows<Curves>) -> db_query.Query {
+  db_query.build("curves", @filter, @order, _ => describe(curves))
+}
+
+// Whether a curve that's filed later can move a result to another place in the order.
+pub fn Criteria.has_changing_order(self) -> Bool { @order.any(key => key.path.has("superseded")) }
+
+fn describe(curves: sql.Rows<Curves>) -> db_query.Table {
+  from curves
 
   db_query.table(
-    evidence.rows(engineer),
+    evidence.rows(curves),
     fields: [
       column("id", :int),
       column("spindle", :text),

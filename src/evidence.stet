@@ -6,7 +6,7 @@ import server/db
 import server/http
 import server/sheets
 import server/slots
-import ./access { Engineer }
+import ./access { Curves, Engineer }
 import ./curves { Entry }
 import ./judging { Version }
 import ./matches
@@ -31,10 +31,10 @@ pub data Evidence {
 
 pub Evidence is Row
 
-pub fn rows(engineer: Engineer) -> sql.Rows<Evidence> {
+pub fn rows(ledger: sql.Rows<Curves>) -> sql.Rows<Evidence> {
   """
     select r.*, v.min_torque, v.max_torque, v.min_angle, v.max_angle
-    from {curves.results(access.curves(engineer))} r
+    from {curves.results(ledger)} r
     left join {access.versions()} v on v.joint = r.joint and v.number = r.version
     """
 }
@@ -45,7 +45,7 @@ fn read_batch(engineer: Engineer, batch: matches.Batch) -> List<Evidence> {
     select {curves.entry_columns}, wanted.superseded, min_torque, max_torque, min_angle, max_angle
     from unnest({batch.ids}::bigint[], {batch.superseded}::boolean[])
       with ordinality wanted (curve_id, superseded, place)
-    join {rows(engineer)} e on e.id = wanted.curve_id
+    join {rows(access.curves(engineer))} e on e.id = wanted.curve_id
     order by wanted.place
     """)
   if found.size != batch.ids.size { panic("a curve is never deleted") }

@@ -1,28 +1,69 @@
 // Finds the results that match a search. That can mean reading the whole ledger, so searches take
 // turns, and leave connections for the spindles.
 import error
+import json
 import sql { Row }
 import server/db { Page }
-import server/db_query
+import server/row
 import server/slots
 import ./access { Engineer }
+import ./criteria { Criteria }
 import ./cursors
 import ./curves { Result }
 
 // `identity` is the same for each page of a search, and differs for any other search.
-pub data Query { rows: db_query.Query, identity: Text }
+pub data Query { criteria: Criteria, identity: Text }
 
-pub fn page(engineer: Engineer, query: Query, take wanted: db.PageRequest) -> Page<Result> {
+pub fn page(engineer: Engineer, query: Query, wanted: db.PageRequest) -> Page<Result> {
+  if query.criteria.has_changing_order() { return page_as_at_first(engineer, query, wanted) }
+
+  rows = query.criteria.query(access.curves(engineer))
+  place = unmarked(wanted, query.identity)
+  marked(in_turn(engineer, () => rows.page<Result>(place)), query.identity)
+}
+
+// A retightening could move a result onto a page that has been read, or off one. So every page
+// reads just the curves that the first did, and `next` begins with the last of their ids.
+fn page_as_at_first(engineer: Engineer, query: Query, wanted: db.PageRequest) -> Page<Result> {
+  in_turn(engineer, () => db.snapshot(tx => {
+    var place = copy wanted
+    last_id = if wanted.after is some(after) {
+      (id, rest) = after.cut('.')
+      place.after = copy (rest else fail wrong_search())
+      id.to_int() else fail wrong_search()
+    } else {
+      row.required(tx.one<Int>("select coalesce(max(id), 0) from {access.curves(engineer)}"))
+    }
+
+    // Ids aren't committed in order. If an attempt has turned up among these, `after` is refused.
+    curves = access.curves(engineer).where("id <= {last_id}")
+    attempts = row.required(tx.one<Int>("select count(*) from {curves} where part is not null"))
+    identity = json.encode((query.identity, last_id, attempts))
+
+    rows = query.criteria.query(curves)
+    found = marked(rows.page_in<Result>(edit tx, unmarked(place, identity)), identity)
+    Page { items: found.items, next: found.next.map(next => "{last_id}.{next}") }
+  }))
+}
+
+fn marked<R>(take found: Page<R>, identity: Str) -> Page<R> {
+  found.next = found.next.map(cursor => cursors.marked(cursor, identity))
+  found
+}
+
+fn unmarked(take wanted: db.PageRequest, identity: Str) -> db.PageRequest {
   if wanted.after is some(after) {
-    wanted.after = cursors.unmarked(after, query.identity) else fail error.bad_request(
-      "`after` isn't from this search: send the search that gave it, or start again",
-      code: "wrong_search",
-    )
+    wanted.after = cursors.unmarked(after, identity) else fail wrong_search()
   }
 
-  var found = in_turn(engineer, () => query.rows.page<Result>(wanted))
-  found.next = found.next.map(cursor => cursors.marked(cursor, query.identity))
-  found
+  wanted
+}
+
+fn wrong_search() -> error.Error {
+  error.bad_request(
+    "`after` isn't from this search: send the search that gave it, or start again",
+    code: "wrong_search",
+  )
 }
 
 data Match is Row { id: Int, superseded: Bool }
@@ -33,9 +74,10 @@ pub data Batch { ids: List<Int>, superseded: List<Bool> }
 // Returns every match at one moment, in order. They're in batches, since one list would need twice
 // the memory as it grew.
 pub fn batches(engineer: Engineer, query: Query) -> List<Batch> {
+  rows = query.criteria.query(access.curves(engineer))
   in_turn(engineer, () => {
     var all = List<Batch>()
-    db.each_batch(query.rows.select<Match>(), found => {
+    db.each_batch(rows.select<Match>(), found => {
       all.push(Batch {
         ids: found.map(each => each.id),
         superseded: found.map(each => each.superseded),

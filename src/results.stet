@@ -47,7 +47,7 @@ pub fn Search.query(
   }
 
   matches.Query {
-    rows: criteria.query(engineer, :all_of(conditions), sort),
+    criteria: criteria.checked(engineer, :all_of(conditions), sort),
     identity: identity_of(request, stored),
   }
 }

@@ -20,8 +20,8 @@ data NewSearch is Json { filter: Text, sort: Text = "" }
 pub data SavedSearch is Json, Row { name: Text, filter: Text, sort: Text }
 
 fn save_search(engineer: Engineer, edit tx: Tx, name: Name, new: NewSearch) {
-  // Building the query finds any mistake now, and not in the middle of a recall.
-  _ = criteria.query(engineer, criteria.parse_filter(new.filter), new.sort)
+  // This finds any mistake now, and not in the middle of a recall.
+  _ = criteria.checked(engineer, criteria.parse_filter(new.filter), new.sort)
 
   tx.execute("""
     insert into {access.own_searches(engineer)} (name, "filter", sort)

@@ -2,7 +2,9 @@
 import json
 import keys { FakeKeys }
 import server/scenarios { Reply, TestClient, kill, start }
-import ./steps { at, curve, hired, ids_in, new_spindle, signed_in, window, with_server }
+import ./steps {
+  at, curve, hired, ids_in, is_accepted, new_spindle, on_part, signed_in, window, with_server,
+}
 
 with scenarios
 with Keys, KeyChecks = FakeKeys.with_keys([("DATABASE_URL", "".bytes)])
@@ -53,7 +55,7 @@ test "an after gives the rest of its own search, and is refused by every other" 
   for query in [
     "filter=id%3E0", "filter=id%3E1", "sort=-tightened_at", "sort=received_at", "sort=id",
     "sort=-id", "saved=a", "saved=b", "saved=a&sort=-id", "saved=a&filter=id%3E0",
-    "filter=id%3E0&sort=-id",
+    "filter=id%3E0&sort=-id", "sort=superseded", "sort=-superseded",
   ] {
     searches.push("/results?{query}")
   }
@@ -114,5 +116,61 @@ test "an after that was damaged, or came from another list, is refused" {
     ] {
       expect is_refused(root.get("/results?after={wrong}"))
     }
+  })
+}
+
+// Curves 1 to 4 are each on a part of their own, P1 to P4.
+fn with_parts(scene: fn(TestClient, TestClient)) {
+  with_server(() => {
+    root = signed_in("root")
+    s1 = new_spindle(root, "s1")
+    for n in 1..=4 {
+      _ = s1.post("/spindles/s1/curves", on_part(curve(at("07:00")), "P{n}", 1))
+    }
+
+    _ = root.post("/joints/hub/versions", window(40))
+    save(root, "a", "", sort: "-superseded")
+    scene(root, s1)
+  })
+}
+
+test "a retightening between pages sorted by superseded makes no result repeat or go missing" {
+  search = each(
+    "/results?sort=superseded",
+    "/results?sort=joint,-superseded",
+    "/joints/hub/versions/1/rejudged?saved=a",
+  )
+
+  with_parts((root, s1) => {
+    whole = ids_in(root.get(search))
+    first = root.get("{search}&limit=2")
+
+    // One of these has been read, and the other hasn't.
+    for part in ["P1", "P4"] {
+      _ = s1.post("/spindles/s1/curves", on_part(curve(at("08:00")), part, 1))
+    }
+
+    second = root.get("{search}&limit=1&after={first.text_at("next")}")
+    third = root.get("{search}&after={second.text_at("next")}")
+    expect ids_in(first) + ids_in(second) + ids_in(third) == whole
+    expect ids_in(root.get(search)).size == 6
+  })
+}
+
+test "such a search is refused if a curve that was being saved at its first page could reorder it" {
+  with_parts((root, _) => {
+    after = root.get("/results?saved=a&limit=2").text_at("next")
+    expect is_refused(root.get("/results?saved=a&after=1{after}"))
+
+    // A curve gets its id before it's committed, so it can turn up behind one that's been read.
+    expect is_accepted("""
+      insert into curve (
+        id, spindle, joint, tightened_at, received_at, torques, angles, digest,
+        final_torque, final_angle, verdict, part, position)
+      values (
+        0, 's1', 'hub', {at("08:00")}::timestamptz, now(), array[45], array[90], '',
+        45, 90, 'unjudged', 'P4', 1)
+      """)
+    expect is_refused(root.get("/results?saved=a&after={after}"))
   })
 }
