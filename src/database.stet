@@ -152,5 +152,9 @@ pub Migrations is db.Schema {
         on curve (part, joint, position, tightened_at) where part is not null
         """,
     ),
+    db.step(
+      "add_version_bolts",
+      "alter table window_version add column bolts bigint check (bolts between 1 and 999)",
+    ),
   ]
 }

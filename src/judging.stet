@@ -14,8 +14,8 @@ pub Limits is Json
 pub Limits is Row
 
 // One version of a joint's acceptance window. They're numbered in the order of publication, which
-// needn't be the order in which they take effect.
-pub data Version { number: Int, effective_at: Moment, limits: Limits }
+// needn't be the order in which they take effect. `bolts` is how many the joint has on a part.
+pub data Version { number: Int, effective_at: Moment, limits: Limits, bolts: Int? = none }
 pub Version is Row
 
 pub type Verdict = ok | failed | unjudged

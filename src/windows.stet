@@ -9,7 +9,8 @@ import server/row
 import server/row_ids { Id }
 import server/verbs { Verbs }
 import ./access { Engineer, JointEngineer, Versions }
-import ./judging { Limits }
+import ./bolts { Position }
+import ./judging { Limits, Version }
 import ./names { Name }
 import ./timing
 
@@ -19,9 +20,10 @@ pub fn add_routes(edit router: http.Router<Text>) {
   router.read("GET /joints", list_joints)
 }
 
-data NewVersion is Json { limits: Limits, effective_at: Moment? = none }
+// `bolts` is the last position that the joint needs on a part.
+data NewVersion is Json { limits: Limits, bolts: Position? = none, effective_at: Moment? = none }
 
-data Published is Json, Row {
+data Published is Row {
   id: Id<Versions>,
   joint: Text,
   number: Int,
@@ -29,7 +31,10 @@ data Published is Json, Row {
   limits: Limits,
   published_at: Moment,
   published_by: Text,
+  bolts: Int? = none,
 }
+
+Published is Json { writes_null = true }
 
 fn publish(
   engineer: JointEngineer,
@@ -37,10 +42,12 @@ fn publish(
   joint: Name,
   new: NewVersion,
 ) -> Created<Published> {
-  claim before save(_, _, for_joint, limits, _, _) { for_joint == joint and limits == new.limits }
+  claim before save(_, _, for_joint, limits, bolts, _, _) {
+    for_joint == joint and limits == new.limits and bolts == new.bolts
+  }
 
   // It takes effect when `start_of_version` says, given the clock and its joint's last curve.
-  claim before save(_, _, _, _, effective_at, published_at) {
+  claim before save(_, _, _, _, _, effective_at, published_at) {
     Clock.now returned published_at and any last_curve_of(_, _, of_joint) returned last_curve {
       of_joint == joint
         and timing.start_of_version(new.effective_at, published_at, last_curve)
@@ -76,11 +83,11 @@ fn publish(
       code: "backdated",
     )
 
-  Created(save(edit tx, engineer, joint, new.limits, effective_at, published_at: now))
+  Created(save(edit tx, engineer, joint, new.limits, new.bolts, effective_at, published_at: now))
 }
 
 // A proof can't see what a statement does, so these two functions have them, and decide nothing but
-// the version's number.
+// what follows from the last version: the number, and the `bolts` if those were left out.
 fn last_curve_of(edit tx: Tx, engineer: Engineer, joint: Str) -> Moment? {
   tx.one<Moment>("""
     select tightened_at from {access.curves(engineer)} where joint = {joint}
@@ -93,22 +100,24 @@ fn save(
   engineer: JointEngineer,
   joint: Str,
   limits: Limits,
+  bolts: Position?,
   effective_at: Moment,
   published_at: Moment,
 ) -> Published {
   versions = access.versions_to_publish(engineer)
-  number = row.required(
-    tx.one<Int>("select coalesce(max(number), 0) + 1 from {versions} where joint = {joint}")
-  )
+  last =
+    tx.one<Version>("select * from {versions} where joint = {joint} order by number desc limit 1")
+  number = (last?.number else 0) + 1
+  count: Int? = bolts else last?.bolts
 
   Limits { min_torque, max_torque, min_angle, max_angle } = limits
   row.required(tx.execute_one<Published>("""
     insert into {versions} (
       joint, number, effective_at, min_torque, max_torque, min_angle, max_angle,
-      published_at, published_by)
+      published_at, published_by, bolts)
     values (
       {joint}, {number}, {effective_at}, {min_torque}, {max_torque}, {min_angle}, {max_angle},
-      {published_at}, {engineer.caller.id})
+      {published_at}, {engineer.caller.id}, {count})
     returning *
     """))
 }

@@ -1,7 +1,9 @@
 import keys { FakeKeys }
 import tasks
 import server/scenarios { anonymous }
-import ./steps { at, curve, hired, new_spindle, publish, signed_in, window, with_server }
+import ./steps {
+  at, curve, hired, new_spindle, publish, signed_in, window, with_field, with_server,
+}
 
 with scenarios
 with Keys, KeyChecks = FakeKeys.with_keys([("DATABASE_URL", "".bytes)])
@@ -35,6 +37,28 @@ test "a version is refused if it's backdated, or if nothing could pass it" {
     expect root.post("/joints/hub/versions", no_angle).text_at("code") == "empty_window"
     expect root.get("/joints/hub/versions").int_at("items.size") == 0
     expect publish(root, 50, "9999-12-31T23:59:59Z").status() == 201
+  })
+}
+
+test "a version's bolts are from 1 to 999, and left out they're those of the last one published" {
+  with_server(() => {
+    root = signed_in("root")
+    path = "/joints/hub/versions"
+    expect publish(root, 40).json_at("bolts") == "null"
+    for wrong in ["0", "1000", "2.5"] {
+      expect root.post(path, with_field(window(40), "bolts", wrong)).status() == 400
+    }
+
+    // The last one published isn't the last to take effect, nor the one in force.
+    expect root.post(path, with_field(window(40, at("12:00")), "bolts", "999")).status() == 201
+    expect root.post(path, with_field(window(40, at("11:00")), "bolts", "1")).status() == 201
+    expect publish(root, 41).int_at("bolts") == 1
+    expect root.post(path, with_field(window(40), "bolts", "null")).int_at("bolts") == 1
+    expect root.post("/joints/axle/versions", window(40)).json_at("bolts") == "null"
+
+    versions = root.get(path)
+    expect List.filled_by(5, i => versions.json_at("items.{i}.bolts"))
+      == ["null", "999", "1", "1", "1"]
   })
 }
 
