@@ -16,6 +16,7 @@ import ./access { Role }
 import ./curves
 import ./database
 import ./parameters
+import ./parts
 import ./people
 import ./rejudging
 import ./results
@@ -40,6 +41,7 @@ fn add_routes(edit router: http.Router<Text>) {
   results.add_routes(edit router)
   searches.add_routes(edit router)
   rejudging.add_routes(edit router)
+  parts.add_routes(edit router)
   router.health("/healthz", () => true)
 }
 

@@ -23,7 +23,7 @@ fn set_up(name: Str) -> Customer {
   body = on_part(curve(at("08:00")), name, 1)
   _ = new_spindle(root, "{name}-2").post("/spindles/{name}-2/curves", body)
   id = spindle.post("/spindles/{name}/curves", body).int_at("id")
-  _ = quinn.get("/curves/{id}")
+  _ = (quinn.get("/curves/{id}"), quinn.get("/parts/{name}"))
 
   for saved in ["{name}-1", "{name}-2"] {
     _ = jo.put("/searches/{saved}", `{"filter":"verdict = 'unjudged'","sort":"id"}`)
@@ -68,6 +68,7 @@ test "each route keeps to its callers' rights" {
       :shared("/results"),
       :shared("/results.csv"),
       :shared("/curves/*"),
+      :shared("/parts/*"),
       :shared_reply("GET /spindles"),
     ],
     read_rows: test_db.rows,

@@ -3,7 +3,8 @@ import keys { FakeKeys }
 import server/scenarios { Reply, TestClient, anonymous, served_routes }
 import server/test_db
 import ./steps {
-  add_key, add_person, at, curve, hired, new_spindle, publish, signed_in, window, with_server,
+  add_key, add_person, at, curve, hired, new_spindle, on_part, publish, signed_in, window,
+  with_server,
 }
 
 with scenarios
@@ -99,10 +100,12 @@ test "filing, logging in and out, and reads that aren't searches ignore a parame
   with_server(() => {
     root = signed_in("root")
     s1 = new_spindle(root, "s1")
-    expect s1.post("/spindles/s1/curves?joint=axle", curve(at("08:00"))).text_at("joint") == "hub"
+    expect s1.post("/spindles/s1/curves?joint=axle", on_part(curve(at("08:00")), "A", 1))
+        .text_at("joint")
+      == "hub"
     for path in [
       "/curves/1", "/joints", "/joints/hub/versions", "/spindles", "/spindles/s1/keys", "/people",
-      "/searches", "/healthz",
+      "/searches", "/healthz", "/parts/A",
     ] {
       expect root.get("{path}?x=1").status() == 200
     }

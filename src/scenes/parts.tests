@@ -1,0 +1,122 @@
+// Six parts, from their first curves to a recall. Each test goes on from `with_six_parts`.
+import keys { FakeKeys }
+import server/scenarios { Reply, TestClient, wait }
+import ./steps {
+  at, curve, hired, ids_in, new_spindle, on_part, signed_in, window, with_field, with_server,
+}
+
+with scenarios
+with Keys, KeyChecks = FakeKeys.with_keys([("DATABASE_URL", "".bytes)])
+
+data Line { root: TestClient, quinn: TestClient, spindles: List<TestClient> }
+
+// `second` is counted from 09:01, when the hub's first version takes effect.
+fn Line.file(
+  self,
+  part: Str,
+  position: Int,
+  torque: Int,
+  second: Int,
+  joint: Str = "hub",
+  spindle: Int = 1,
+) -> Reply {
+  time = at("09:{(1 + second / 60).zero_pad(2)}:{(second % 60).zero_pad(2)}")
+  body = on_part(curve(time, "{torque}", joint), part, position)
+  @spindles[spindle - 1].post("/spindles/SP-{spindle}/curves", body)
+}
+
+// For each item of the list at `path`, the values of `fields`, with spaces between them.
+fn each_of(reply: Reply, path: Str, fields: [Str]) -> List<Text> {
+  List.filled_by(reply.int_at("{path}.size"), i => {
+    fields.map(field => reply.json_at("{path}.{i}.{field}").replace(`"`, "")).join(" ")
+  })
+}
+
+fn Line.standing(self, part: Str) -> Text { @quinn.get("/parts/{part}").text_at("standing") }
+
+fn Line.bolts(self, part: Str) -> List<Text> {
+  each_of(@quinn.get("/parts/{part}"), "bolts", ["joint", "position", "verdict"])
+}
+
+fn Line.attempts(self, part: Str, bolt: Int) -> List<Text> {
+  shown = @quinn.get("/parts/{part}")
+  each_of(shown, "bolts.{bolt}.attempts", ["final_torque", "verdict", "superseded"])
+}
+
+fn retighten_a(line: Line) {
+  _ = line.file("A", 1, 45, 1)
+  expect line.standing("A") == "incomplete" and line.bolts("A") == ["hub 1 ok", "hub 2 missing"]
+  expect line.attempts("A", bolt: 1) == []
+  _ = line.file("A", 2, 38, 2)
+  expect line.standing("A") == "failed"
+  _ = line.file("A", 2, 47, 4, spindle: 2)
+  expect line.standing("A") == "ok"
+  _ = line.file("A", 2, 55, 3)
+  expect line.standing("A") == "ok"
+  expect line.attempts("A", bolt: 1)
+    == ["38.000 failed true", "55.000 failed true", "47.000 ok false"]
+}
+
+fn fail_b_and_c(line: Line) {
+  _ = (line.file("B", 2, 55, 7), line.file("B", 1, 47, 5), line.file("B", 2, 47, 6))
+  expect line.standing("B") == "failed"
+  _ = (line.file("C", 1, 47, 8), line.file("C", 2, 55, 9), line.file("C", 2, 47, 9))
+  expect line.standing("C") == "failed"
+  expect line.attempts("C", bolt: 0) + line.attempts("C", bolt: 1)
+    == ["47.000 ok false", "55.000 failed false", "47.000 ok false"]
+}
+
+fn add_bolts_that_are_not_needed(line: Line) {
+  _ = (line.file("007", 1, 47, 10), line.file("007", 2, 47, 11))
+  expect line.standing("007") == "ok"
+  _ = line.file("007", 1, 47, 12, joint: "axle")
+  expect line.standing("007") == "incomplete"
+  expect line.bolts("007") == ["axle 1 unjudged", "hub 1 ok", "hub 2 ok"]
+
+  _ = (line.file("D", 1, 42, 13), line.file("D", 1, 47, 14))
+  _ = (line.file("D", 2, 47, 15), line.file("D", 3, 47, 16))
+  expect line.standing("D") == "ok" and line.bolts("D") == ["hub 1 ok", "hub 2 ok", "hub 3 ok"]
+}
+
+// The hub allows 40 to 50 Nm, and needs two bolts. The axle has no version. There's also one curve
+// that has no part.
+fn with_six_parts(scene: fn(Line)) {
+  with_server(() => {
+    root = signed_in("root")
+    spindles = [new_spindle(root, "SP-1"), new_spindle(root, "SP-2")]
+    line = Line { root, quinn: hired(root, "quinn", "quality_engineer"), spindles }
+    _ = root.post("/joints/hub/versions", with_field(window(40, at("09:01")), "bolts", "2"))
+    _ = spindles[0].post("/spindles/SP-1/curves", curve(at("08:00"), joint: "axle"))
+    wait(2m)
+
+    retighten_a(line)
+    fail_b_and_c(line)
+    add_bolts_that_are_not_needed(line)
+
+    again = line.file("A", 1, 45, 1)
+    expect again.status() == 200 and again.int_at("id") == 2
+    expect line.file("E", 1, 45, 1).status() == 201
+    scene(line)
+  })
+}
+
+fn filter(text: Str) -> Text { "filter={text.percent_encode()}" }
+
+test "a search tells the failures that were left from those that were retightened" {
+  with_six_parts(line => {
+    expect ids_in(line.quinn.get("/results?{filter(`verdict = "failed"`)}")).size == 4
+    left = line.quinn.get("/results?{filter(`verdict = "failed" and superseded = false`)}")
+    expect each_of(left, "items", ["part", "final_torque"]) == ["B 55.000", "C 55.000"]
+  })
+}
+
+test "a part shows its results as a search does, and isn't found without a curve" {
+  with_six_parts(line => {
+    shown = line.quinn.get("/parts/E")
+    searched = line.quinn.get("/results?{filter(`part = "E"`)}")
+    expect shown.text_at("part") == "E"
+      and shown.json_at("bolts.0.attempts") == searched.json_at("items")
+    for unknown in ["Z", "a", "-"] { expect line.quinn.get("/parts/{unknown}").status() == 404 }
+    expect line.spindles[0].get("/parts/A").status() == 401
+  })
+}
