@@ -10,6 +10,7 @@ import ./access { Engineer }
 import ./criteria { Criteria }
 import ./cursors
 import ./curves { Result }
+import ./summaries { Listing, Summary }
 
 // `identity` is the same for each page of a search, and differs for any other search.
 pub data Query { criteria: Criteria, identity: Text }
@@ -44,6 +45,29 @@ fn page_as_at_first(engineer: Engineer, query: Query, wanted: db.PageRequest) ->
     found = marked(rows.page_in<Result>(edit tx, unmarked(place, identity)), identity)
     Page { items: found.items, next: found.next.map(next => "{last_id}.{next}") }
   }))
+}
+
+// The parts that have a matching result. The query's order doesn't apply to them.
+pub fn page_of_parts(
+  engineer: Engineer,
+  query: Query,
+  listing: Listing,
+  wanted: db.PageRequest,
+) -> Page<Summary> {
+  rows = parts(engineer, query, listing)
+  place = unmarked(wanted, query.identity)
+  found = in_turn(engineer, () => db.snapshot(tx => {
+    // Postgres would spend over half a second compiling this query, which takes far less to run.
+    _ = tx.one<Text>("select set_config('jit', 'off', true)")
+    tx.page<Summary>(rows, "part", place)
+  }))
+
+  marked(found, query.identity)
+}
+
+fn parts(engineer: Engineer, query: Query, listing: Listing) -> sql.Rows<Summary> {
+  results = query.criteria.query(access.curves(engineer))
+  summaries.rows(engineer, results.rows<summaries.Match>(), listing)
 }
 
 fn marked<R>(take found: Page<R>, identity: Str) -> Page<R> {

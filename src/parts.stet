@@ -1,16 +1,24 @@
-// Traces a part to its bolts. Its standing is worked out for each request, and isn't stored.
+// Traces a part to its bolts, and lists the parts to recall. A standing is worked out for each
+// request, and isn't stored.
 import error
 import json { Json }
 import sql { Row }
-import server/db
-import server/http
+import server/db { Page }
+import server/http { Request }
+import server/owned
 import server/verbs { Verbs }
 import ./access { Engineer }
 import ./bolts { Attempt, Bolt, BoltVerdict, Standing }
 import ./curves { Result, ShownResult }
+import ./matches
 import ./names { Name }
+import ./results { Search }
+import ./summaries { Listing, Summary }
 
-pub fn add_routes(edit router: http.Router<Text>) { router.read("GET /parts/:part", show_part) }
+pub fn add_routes(edit router: http.Router<Text>) {
+  router.read("GET /parts/:part", show_part)
+  router.read("GET /parts", list_parts)
+}
 
 data ShownBolt is Json {
   joint: Text,
@@ -56,4 +64,28 @@ fn show_part(engineer: Engineer, part: Name) -> ShownPart {
 
   shown.sort_by(bolt => (bolt.joint[..], bolt.position))
   ShownPart { part, standing: assessed.standing, bolts: shown }
+}
+
+// `filter` and `saved` pick results, as in a Search. Parts have only one order, so there's no
+// `sort`.
+data PartSearch { filter: Text = "", saved: Name? = none, standing: Standing? = none }
+PartSearch is http.Query { null_is_none = false }
+
+fn PartSearch.query(
+  self,
+  engineer: Engineer,
+  request: Request,
+  also_reads: [Text],
+) -> matches.Query {
+  Search { filter: @filter, saved: @saved }.query(engineer, request, ["standing"] + also_reads)
+}
+
+fn list_parts(
+  engineer: Engineer,
+  request: Request,
+  search: PartSearch,
+  paging: owned.Wanted<1_000>,
+) -> Page<Summary> {
+  query = search.query(engineer, request, also_reads: ["after", "limit"])
+  matches.page_of_parts(engineer, query, Listing { standing: search.standing }, paging.page())
 }

@@ -45,7 +45,7 @@ fn list_rejudged(
 ) -> Page<Rejudged> {
   version = find_version(joint, number)
   wanted = scope(joint, version, only)
-  query = search.query(engineer, request, ["rejudged", "after", "limit"], wanted)
+  query = search.query(engineer, request, ["sort", "rejudged", "after", "limit"], wanted)
   page = matches.page(engineer, query, paging.page())
   items = page.items.map(found => {
     Rejudged { original: format.Flat(found.shown()), rejudged: version.judge(found.entry.final()) }
@@ -64,7 +64,7 @@ fn export_rejudged(
   only: Only,
 ) {
   version = find_version(joint, number)
-  query = search.query(engineer, request, ["rejudged"], scope(joint, version, only))
+  query = search.query(engineer, request, ["sort", "rejudged"], scope(joint, version, only))
   evidence.send(engineer, edit out, "{joint}-rejudged-by-{number}.csv", query, rejudged_by: version)
 }
 

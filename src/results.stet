@@ -27,9 +27,9 @@ pub data Search { filter: Text = "", sort: Text = "", saved: Name? = none }
 // A script whose variable is unset sends `saved=`, which mustn't mean every result.
 pub Search is http.Query { null_is_none = false }
 
-const search_parameters: List<Text> = ["filter", "sort", "saved"]
+const search_parameters: List<Text> = ["filter", "saved"]
 
-// `also_reads` names the route's other parameters.
+// `also_reads` names the route's other parameters, including `sort` if it can be sorted.
 pub fn Search.query(
   self,
   engineer: Engineer,
@@ -75,11 +75,13 @@ fn list_results(
   search: Search,
   paging: owned.Wanted<1_000>,
 ) -> Page<ShownResult> {
-  query = search.query(engineer, request, also_reads: ["after", "limit"])
+  query = search.query(engineer, request, also_reads: ["sort", "after", "limit"])
   page = matches.page(engineer, query, paging.page())
   Page { items: page.items.map(found => found.shown()), next: page.next }
 }
 
 fn export_results(engineer: Engineer, edit out: http.Stream, request: Request, search: Search) {
-  evidence.send(engineer, edit out, "results.csv", search.query(engineer, request, also_reads: []))
+  evidence.send(engineer, edit out, "results.csv", search.query(engineer, request, also_reads: [
+    "sort",
+  ]))
 }

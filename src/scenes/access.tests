@@ -29,11 +29,13 @@ fn set_up(name: Str) -> Customer {
     _ = jo.put("/searches/{saved}", `{"filter":"verdict = 'unjudged'","sort":"id"}`)
   }
 
+  _ = spindle.post("/spindles/{name}/curves", on_part(curve(at("08:00")), "{name}-2", 1))
+  _ = jo.get("/parts?saved={name}-1&standing=incomplete")
   for path in ["/results", "/joints/hub/versions/1/rejudged"] {
     _ = (jo.get("{path}?saved={name}-1&sort=id"), jo.get("{path}.csv?saved={name}-1&sort=id"))
   }
 
-  for path in ["/searches", "/spindles", "/results", "/joints/hub/versions/1/rejudged"] {
+  for path in ["/searches", "/spindles", "/results", "/parts", "/joints/hub/versions/1/rejudged"] {
     _ = jo.get("{path}?after={jo.get("{path}?limit=1").text_at("next")}")
   }
 

@@ -6,7 +6,7 @@ import server/db
 import server/scenarios { Reply, TestClient, wait }
 import server/test_db
 import ./steps {
-  at, curve, hired, is_accepted, new_spindle, register, signed_in, window, with_server,
+  at, curve, hired, is_accepted, new_spindle, on_part, register, signed_in, window, with_server,
 }
 
 with scenarios
@@ -19,7 +19,8 @@ fn with_ledger(scene: fn(TestClient, TestClient)) {
   with_server(() => {
     root = signed_in("root")
     s1 = new_spindle(root, "s1")
-    expect s1.post("/spindles/s1/curves", curve(at("08:00"), joint: "axle")).status() == 201
+    slow = on_part(curve(at("08:00"), joint: "axle"), "by-s1", 1)
+    expect s1.post("/spindles/s1/curves", slow).status() == 201
     expect root.post("/joints/axle/versions", window(40)).status() == 201
     expect is_accepted("alter table curve enable row level security, force row level security")
     expect is_accepted("""
@@ -64,6 +65,7 @@ test "an engineer's sixteen slow searches don't hold up a spindle" {
 const searching_routes: List<Text> = [
   "/results",
   "/results.csv",
+  "/parts",
   "/joints/axle/versions/1/rejudged",
   "/joints/axle/versions/1/rejudged.csv",
 ]

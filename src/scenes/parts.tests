@@ -120,3 +120,46 @@ test "a part shows its results as a search does, and isn't found without a curve
     expect line.spindles[0].get("/parts/A").status() == 401
   })
 }
+
+fn Line.listed(self, path: Str) -> List<Text> {
+  each_of(@quinn.get(path), "items", ["part", "standing"])
+}
+
+test "a list has each part with a matching result once, and its standing from all of its curves" {
+  with_six_parts(line => {
+    failed = filter(`verdict = "failed"`)
+    expect line.listed("/parts?{failed}") == ["A ok", "B failed", "C failed"]
+    expect line.listed("/parts?{failed}&standing=failed") == ["B failed", "C failed"]
+    expect line.quinn.get("/parts?{filter(`part = "007" and joint = "hub"`)}").json_at("items")
+      == `[{"part":"007","standing":"incomplete","failed":0,"unjudged":1,"missing":0}]`
+
+    _ = line.quinn.put("/searches/late", `{"filter":"position = 2","sort":"-part"}`)
+    expect line.listed("/parts?saved=late&standing=ok") == ["A ok", "D ok"]
+  })
+}
+
+test "parts come in pages, in ASCII order" {
+  with_six_parts(line => {
+    var after = ""
+    for part in ["007", "A", "B", "C", "D", "E"] {
+      page = line.quinn.get("/parts?limit=1&after={after}")
+      expect each_of(page, "items", ["part"]) == [part] and page.contains("next") == (part != "E")
+      if part != "E" { after = page.text_at("next") }
+    }
+  })
+}
+
+test "a list of parts refuses what it wouldn't read" {
+  with_six_parts(line => {
+    for query in [
+      "standing=good", "standing=", "sort=part", "sort=", "rejudged=ok", "part=A", "saved=",
+    ] {
+      expect (query, line.quinn.get("/parts?{query}").status()) == (query, 400)
+    }
+
+    after = line.quinn.get("/parts?standing=failed&limit=1").text_at("next")
+    expect line.quinn.get("/parts?limit=1&after={after}").text_at("code") == "wrong_search"
+    expect line.listed("/parts?standing=failed&after={after}") == ["C failed"]
+    expect line.spindles[0].get("/parts").status() == 401
+  })
+}
