@@ -90,7 +90,8 @@
 - Each copy of the server runs eight searches at once, and two for one person. An export counts as
   one until it has found its matches, and a person can download four at once. A request over a limit
   waits up to 20 s for its turn, and then gets 429 if the limit is that person's, or else 503.
-- An export of more than 100 million results may get 507, before any row is sent.
+- An export of more than 100 million results, or five million parts, may get 507, before any row is
+  sent.
 - A spindle can have several keys at once. Each works until it's revoked, even if the admin who made
   it has left.
 - An admin sets a person's first password, so that person should change it. There's no reset: if

@@ -1,4 +1,4 @@
-// Results as CSV, each beside the limits that it was judged by.
+// The exports: results as CSV, each beside the limits that it was judged by, and lists of parts.
 import csv
 import error
 import sql { Row }
@@ -11,6 +11,7 @@ import ./curves { Entry }
 import ./judging { Version }
 import ./matches
 import ./readings { Limit }
+import ./summaries { Listing, Summary }
 
 // If the server is overloaded, exports give way to the spindles. Each keeps 9 bytes for a match,
 // so this much memory is enough for 100 million.
@@ -115,7 +116,7 @@ pub fn send(
   query: matches.Query,
   rejudged_by: Version? = none,
 ) {
-  slots.run_when_free("downloads of {engineer.id}", () => max_downloads_each, 20s, () => {
+  as_download(engineer, () => {
     batches = matches.batches(engineer, query)
     out.send_with(http.bytes(200, sheets.content_type, []).as_attachment(file_name), to => {
       columns = header + (if rejudged_by is none { [] } else { rejudged_header }) + bolt_header
@@ -134,5 +135,47 @@ pub fn send(
         to.add(sheet.take_text())
       }
     })
-  }) else fail error.new(429, "wait for one of your downloads to end", code: "too_many_downloads")
+  })
+}
+
+const part_header: List<Text> = ["part", "standing", "failed", "unjudged", "missing"]
+
+fn summary_cells(summary: Summary) -> List<Text> {
+  [
+    summary.part,
+    summary.standing.name,
+    "{summary.failed}",
+    "{summary.unjudged}",
+    "{summary.missing}",
+  ]
+}
+
+// Sends every part that matches, as the ledger was at one moment.
+pub fn send_parts(
+  engineer: Engineer,
+  edit out: http.Stream,
+  file_name: Str,
+  query: matches.Query,
+  listing: Listing,
+) {
+  as_download(engineer, () => {
+    batches = matches.batches_of_parts(engineer, query, listing)
+    out.send_with(http.bytes(200, sheets.content_type, []).as_attachment(file_name), to => {
+      var sheet = csv.Writer.for_people(',', part_header.map(column => format_of(column)))
+      sheet.write_row(part_header)
+      to.add(sheet.take_text())
+
+      for batch in batches {
+        for summary in batch { sheet.write_row(summary_cells(summary)) }
+
+        // The writer quotes a row that has a ', but no name or count has anything that needs it.
+        to.add(sheet.take_text().replace(`"`, ""))
+      }
+    })
+  })
+}
+
+fn as_download(engineer: Engineer, download: fn() fails error.Error) {
+  slots.run_when_free("downloads of {engineer.id}", () => max_downloads_each, 20s, download)
+    else fail error.new(429, "wait for one of your downloads to end", code: "too_many_downloads")
 }

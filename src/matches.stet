@@ -112,6 +112,19 @@ pub fn batches(engineer: Engineer, query: Query) -> List<Batch> {
   })
 }
 
+// Likewise for parts. A later curve can change all of a summary, so these are whole.
+pub fn batches_of_parts(engineer: Engineer, query: Query, listing: Listing) -> List<List<Summary>> {
+  rows = parts(engineer, query, listing)
+  in_turn(engineer, () => {
+    var all = List<List<Summary>>()
+    db.each_batch(
+      "select * from {rows} s order by part",
+      (take found: List<Summary>) => all.push(found),
+    )
+    all
+  })
+}
+
 const max_searches = 8  // half of the server's connections
 const max_searches_each = 2
 

@@ -10,6 +10,7 @@ import server/verbs { Verbs }
 import ./access { Engineer }
 import ./bolts { Attempt, Bolt, BoltVerdict, Standing }
 import ./curves { Result, ShownResult }
+import ./evidence
 import ./matches
 import ./names { Name }
 import ./results { Search }
@@ -18,6 +19,7 @@ import ./summaries { Listing, Summary }
 pub fn add_routes(edit router: http.Router<Text>) {
   router.read("GET /parts/:part", show_part)
   router.read("GET /parts", list_parts)
+  router.with(evidence.route_options, group => group.stream("GET /parts.csv", export_parts))
 }
 
 data ShownBolt is Json {
@@ -88,4 +90,9 @@ fn list_parts(
 ) -> Page<Summary> {
   query = search.query(engineer, request, also_reads: ["after", "limit"])
   matches.page_of_parts(engineer, query, Listing { standing: search.standing }, paging.page())
+}
+
+fn export_parts(engineer: Engineer, edit out: http.Stream, request: Request, search: PartSearch) {
+  query = search.query(engineer, request, also_reads: [])
+  evidence.send_parts(engineer, edit out, "parts.csv", query, Listing { standing: search.standing })
 }

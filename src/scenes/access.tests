@@ -30,7 +30,7 @@ fn set_up(name: Str) -> Customer {
   }
 
   _ = spindle.post("/spindles/{name}/curves", on_part(curve(at("08:00")), "{name}-2", 1))
-  _ = jo.get("/parts?saved={name}-1&standing=incomplete")
+  for path in ["/parts", "/parts.csv"] { _ = jo.get("{path}?saved={name}-1&standing=incomplete") }
   for path in ["/results", "/joints/hub/versions/1/rejudged"] {
     _ = (jo.get("{path}?saved={name}-1&sort=id"), jo.get("{path}.csv?saved={name}-1&sort=id"))
   }
@@ -71,6 +71,7 @@ test "each route keeps to its callers' rights" {
       :shared("/results.csv"),
       :shared("/curves/*"),
       :shared("/parts/*"),
+      :shared("/parts.csv"),
       :shared_reply("GET /spindles"),
     ],
     read_rows: test_db.rows,

@@ -11,8 +11,11 @@ import ./steps {
 with scenarios
 with Keys, KeyChecks = FakeKeys.with_keys([("DATABASE_URL", "".bytes)])
 
-// Their export is about 400 KB, which is several of the server's batches.
+// Their export is about 700 KB, which is several of the server's batches.
 const curve_count = 4_000
+
+// The names are as long as they may be, so that the export of parts is large too.
+const last_part: Text = "{curve_count}".pad_start(64, 'P')
 
 // Gives `scene` the admin and a spindle. The curves are a second apart from 06:00, in order of id,
 // and each is on a part of its own.
@@ -25,7 +28,7 @@ fn with_large_ledger(scene: fn(TestClient, TestClient)) {
         spindle, joint, tightened_at, received_at, torques, angles, digest,
         final_torque, final_angle, verdict, part, position)
       select 's1', 'hub', {at("06:00")}::timestamptz + n * interval '1 second', now(),
-        array[45], array[90], '', 45, 90, 'unjudged', 'P' || n, 1
+        array[45], array[90], '', 45, 90, 'unjudged', lpad(n::text, 64, 'P'), 1
       from generate_series(1, {curve_count}) n
       """)
     _ = publish(root, 40)
@@ -84,10 +87,28 @@ test "an export shows what was superseded at its moment, and not what's retighte
     before = root.get(path).body
     begin_download(path)
 
-    last = on_part(curve(at("08:00")), "P{curve_count}", 1)
+    last = on_part(curve(at("08:00")), last_part, 1)
     expect s1.post("/spindles/s1/curves", last).status() == 201
     expect root.get("/curves/{curve_count}").json_at("superseded") == "true"
     expect finish_download() == Download { file: before, is_whole: true }
+  })
+}
+
+test "an export of parts shows them at one moment, and counts as one of a person's downloads" {
+  path = "/parts.csv"
+  with_large_ledger((root, s1) => {
+    before = root.get(path).body
+    expect before.lines().size == 1 + curve_count
+    for n in 0..4 { begin_download(path, connection: "download {n}") }
+    expect root.get("/results.csv").text_at("code") == "too_many_downloads"
+
+    // These change the last row, and add one after it.
+    for part in ["{"P".repeat(63)}9", "Z"] {
+      expect s1.post("/spindles/s1/curves", on_part(curve(at("08:00")), part, 2)).status() == 201
+    }
+
+    expect finish_download("download 0") == Download { file: before, is_whole: true }
+    expect root.get(path).body.ends_with("P9,incomplete,0,2,0\r\nZ,incomplete,0,1,0\r\n")
   })
 }
 

@@ -66,6 +66,7 @@ const searching_routes: List<Text> = [
   "/results",
   "/results.csv",
   "/parts",
+  "/parts.csv",
   "/joints/axle/versions/1/rejudged",
   "/joints/axle/versions/1/rejudged.csv",
 ]

@@ -163,3 +163,28 @@ test "a list of parts refuses what it wouldn't read" {
     expect line.spindles[0].get("/parts").status() == 401
   })
 }
+
+test "an export has a row for each part, and puts a ' before a name such as 007" {
+  with_six_parts(line => {
+    file = line.quinn.get("/parts.csv")
+    expect file.header("content-disposition").contains("parts.csv")
+    expect file.body.lines() == [
+      "part,standing,failed,unjudged,missing",
+      "'007,incomplete,0,1,0",
+      "A,ok,0,0,0",
+      "B,failed,1,0,0",
+      "C,failed,1,0,0",
+      "D,ok,0,0,0",
+      "E,incomplete,0,0,1",
+    ]
+
+    expect line.quinn.get("/parts.csv?standing=ok&filter=superseded").body.lines()[1..]
+      == ["A,ok,0,0,0", "D,ok,0,0,0"]
+    expect line.quinn.get("/parts.csv?filter=false").body.lines().size == 1
+    for query in ["standing=", "sort=part", "limit=1", "after=A"] {
+      expect line.quinn.get("/parts.csv?{query}").status() == 400
+    }
+
+    expect line.spindles[0].get("/parts.csv").status() == 401
+  })
+}
