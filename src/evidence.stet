@@ -141,13 +141,15 @@ pub fn send(
 const part_header: List<Text> = ["part", "standing", "failed", "unjudged", "missing"]
 
 fn summary_cells(summary: Summary) -> List<Text> {
-  [
+  var cells: List<Text> = [
     summary.part,
     summary.standing.name,
     "{summary.failed}",
     "{summary.unjudged}",
     "{summary.missing}",
   ]
+  if summary.rejudged_standing is some(standing) { cells.push(standing.name) }
+  cells
 }
 
 // Sends every part that matches, as the ledger was at one moment.
@@ -161,8 +163,10 @@ pub fn send_parts(
   as_download(engineer, () => {
     batches = matches.batches_of_parts(engineer, query, listing)
     out.send_with(http.bytes(200, sheets.content_type, []).as_attachment(file_name), to => {
-      var sheet = csv.Writer.for_people(',', part_header.map(column => format_of(column)))
-      sheet.write_row(part_header)
+      var columns = copy part_header
+      if listing.rejudging is not none { columns.push("rejudged_standing") }
+      var sheet = csv.Writer.for_people(',', columns.map(column => format_of(column)))
+      sheet.write_row(columns)
       to.add(sheet.take_text())
 
       for batch in batches {

@@ -1,6 +1,7 @@
 // Traces a part to its bolts, and lists the parts to recall. A standing is worked out for each
 // request, and isn't stored.
 import error
+import filters { Filter }
 import json { Json }
 import sql { Row }
 import server/db { Page }
@@ -13,13 +14,18 @@ import ./curves { Result, ShownResult }
 import ./evidence
 import ./matches
 import ./names { Name }
+import ./rejudging
 import ./results { Search }
-import ./summaries { Listing, Summary }
+import ./summaries { Listing, Rejudging, Summary }
 
 pub fn add_routes(edit router: http.Router<Text>) {
   router.read("GET /parts/:part", show_part)
   router.read("GET /parts", list_parts)
-  router.with(evidence.route_options, group => group.stream("GET /parts.csv", export_parts))
+  router.read("GET /joints/:joint/versions/:number/rejudged/parts", list_rejudged)
+  router.with(evidence.route_options, group => {
+    group.stream("GET /parts.csv", export_parts)
+    group.stream("GET /joints/:joint/versions/:number/rejudged/parts.csv", export_rejudged)
+  })
 }
 
 data ShownBolt is Json {
@@ -78,8 +84,14 @@ fn PartSearch.query(
   engineer: Engineer,
   request: Request,
   also_reads: [Text],
+  scope: Filter = filters.everything(),
 ) -> matches.Query {
-  Search { filter: @filter, saved: @saved }.query(engineer, request, ["standing"] + also_reads)
+  Search { filter: @filter, saved: @saved }.query(
+    engineer,
+    request,
+    ["standing"] + also_reads,
+    scope,
+  )
 }
 
 fn list_parts(
@@ -95,4 +107,46 @@ fn list_parts(
 fn export_parts(engineer: Engineer, edit out: http.Stream, request: Request, search: PartSearch) {
   query = search.query(engineer, request, also_reads: [])
   evidence.send_parts(engineer, edit out, "parts.csv", query, Listing { standing: search.standing })
+}
+
+// Keeps only the parts whose new standing is this.
+data Only { rejudged: Standing? = none }
+Only is http.Query { null_is_none = false }
+
+fn rejudged_listing(joint: Name, number: Int, search: PartSearch, only: Only) -> Listing {
+  version = rejudging.find_version(joint, number)
+  Listing {
+    standing: search.standing,
+    rejudging: Rejudging { joint, version, standing: only.rejudged },
+  }
+}
+
+fn of_joint(joint: Name) -> Filter { filters.compare("joint", :equal, :text(joint)) }
+
+fn list_rejudged(
+  engineer: Engineer,
+  request: Request,
+  joint: Name,
+  number: Int,
+  search: PartSearch,
+  only: Only,
+  paging: owned.Wanted<1_000>,
+) -> Page<Summary> {
+  listing = rejudged_listing(joint, number, search, only)
+  query = search.query(engineer, request, ["rejudged", "after", "limit"], of_joint(joint))
+  matches.page_of_parts(engineer, query, listing, paging.page())
+}
+
+fn export_rejudged(
+  engineer: Engineer,
+  edit out: http.Stream,
+  request: Request,
+  joint: Name,
+  number: Int,
+  search: PartSearch,
+  only: Only,
+) {
+  listing = rejudged_listing(joint, number, search, only)
+  query = search.query(engineer, request, ["rejudged"], of_joint(joint))
+  evidence.send_parts(engineer, edit out, "{joint}-parts-rejudged-by-{number}.csv", query, listing)
 }

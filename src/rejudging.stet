@@ -68,7 +68,7 @@ fn export_rejudged(
   evidence.send(engineer, edit out, "{joint}-rejudged-by-{number}.csv", query, rejudged_by: version)
 }
 
-fn find_version(joint: Name, number: Int) -> Version {
+pub fn find_version(joint: Name, number: Int) -> Version {
   error.found(
     db.one<Version>("select * from {access.versions()} where joint = {joint} and number = {number}")
   )

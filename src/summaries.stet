@@ -4,10 +4,19 @@ import json { Json }
 import sql { Row }
 import ./access { Engineer }
 import ./bolts { Standing }
-import ./judging { Verdict }
+import ./judging { Limits, Verdict, Version }
+import ./readings { Reading }
 
-// The counts are of bolts.
-pub data Summary { part: Text, standing: Standing, failed: Int, unjudged: Int, missing: Int }
+// The counts are of bolts, as they're stored. Only a re-judging has `rejudged_standing`.
+pub data Summary {
+  part: Text,
+  standing: Standing,
+  failed: Int,
+  unjudged: Int,
+  missing: Int,
+  rejudged_standing: Standing?,
+}
+
 pub Summary is Json
 pub Summary is Row
 
@@ -15,18 +24,32 @@ pub Summary is Row
 pub data Match { part: Text? }
 pub Match is Row
 
-// Keeps only the parts that have this standing.
-pub data Listing { standing: Standing? = none }
+// Each `standing` keeps only the parts that have it, as they're stored or as they're re-judged.
+pub data Listing { standing: Standing?, rejudging: Rejudging? = none }
+pub data Rejudging { joint: Text, version: Version, standing: Standing? }
 
 // Returns one row for each part that `matches` names. They're summed up one at a time and in order,
 // so a page only has to read parts until it's full. `limit 1` keeps Postgres to that plan.
 pub fn rows(engineer: Engineer, matches: sql.Rows<Match>, listing: Listing) -> sql.Rows<Summary> {
+  stored = as_stored(engineer)
   var listed: sql.Rows<Summary> = """
-    select p.part, s.standing, s.failed, s.unjudged, s.missing
+    select p.part, t.standing, t.failed, t.unjudged, t.missing, null::text as rejudged_standing
     from (select distinct part from {matches} m where part is not null order by part) p
-    cross join lateral (select * from {summed_up(as_stored(engineer))} s where s.part = p.part limit 1) s
+    cross join lateral (select * from {totals(stored)} t where t.part = p.part limit 1) t
     """
   if listing.standing is some(standing) { listed = listed.where("standing = {standing}") }
+
+  rejudging = listing.rejudging else return listed
+  rejudged = as_rejudged(stored, rejudging)
+  listed = """
+    select p.part, p.standing, p.failed, p.unjudged, p.missing, t.standing as rejudged_standing
+    from {listed} p
+    cross join lateral (select * from {totals(rejudged)} t where t.part = p.part limit 1) t
+    """
+  if rejudging.standing is some(standing) {
+    listed = listed.where("rejudged_standing = {standing}")
+  }
+
   listed
 }
 
@@ -36,21 +59,42 @@ data Judged is Row {
   joint: Text,
   position: Int?,
   tightened_at: Moment,
+  final_torque: Reading,
+  final_angle: Reading,
   verdict: Verdict,
   bolts: Int?,
 }
 
 fn as_stored(engineer: Engineer) -> sql.Rows<Judged> {
   """
-    select c.part, c.joint, c."position", c.tightened_at, c.verdict, v.bolts
+    select c.part, c.joint, c."position", c.tightened_at, c.final_torque, c.final_angle,
+      c.verdict, v.bolts
     from {access.curves(engineer)} c
     left join {access.versions()} v on v.joint = c.joint and v.number = c.version
     """
 }
 
+fn as_rejudged(stored: sql.Rows<Judged>, rejudging: Rejudging) -> sql.Rows<Judged> {
+  Rejudging { joint, version, .. } = rejudging
+  Limits { min_torque, max_torque, min_angle, max_angle } = version.limits
+  """
+    select part, joint, "position", tightened_at, final_torque, final_angle,
+      case
+        when joint <> {joint} then verdict
+        when final_torque between {min_torque} and {max_torque}
+          and final_angle between {min_angle} and {max_angle} then 'ok'
+        else 'failed'
+      end as verdict,
+      case when joint <> {joint} then bolts else {version.bolts} end as bolts
+    from {stored} c
+    """
+}
+
+data Totals is Row { part: Text, standing: Standing, failed: Int, unjudged: Int, missing: Int }
+
 // The innermost query has a row for each bolt that has a curve: its latest attempt, or the worst of
 // those that tie. The next has one for each joint.
-fn summed_up(attempts: sql.Rows<Judged>) -> sql.Rows<Summary> {
+fn totals(attempts: sql.Rows<Judged>) -> sql.Rows<Totals> {
   """
     select part,
       case

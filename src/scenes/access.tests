@@ -30,12 +30,23 @@ fn set_up(name: Str) -> Customer {
   }
 
   _ = spindle.post("/spindles/{name}/curves", on_part(curve(at("08:00")), "{name}-2", 1))
-  for path in ["/parts", "/parts.csv"] { _ = jo.get("{path}?saved={name}-1&standing=incomplete") }
+  rejudged_parts = "/joints/hub/versions/1/rejudged/parts"
+  for path in ["/parts", "/parts.csv", rejudged_parts, "{rejudged_parts}.csv"] {
+    _ = jo.get("{path}?saved={name}-1&standing=incomplete")
+  }
+
   for path in ["/results", "/joints/hub/versions/1/rejudged"] {
     _ = (jo.get("{path}?saved={name}-1&sort=id"), jo.get("{path}.csv?saved={name}-1&sort=id"))
   }
 
-  for path in ["/searches", "/spindles", "/results", "/parts", "/joints/hub/versions/1/rejudged"] {
+  for path in [
+    "/searches",
+    "/spindles",
+    "/results",
+    "/parts",
+    rejudged_parts,
+    "/joints/hub/versions/1/rejudged",
+  ] {
     _ = jo.get("{path}?after={jo.get("{path}?limit=1").text_at("next")}")
   }
 

@@ -69,6 +69,8 @@ const searching_routes: List<Text> = [
   "/parts.csv",
   "/joints/axle/versions/1/rejudged",
   "/joints/axle/versions/1/rejudged.csv",
+  "/joints/axle/versions/1/rejudged/parts",
+  "/joints/axle/versions/1/rejudged/parts.csv",
 ]
 
 // Has each of `people` engineers send eight slow searches to each of `paths` at once, and returns

@@ -174,3 +174,21 @@ test "such a search is refused if a curve that was being saved at its first page
     expect is_refused(root.get("/results?saved=a&after={after}"))
   })
 }
+
+test "an after gives the rest of its own list of parts, and is refused by every other" {
+  set_time_limit(5m)
+  rejudged = "/joints/hub/versions/1/rejudged/parts"
+  var searches: List<Text> = ["/results?", "{rejudged}?rejudged=ok"]
+  for path in ["/parts", rejudged] {
+    searches += ["{path}?", "{path}?standing=incomplete", "{path}?filter=id%3E0", "{path}?saved=a"]
+  }
+
+  with_parts((root, _) => {
+    for own in searches {
+      after = root.get("{own}&limit=1").text_at("next")
+      expect root.get("{own}&after={after}").json_at("items.0") == root.get(own).json_at("items.1")
+      expect (own, searches.filter(search => not is_refused(root.get("{search}&after={after}"))))
+        == (own, [copy own])
+    }
+  })
+}

@@ -188,3 +188,51 @@ test "an export has a row for each part, and puts a ' before a name such as 007"
     expect line.spindles[0].get("/parts.csv").status() == 401
   })
 }
+
+fn Line.rejudged(self, version: Int, query: Str) -> List<Text> {
+  page = @quinn.get("/joints/hub/versions/{version}/rejudged/parts?{query}")
+  each_of(page, "items", ["part", "rejudged_standing"])
+}
+
+test "tighter limits find the parts that passed then and would fail now" {
+  with_six_parts(line => {
+    expect line.root.post("/joints/hub/versions", window(46)).int_at("bolts") == 2
+    expect line.rejudged(2, "standing=ok&rejudged=failed") == ["A failed"]
+    expect line.rejudged(2, "rejudged=ok") == ["D ok"]
+    expect line.rejudged(2, "rejudged=failed") == ["A failed", "B failed", "C failed", "E failed"]
+
+    file = line.quinn.get("/joints/hub/versions/2/rejudged/parts.csv?rejudged=failed")
+    expect file.body.lines()[..2]
+      == ["part,standing,failed,unjudged,missing,rejudged_standing", "A,ok,0,0,0,failed"]
+    expect line.standing("A") == "ok"
+  })
+}
+
+test "a version that needs another bolt changes a part's own standing only once it judges a curve" {
+  with_six_parts(line => {
+    _ = line.root.post("/joints/hub/versions", window(46))
+    wider = with_field(window(40, at("09:10")).replace("50", "60"), "bolts", "3")
+    expect line.root.post("/joints/hub/versions", wider).int_at("number") == 3
+    expect line.rejudged(3, "")
+      == ["007 incomplete", "A incomplete", "B incomplete", "C incomplete", "D ok", "E incomplete"]
+
+    wait(10m)
+    expect line.standing("A") == "ok"
+    expect line.file("A", 1, 47, 600).int_at("version") == 3
+    expect line.standing("A") == "incomplete"
+      and line.bolts("A") == ["hub 1 ok", "hub 2 ok", "hub 3 missing"]
+    expect line.listed("/parts?{filter(`part = "A"`)}") == ["A incomplete"]
+  })
+}
+
+test "a re-judging of parts needs its version, and refuses what it wouldn't read" {
+  path = "/joints/hub/versions/1/rejudged/{each("parts", "parts.csv")}"
+  with_six_parts(line => {
+    for query in ["rejudged=", "rejudged=unjudged", "standing=", "sort=part", "part=A"] {
+      expect (query, line.quinn.get("{path}?{query}").status()) == (query, 400)
+    }
+
+    expect line.quinn.get(path.replace("hub", "axle")).status() == 404
+    expect line.spindles[0].get(path).status() == 401
+  })
+}
