@@ -6,10 +6,10 @@ import sql { Row }
 import server/db { Page }
 import server/row
 import server/slots
-import ./access { Engineer }
+import ./access { Curves, Engineer }
 import ./criteria { Criteria }
 import ./cursors
-import ./curves { Result }
+import ./curves { Entry, Result }
 import ./summaries { Listing, Summary }
 
 // `identity` is the same for each page of a search, and differs for any other search.
@@ -18,9 +18,28 @@ pub data Query { criteria: Criteria, identity: Text }
 pub fn page(engineer: Engineer, query: Query, wanted: db.PageRequest) -> Page<Result> {
   if query.criteria.has_changing_order() { return page_as_at_first(engineer, query, wanted) }
 
-  rows = query.criteria.query(access.curves(engineer))
   place = unmarked(wanted, query.identity)
-  marked(in_turn(engineer, () => rows.page<Result>(place)), query.identity)
+  found = in_turn(engineer, () => db.snapshot(tx => {
+    read_page(edit tx, access.curves(engineer), query.criteria, place)
+  }))
+
+  marked(found, query.identity)
+}
+
+// If the page's own statement selected `superseded`, Postgres would sort the ledger on one core.
+fn read_page(
+  edit tx: db.Tx,
+  ledger: sql.Rows<Curves>,
+  criteria: Criteria,
+  wanted: db.PageRequest,
+) -> Page<Result> {
+  found = criteria.query(ledger).page_in<Entry>(edit tx, wanted)
+  ids = found.items.map(entry => entry.id)
+  superseded = Set.of(
+    tx.all<Int>("select id from {curves.results(ledger)} r where id = any({ids}) and superseded")
+  )
+  items = found.items.map(entry => Result { entry, superseded: superseded.has(entry.id) })
+  Page { items, next: found.next }
 }
 
 // A retightening could move a result onto a page that has been read, or off one. So every page
@@ -37,12 +56,11 @@ fn page_as_at_first(engineer: Engineer, query: Query, wanted: db.PageRequest) ->
     }
 
     // Ids aren't committed in order. If an attempt has turned up among these, `after` is refused.
-    curves = access.curves(engineer).where("id <= {last_id}")
-    attempts = row.required(tx.one<Int>("select count(*) from {curves} where part is not null"))
+    ledger = access.curves(engineer).where("id <= {last_id}")
+    attempts = row.required(tx.one<Int>("select count(*) from {ledger} where part is not null"))
     identity = json.encode((query.identity, last_id, attempts))
 
-    rows = query.criteria.query(curves)
-    found = marked(rows.page_in<Result>(edit tx, unmarked(place, identity)), identity)
+    found = marked(read_page(edit tx, ledger, query.criteria, unmarked(place, identity)), identity)
     Page { items: found.items, next: found.next.map(next => "{last_id}.{next}") }
   }))
 }
