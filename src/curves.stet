@@ -23,7 +23,8 @@ pub fn add_routes(edit router: http.Router<Text>) {
     group.change("POST /spindles/:spindle/curves", file_curve, key: :ignored)
   })
 
-  router.read("GET /curves/:id", show_curve)
+  // On a slow machine, reading back the largest curve can take more than the usual 250 ms.
+  router.with(http.Options { cpu: 2s }, group => group.read("GET /curves/:id", show_curve))
 }
 
 // What the ledger says of one curve. `version` is the number of the version that judged it.
