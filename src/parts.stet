@@ -19,7 +19,7 @@ import ./results { Search }
 import ./summaries { Listing, Rejudging, Summary }
 
 pub fn add_routes(edit router: http.Router<Text>) {
-  router.read("GET /parts/:part", show_part)
+  router.with(http.Options { memory: 1 << 30 }, group => group.read("GET /parts/:part", show_part))
   router.read("GET /parts", list_parts)
   router.read("GET /joints/:joint/versions/:number/rejudged/parts", list_rejudged)
   router.with(evidence.route_options, group => {
@@ -55,7 +55,7 @@ fn Traced.attempt(self) -> Attempt {
   }
 }
 
-fn show_part(engineer: Engineer, part: Name) -> ShownPart {
+fn show_part(engineer: Engineer, request: Request, part: Name) -> http.Response {
   traced = db.all<Traced>("""
     select r.*, v.bolts from {curves.results(access.curves(engineer))} r
     left join {access.versions()} v on v.joint = r.joint and v.number = r.version
@@ -63,6 +63,11 @@ fn show_part(engineer: Engineer, part: Name) -> ShownPart {
     """)
   if traced.is_empty() { fail error.not_found("no curve names that part") }
 
+  // Nothing limits a part's curves, and a scanner that's stuck can give one serial to them all.
+  http.json(200, request.compute(() => json.encode(trace_part(part, traced))))
+}
+
+fn trace_part(part: Str, traced: [Traced]) -> ShownPart {
   assessed = bolts.assess(traced.map(each => each.attempt()))
   by_bolt = traced.group_by(each => each.bolt())
   var shown = assessed.verdicts.map((bolt, verdict) => {

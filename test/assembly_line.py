@@ -1,6 +1,6 @@
 #!/usr/bin/env python3
 """Runs two copies of the built server on one database. Spindles file curves while an engineer
-publishes versions, and the export is then compared with a plain reading of SPEC.md."""
+publishes versions, and the exports are then compared with a plain reading of the rules."""
 import csv
 import http.client
 import io
@@ -17,6 +17,7 @@ from decimal import Decimal
 PORTS = [int(os.environ["PORT"]), int(os.environ["PORT"]) + 1]
 PASSWORD = "a password for this test"
 SPINDLES, CURVES_EACH, VERSIONS = 8, 150, 12
+PARTS, MAX_BOLTS = 200, 999
 MAX_BODY = 2_000_000
 
 
@@ -68,7 +69,8 @@ def publish_versions(admin):
     for n in range(VERSIONS):
         time.sleep(0.1)
         limits = {"min_torque": 40 + n % 3, "max_torque": 44, "min_angle": 80, "max_angle": 81 + n % 2}
-        versions.append(call(201, "POST", "/joints/hub/versions", admin, {"limits": limits}))
+        version = {"limits": limits, "bolts": 1 + n % 2}
+        versions.append(call(201, "POST", "/joints/hub/versions", admin, version))
     return versions
 
 
@@ -80,8 +82,9 @@ def file_curves(number, key):
         final = {"torque": rng.randint(39, 45), "angle": rng.randint(79, 83)}
         samples = [{"torque": 42, "angle": 80}, final]
         curve = {"joint": "hub", "tightened_at": when.isoformat(), "samples": samples}
+        curve.update(part=f"P{rng.randrange(PARTS)}", position=rng.choice([1, 1, 1, 2]))
         entry = call(201, "POST", f"/spindles/s{number}/curves", key, curve, port=rng.choice(PORTS))
-        filed[entry["id"]] = (f"s{number}", when, final)
+        filed[entry["id"]] = (f"s{number}", when, final, curve["part"], curve["position"])
     return filed
 
 
@@ -93,6 +96,24 @@ def judge(versions, when, final):
     limits = chosen["limits"]
     is_ok = all(limits[f"min_{name}"] <= final[name] <= limits[f"max_{name}"] for name in final)
     return "ok" if is_ok else "failed", str(chosen["number"])
+
+
+def sum_up(versions, curves, part):
+    """Returns the part's row of /parts.csv."""
+    attempts = [(when, position, final) for _, when, final, name, position in curves if name == part]
+    left = {}
+    for when, position, final in attempts:
+        if not any(other == position and later > when for later, other, _ in attempts):
+            left.setdefault(position, []).append(judge(versions, when, final)[0])
+    verdicts = [min(tied, key=["failed", "unjudged", "ok"].index) for tied in left.values()]
+
+    when, _, final = max(attempts, key=lambda attempt: attempt[0])
+    number = judge(versions, when, final)[1]
+    needed = versions[int(number) - 1]["bolts"] if number else 0
+    failed, unjudged = verdicts.count("failed"), verdicts.count("unjudged")
+    missing = sum(position not in left for position in range(1, needed + 1))
+    standing = "failed" if failed else "incomplete" if unjudged or missing else "ok"
+    return f"{part},{standing},{failed},{unjudged},{missing}"
 
 
 def check_busy_line(admin):
@@ -107,9 +128,15 @@ def check_busy_line(admin):
     assert status == 200 and len(filed) == SPINDLES * CURVES_EACH
     assert sorted(int(row["id"]) for row in rows) == sorted(filed)
     for row in rows:
-        spindle, when, final = filed[int(row["id"])]
+        spindle, when, final, *bolt = filed[int(row["id"])]
         assert (row["spindle"], moment(row["tightened_at"])) == (spindle, when), row
         assert (row["verdict"], row["version"]) == judge(versions, when, final), row
+        is_superseded = any(other == bolt and later > when for _, later, _, *other in filed.values())
+        assert [row["part"], int(row["position"]), row["superseded"]] == [*bolt, json.dumps(is_superseded)], row
+
+    parts = sorted({row["part"] for row in rows})
+    listed = send("GET", "/parts.csv", admin)[1].splitlines()[1:]
+    assert listed == [sum_up(versions, filed.values(), part) for part in parts]
 
     # Each page comes from the copy that didn't give its `after`.
     paged, after = [], ""
@@ -145,6 +172,20 @@ def check_floating_point_curves(admin, key):
         assert call(200, "GET", f"/curves/{entry['id']}", admin)["samples"] == as_sent(samples)
 
 
+def check_part_with_many_bolts(admin, key, joints=600):
+    """Each joint needs as many bolts as it may, and has had only the last of them tightened."""
+    limits = {"min_torque": 0, "max_torque": 1, "min_angle": 0, "max_angle": 1}
+    for n in range(joints):
+        version = call(201, "POST", f"/joints/j{n}/versions", admin, {"limits": limits, "bolts": MAX_BOLTS})
+        curve = {"joint": f"j{n}", "tightened_at": version["effective_at"], "samples": [{"torque": 1, "angle": 1}]}
+        call(201, "POST", "/spindles/large/curves", key, {**curve, "part": "wide", "position": MAX_BOLTS})
+
+    verdicts = [bolt["verdict"] for bolt in call(200, "GET", "/parts/wide", admin)["bolts"]]
+    assert verdicts == (["missing"] * (MAX_BOLTS - 1) + ["ok"]) * joints
+    [row] = call(200, "GET", "/parts?filter=part%3D'wide'", admin)["items"]
+    assert (row["standing"], row["missing"]) == ("incomplete", (MAX_BOLTS - 1) * joints)
+
+
 def main():
     settings = {**os.environ, "ADMIN_NAME": "root", "ADMIN_PASSWORD": PASSWORD}
     servers = []
@@ -163,6 +204,7 @@ def main():
         check_largest_curve(admin, key, lambda i: {"torque": i % 10, "angle": i % 7})
         check_largest_curve(admin, key, lambda i: {"torque": float(f"{1 + i % 9}e-40"), "angle": -1e-40})
         check_floating_point_curves(admin, key)
+        check_part_with_many_bolts(admin, key)
     finally:
         for server in servers:
             server.terminate()
