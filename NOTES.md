@@ -53,7 +53,7 @@
   standing and counts come from all of its curves. The list is a search, and its CSV file is an
   export, so their rules hold for it. But `sort` gets 400, and a saved search's is ignored.
 - A part's re-judged standing is what it would be if that version, with its limits and its `bolts`,
-  had judged all of that joint's curves. Other joints count as stored.
+  had judged all of that joint's curves. Other joints count as stored, and so do the row's counts.
 - A joint needs no setting up. A curve for one with no window, as after a typing mistake, is filed
   as unjudged.
 - A name has 1 to 64 ASCII letters, digits, dots, dashes and underscores, and begins with a letter
@@ -80,7 +80,7 @@
   moment, its `after` may get 400 and `wrong_search`, and the search has to start again.
 - The order of a search's parameters and their percent-encoding don't matter to its `after`, but any
   other change of spelling does. If its saved search has been deleted, it gets 404.
-- Only a search or a re-judging checks where its `after` came from. Other lists don't.
+- Only a search, a re-judging or a list of parts checks where its `after` came from.
 - Changing a password counts as changing a person, so it refuses a parameter in its URL. Logging in
   and out ignore one, and so does a read that isn't a search or an export. A caller who may not make
   a change gets 401 or 403 first.

@@ -2,12 +2,14 @@
 
 An HTTP service on Postgres. Spindles file their tightening curves, and each curve is judged by the
 acceptance window that was in force when its bolt was tightened, however late it arrives. Engineers
-search the results, re-judge them under another version, and export them as CSV.
+search the results, re-judge them under another version, list the parts to recall, and export what
+they find as CSV.
 
 ## Running it
 Build it with `stet release`, which writes the program to out/. It needs Postgres 14 or later, and
-creates its own tables. Any number of copies can share one database. A release that kept only
-three decimal places gives 500 for a result with more, so don't leave one running beside this one.
+creates its own tables. Any number of copies can share one database. Don't leave an older release
+running beside this one. It refuses a curve that has a part, and a version that it publishes has no
+`bolts`. One that kept only three decimal places also gives 500 for a result with more.
 
 | Setting | Meaning |
 |-|-|
@@ -29,10 +31,10 @@ api $me /spindles --json '{"name": "SP-1"}'
 key=$(api $me /spindles/SP-1/keys --json "{\"password\": \"$ADMIN_PASSWORD\"}" | field key)
 
 # Publish a window, and file a curve. Torque is in newton metres, and angles are in degrees.
-api $me /joints/hub/versions --json '{"limits": {"min_torque": 40, "max_torque": 50, "min_angle": 80, "max_angle": 100}}'
+api $me /joints/hub/versions --json '{"bolts": 1, "limits": {"min_torque": 40, "max_torque": 50, "min_angle": 80, "max_angle": 100}}'
 sleep 1
 api $key /spindles/SP-1/curves --json '{"joint": "hub", "tightened_at": "'$(date -u +%FT%TZ)'",
-  "samples": [{"torque": 5, "angle": 0}, {"torque": 44.5, "angle": 91}]}'
+  "part": "H-1001", "position": 1, "samples": [{"torque": 5, "angle": 0}, {"torque": 44.5, "angle": 91}]}'
 
 # Search, and export.
 api $me /results -G --data-urlencode 'filter=joint = "hub" and verdict = "ok" and tightened_at >= 2027-01-01'
@@ -41,6 +43,10 @@ api $me /results.csv
 # Tighten the window, and export the bolts that passed but would now fail.
 api $me /joints/hub/versions --json '{"limits": {"min_torque": 46, "max_torque": 50, "min_angle": 80, "max_angle": 100}}'
 api $me /joints/hub/versions/2/rejudged.csv -G -d rejudged=failed --data-urlencode 'filter=verdict = "ok"'
+
+# Look up a part, and export the parts that passed but would now fail.
+api $me /parts/H-1001
+api $me /joints/hub/versions/2/rejudged/parts.csv -G -d standing=ok -d rejudged=failed
 ```
 
 ## Routes
@@ -51,12 +57,15 @@ URL has a parameter. Filing a curve ignores any.
 
 | Route | Who | What it does |
 |-|-|-|
-| `POST /spindles/:spindle/curves` | That spindle | Files `{joint, tightened_at, samples}`. It's 201, or 200 if that curve is already on file |
-| `POST /joints/:joint/versions` | Joint engineer | Publishes `{limits, effective_at?}`. With no time, it takes effect as soon as it may |
+| `POST /spindles/:spindle/curves` | That spindle | Files `{joint, tightened_at, samples, part?, position?}`. It's 201, or 200 if that curve is already on file |
+| `POST /joints/:joint/versions` | Joint engineer | Publishes `{limits, bolts?, effective_at?}`. With no time, it takes effect as soon as it may |
 | `GET /joints`, `/joints/:joint/versions`, `/spindles` | Any role | Lists them |
 | `GET /curves/:id` | Any role | One result, with its samples |
 | `GET /results`, `/results.csv` | Any role | Searches the results |
 | `GET /joints/:joint/versions/:number/rejudged`, `…/rejudged.csv` | Any role | Searches that joint's results, and adds that version's verdict beside each original. `rejudged=ok` or `failed` keeps only those |
+| `GET /parts/:part` | Any role | The part's `standing` and `bolts`, in order of joint and position, or 404 if it has no curve. Each bolt has its `verdict`, and its `attempts` by time of tightening and then id |
+| `GET /parts`, `/parts.csv` | Any role | Lists the parts that have a result matching `filter` and `saved`. Each has its `standing`, and how many bolts are `failed`, `unjudged` and `missing`. `standing=ok`, `incomplete` or `failed` keeps only those |
+| `GET /joints/:joint/versions/:number/rejudged/parts`, `…/parts.csv` | Any role | The same for that joint's results, and adds `rejudged_standing`. `rejudged=` keeps only the parts with that new standing |
 | `PUT`, `DELETE /searches/:name`, `GET /searches` | Any role | The caller's saved searches, each `{filter, sort?}` |
 | `POST /spindles` | Admin | Registers `{name}` |
 | `POST`, `GET /spindles/:spindle/keys`, `DELETE …/keys/:id` | Admin | Makes a key from `{password, label?}`, where the password is the admin's. Lists and revokes keys |
@@ -72,19 +81,29 @@ places, and more only where it needs them. A spreadsheet keeps just 15 of those 
 45.1 in a 32-bit float sends 45.099998474121094, which is below a minimum of 45.1, and so is failed.
 Likewise, 50.0004 is above a maximum of 50.
 
+A part is `failed` if a bolt was left failed, `incomplete` if one is unjudged or missing, and
+otherwise `ok`. Only a bolt's latest attempt counts, and its earlier results are `superseded`.
+NOTES.md has the exact rules.
+
+**A joint with no curve on a part can't be noticed.** The ledger doesn't know which joints a part
+should have, so one whose whole joint was skipped can still be `ok`. Nor is a bolt `missing` unless
+its joint's version has `bolts`.
+
 A search takes `filter`, `sort` (such as `-tightened_at,joint`) and `saved` (a saved search's name).
 Its fields are `id`, `spindle`, `joint`, `tightened_at`, `received_at`, `final_torque`,
-`final_angle`, `verdict` (`ok`, `failed` or `unjudged`), `version`, and that version's `min_torque`,
-`max_torque`, `min_angle` and `max_angle`. A filter has `= != < <= > >=`, `in (…)`, `contains`,
-`starts_with`, `and`, `or` and `not`. A date by itself is midnight in UTC. Conditions go in
-`filter`, so `?joint=hub` gets 400.
+`final_angle`, `verdict` (`ok`, `failed` or `unjudged`), `version`, that version's `min_torque`,
+`max_torque`, `min_angle` and `max_angle`, and then `part`, `position` and `superseded`. Those three
+end each row of an export, and the reply to filing leaves out `superseded`. A filter has
+`= != < <= > >=`, `in (…)`, `contains`, `starts_with`, `and`, `or` and `not`. A date by itself is
+midnight in UTC. Conditions go in `filter`, so `?joint=hub` gets 400.
 
-Results, versions, joints, spindles and saved searches come in pages. If a reply has a `next`, pass
-that as `after`. `limit` makes a page smaller. A CSV file has every match.
+Results, parts, versions, joints, spindles and saved searches come in pages. If a reply has a
+`next`, pass that as `after`. `limit` makes a page smaller. A CSV file has every match.
 
-In a search or a re-judging, send an `after` with the same path, `filter`, `sort`, `saved` and
-`rejudged` as the search that gave it. With any others, or if that saved search has changed, it gets
-400 and `wrong_search`. `limit` may differ. It works after a restart, and on any copy of the server.
+In a search, a re-judging or a list of parts, send an `after` with the same path, `filter`, `sort`,
+`saved`, `standing` and `rejudged` as the search that gave it. With any others, or if that saved
+search has changed, it gets 400 and `wrong_search`. `limit` may differ. It works after a restart,
+and on any copy of the server.
 
 ## What's proved, checked and tested
 **Proved,** for all inputs, of the functions that decide:
@@ -102,27 +121,32 @@ In a search or a re-judging, send an `after` with the same path, `filter`, `sort
 - The filter for `rejudged=ok` or `failed` picks exactly the joint's curves to which that version
   gives that verdict. This assumes that the library compares a reading's text with a limit exactly,
   which is tested.
+- For one part, given its attempts in any order, a bolt has the worst verdict of those that aren't
+  superseded, and is missing exactly when it's needed and has none. The part is `ok` exactly when no
+  bolt is missing and all those attempts are OK, and `failed` exactly when one of them failed.
+  Finding the attempts and showing them are only tested, and so are the standings in a list.
 
 **Proved,** of the two routes that write to the ledger:
 - Filing hands its insert the curve as it was sent, the spindle that was admitted, the last sample,
   and that sample's judgement under the versions that it read for the joint. It never does so for a
   curve that's too far ahead, and it only replies with success once the insert has returned.
-- Publishing hands its insert the joint and the limits as they were sent, and the start that's
-  decided as above, from the clock and the last curve that it read for the joint.
+- Publishing hands its insert the joint, the limits and any `bolts` as they were sent, and the start
+  that's decided as above, from the clock and the last curve that it read for the joint.
 - A request that reaches its handler is refused only for a wrong key, a curve that's too far ahead,
   an empty window, a start that's too early, or a failure of the database.
 - Only those inserts use the functions in src/access.stet that allow writes to curves and versions.
 
 The proofs stop at SQL. They don't cover which rows a statement reads, which column gets each value,
-a version's number, or turning a filter into SQL. Nor do they cover reading a request or writing a
-reply, including the new verdict that a re-judging shows. Those are tested, and partly checked as
-below.
+a version's number, the `bolts` that it inherits, or turning a filter into SQL. Nor do they cover
+reading a request or writing a reply, including the new verdict that a re-judging shows. Those are
+tested, and partly checked as below.
 
 **Checked by the database on every write,** even another program's, unless the tables' owner turns
 the checks off:
 - No curve or version is changed or deleted.
 - A curve's final values are its last sample's, its version is the one in force, and its verdict
   follows that version's limits.
+- A curve has both a part and a position from 1 to 999, or neither.
 - No version takes effect before its `published_at`, or at or before a filed curve of its joint.
 
 **Only tested:**
@@ -133,11 +157,15 @@ the checks off:
 - Roles, sessions and keys. Nothing is filed with a key once its revoking has been answered.
 - Searches, saved searches, exports and re-judgings have every match and no others, in order. Drawn
   filters and sorts are compared with a plain reading, page by page and as CSV.
-- An `after` gives the rest of its own search, and any other search refuses it.
+- A list of parts has every part that matches, once, with the right standing, counts and re-judged
+  standing. Drawn ledgers, whose attempts tie and arrive in any order, are compared with a plain
+  reading, and so is each result's `superseded`.
+- An `after` gives the rest of its own search, and any other search refuses it. A retightening
+  between two pages makes no result repeat or go missing by moving it in the order.
 - A search with a parameter that it wouldn't read is refused. So is a change with any, on every
   route but filing and logging in and out, and it saves nothing.
-- An export shows the ledger at one moment. If it breaks off, the response is left incomplete, so a
-  client has to heed that error.
+- An export shows the ledger at one moment, even if a bolt is retightened as it's sent. If it breaks
+  off, the response is left incomplete, so a client has to heed that error.
 - Slow searches don't hold up a spindle, and a slow download holds up nobody else.
 - Nobody can tell what searches someone else has saved. Passwords, tokens and keys aren't logged or
   sent to the database.
@@ -147,3 +175,8 @@ Measured by hand on four cores, with a million curves on file: a page of results
 verdict or time took about 20 ms, and exporting them all took 6 s, or 14 s in order of torque, with
 the server under 40 MB. Forty spindles filed 600 curves a second, of 450 samples each, or 200 a
 second on a single joint.
+
+With a million curves over 30 days, on parts of five bolts or of 500: one part took about 10 ms, and
+a page of one day's parts at most 0.2 s, or 0.3 s re-judged. Reading every part, for an export or to
+fill a page with a rare standing, took 5 s, or 10 s re-judged. Exporting every result took 8 to
+12 s, and a page of them all in order of `superseded` took 3 s.
