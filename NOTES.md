@@ -41,14 +41,15 @@
 - A curve is a repeat if its spindle, joint, time, part, position and samples all match one on file.
   Samples match if they're equal as numbers, however they're written. If anything differs, both are
   kept.
-- A bolt is a part, a joint and a position, and its attempts are its curves, from any spindle. One is
-  superseded if another was tightened later. A bolt's verdict is the worst of those that aren't:
+- A bolt is a part, a joint and a position, and its attempts are its curves, from any spindle. One
+  is superseded if another was tightened later. A bolt's verdict is the worst of those that aren't:
   `failed`, then `unjudged`, then `ok`. A curve with no part is never superseded.
 - A version's `bolts` is from 1 to 999. Left out, it's that of the joint's last published version.
-- On a part, a joint needs positions 1 to `bolts`, by the version that judged the part's latest curve
-  on that joint. With no such version or count, it needs none. A needed position with no curve is a
-  `missing` bolt, and a position that isn't needed counts like any other.
-- A part is `failed` if any bolt is, or else `incomplete` if any is unjudged or missing, or else `ok`.
+- On a part, a joint needs positions 1 to `bolts`, by the version that judged the part's latest
+  curve on that joint. With no such version or count, it needs none. A needed position with no curve
+  is a `missing` bolt, and a position that isn't needed counts like any other.
+- A part is `failed` if any bolt is, or else `incomplete` if any is unjudged or missing, or else
+  `ok`.
 - A list of parts has each part with a matching result, even a superseded one, in ASCII order. Its
   standing and counts come from all of its curves. The list is a search, and its CSV file is an
   export, so their rules hold for it. But `sort` gets 400, and a saved search's is ignored.
