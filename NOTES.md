@@ -1,15 +1,19 @@
 # Notes
 
 ## Open questions
-- Should a version be able to take a joint's `bolts` away? For now `"bolts": null` counts as left
-  out, so once a joint has a count, a later version can change it but not remove it.
+- Should a withdrawn version still judge a late curve, whose bolt was tightened while it was in
+  force? For now it does, by rule 2. To see that curve under the right limits, re-judge it.
+- Should a withdrawal wait for a fast clock? If the version has judged a curve that's dated ahead,
+  it does for now, for up to five minutes (rule 16), and the version judges the tightenings until
+  then. Otherwise two bolts that were tightened together could get different versions, by when their
+  curves arrived, which rule 2 forbids.
 
 ## Rules that must always hold
 1. A curve is OK exactly when its final torque and its final angle are both within the limits,
    limits included.
 2. A curve is judged by the version that was in force when the bolt was tightened, however late it
    arrives. If there was none, it's unjudged, and never OK or failed.
-3. A stored verdict never changes, whatever is published or re-judged later.
+3. A stored verdict never changes, whatever is published, withdrawn or re-judged later.
 4. A spindle's key files curves for that spindle, and does nothing else.
 5. A curve that was acknowledged is never lost, and one that's sent twice is filed once, even if an
    earlier release filed it.
@@ -25,6 +29,11 @@
     whatever order its curves arrived.
 12. A list of parts has every part that matches, once, and no others.
 13. Retightening changes no stored verdict, and hides no result.
+14. Once a version is withdrawn, the joint's other versions judge its new tightenings: those at or
+    after its `withdrawn_at`.
+15. A withdrawn version stays on record as it was published, with who withdrew it.
+16. No withdrawal is backdated: `withdrawn_at` is the first moment that hasn't passed, and is after
+    every filed curve that the version judged.
 
 ## Other rules
 - A reading's places are counted with the number written out in full, without its trailing zeros.
@@ -44,7 +53,9 @@
 - A bolt is a part, a joint and a position, and its attempts are its curves, from any spindle. One
   is superseded if another was tightened later. A bolt's verdict is the worst of those that aren't:
   `failed`, then `unjudged`, then `ok`. A curve with no part is never superseded.
-- A version's `bolts` is from 1 to 999. Left out, it's that of the joint's last published version.
+- A version's `bolts` is from 1 to 999. Left out or null, it's that of the joint's last published
+  version that has no `withdrawn_at`, or null if there's none. It stays if that one is withdrawn
+  later.
 - On a part, a joint needs positions 1 to `bolts`, by the version that judged the part's latest
   curve on that joint. With no such version or count, it needs none. A needed position with no curve
   is a `missing` bolt, and a position that isn't needed counts like any other.
@@ -59,13 +70,15 @@
   as unjudged.
 - A name has 1 to 64 ASCII letters, digits, dots, dashes and underscores, and begins with a letter
   or a digit. Case matters. A spindle can't be renamed or deleted.
-- A version can't be withdrawn. To correct one that hasn't taken effect, publish another with the
-  same `effective_at`, since the one published later counts.
+- Of two versions with the same `effective_at`, the one published later counts, until it's
+  withdrawn.
+- A withdrawal can't be undone, and a second one changes nothing. It ignores a body. The version
+  stays in its joint's list and count, and its number isn't used again.
 - A version may take effect before one that was published earlier, which still takes over at its
   own time.
 - A version whose minimum is above its maximum gets 400.
-- Any of a joint's versions can re-judge any of its curves, including unjudged ones. The report is
-  worked out on request, and isn't stored.
+- Any of a joint's versions, even a withdrawn one, can re-judge any of its curves, including
+  unjudged ones. The report is worked out on request, and isn't stored.
 - Results are in order of tightening unless a sort is given. A filter that tests for a verdict that
   doesn't exist, by `=`, `!=` or `in`, gets 400. By `contains` or `like`, it just finds nothing.
 - An unjudged curve's version and limits are null. It passes `version = null` and `version != 1`,
