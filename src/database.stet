@@ -156,5 +156,49 @@ pub Migrations is db.Schema {
       "add_version_bolts",
       "alter table window_version add column bolts bigint check (bolts between 1 and 999)",
     ),
+    db.step(
+      "add_version_withdrawal",
+      """
+        alter table window_version
+        add column withdrawn_at timestamptz, add column withdrawn_by text references st_member,
+        add constraint withdrawal_has_author check ((withdrawn_at is null) = (withdrawn_by is null))
+        """,
+    ),
+
+    // Each step commits by itself, so a rule is added before the one that it replaces is dropped.
+    db_rules.on_insert(
+      "curve_has_live_version_in_force",
+      "curve",
+      """
+        new.version is not distinct from (
+          select number from window_version
+          where joint = new.joint and effective_at <= new.tightened_at
+            and (withdrawn_at is null or withdrawn_at > new.tightened_at)
+          order by effective_at desc, number desc limit 1)
+        """,
+    ),
+    db_rules.drop("curve_has_version_in_force"),
+    db_rules.on_update(
+      "version_is_only_withdrawn",
+      "window_version",
+      """
+        old.withdrawn_at is null and new.withdrawn_at is not null
+        and (new.id, new.joint, new.number, new.effective_at, new.published_at, new.published_by)
+          = (old.id, old.joint, old.number, old.effective_at, old.published_at, old.published_by)
+        and (new.min_torque, new.max_torque, new.min_angle, new.max_angle)
+          = (old.min_torque, old.max_torque, old.min_angle, old.max_angle)
+        and new.bolts is not distinct from old.bolts
+        """,
+    ),
+    db_rules.on_update(
+      "withdrawal_follows_filed_curves",
+      "window_version",
+      """
+        not exists (
+          select 1 from curve
+          where joint = new.joint and version = new.number and tightened_at >= new.withdrawn_at)
+        """,
+    ),
+    db_rules.drop("version_is_never_changed"),
   ]
 }

@@ -15,7 +15,14 @@ pub Limits is Row
 
 // One version of a joint's acceptance window. They're numbered in the order of publication, which
 // needn't be the order in which they take effect. `bolts` is how many the joint has on a part.
-pub data Version { number: Int, effective_at: Moment, limits: Limits, bolts: Int? = none }
+pub data Version {
+  number: Int,
+  effective_at: Moment,
+  limits: Limits,
+  bolts: Int? = none,
+  withdrawn_at: Moment? = none,
+}
+
 pub Version is Row
 
 pub type Verdict = ok | failed | unjudged
@@ -31,11 +38,16 @@ spec fn is_within(final: Sample, limits: Limits) -> Bool {
     and value_of(limits.min_angle) <= final.angle.value() <= value_of(limits.max_angle)
 }
 
-// Whether `version` is the latest to take effect at or before `at`. Of two that take effect
-// together, the one that was published later counts.
+// Whether, by `at`, `version` has taken effect and hasn't been withdrawn.
+spec fn is_live(version: Version, at: Moment) -> Bool {
+  version.effective_at <= at and not (version.withdrawn_at is some(end) and end <= at)
+}
+
+// Whether `version` is the latest to take effect, of those that are live at `at`. Of two that take
+// effect together, the one that was published later counts.
 spec fn is_in_force(version: Version, versions: [Version], at: Moment) -> Bool {
-  version.effective_at <= at and every other in versions {
-    other.effective_at > at
+  is_live(version, at) and every other in versions {
+    not is_live(other, at)
       or other.effective_at < version.effective_at
       or (other.effective_at == version.effective_at and other.number <= version.number)
   }
@@ -51,12 +63,15 @@ pub fn Version.judge(self, final: Sample) -> Judgement {
   Judgement { verdict: if is_torque_out or is_angle_out { :failed } else { :ok }, version: @number }
 }
 
+// A version that's withdrawn still judges the bolts that were tightened before that.
+fn Version.was_withdrawn_by(self, at: Moment) -> Bool { @withdrawn_at is some(end) and end <= at }
+
 fn in_force(versions: [Version], at: Moment) -> Version? {
-  claim (result is none) == every version in versions { version.effective_at > at }
+  claim (result is none) == every version in versions { not is_live(version, at) }
   claim if result is some(chosen) { versions.has(chosen) and is_in_force(chosen, versions, at) }
 
   versions
-    .filter(version => version.effective_at <= at)
+    .filter(version => version.effective_at <= at and not version.was_withdrawn_by(at))
     .max_by(version => (version.effective_at, version.number))
 }
 
@@ -64,7 +79,7 @@ fn in_force(versions: [Version], at: Moment) -> Version? {
 // curve arrived, so that can't matter.
 pub fn judge(versions: [Version], tightened_at: Moment, final: Sample) -> Judgement {
   claim (result.verdict == :unjudged)
-    == every version in versions { version.effective_at > tightened_at }
+    == every version in versions { not is_live(version, tightened_at) }
   claim (result.verdict == :unjudged) == (result.version is none)
   claim if result.version is some(number) {
     any chosen in versions {
@@ -78,6 +93,14 @@ pub fn judge(versions: [Version], tightened_at: Moment, final: Sample) -> Judgem
   claim if result.verdict == :ok {
     any version in versions {
       version.effective_at <= tightened_at and is_within(final, version.limits)
+    }
+  }
+
+  // The harm: limits that an engineer has taken back pass or fail a bolt that's tightened
+  // afterward.
+  claim if result.version is some(number) {
+    any version in versions {
+      version.number == number and if version.withdrawn_at is some(end) { tightened_at < end }
     }
   }
 

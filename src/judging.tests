@@ -44,3 +44,17 @@ test "a version for the far future doesn't hide one that's published after it" {
   expect judge([far, second], noon + 2h, final).version == 2
   expect judge([far, second], far.effective_at, final).version == 1
 }
+
+test "a withdrawn version judges until the very moment that it's withdrawn" {
+  withdrawn = Version { ..second, withdrawn_at: noon + 2h }
+  versions = each([first, withdrawn], [withdrawn, first])
+  expect judge(versions, noon + 2h - 1us, final) == Judgement { verdict: :failed, version: 2 }
+  expect judge(versions, noon + 2h, final) == Judgement { verdict: :ok, version: 1 }
+  expect judge([withdrawn], noon + 2h, final) == Judgement { verdict: :unjudged, version: none }
+}
+
+test "a version that's withdrawn by the time it would take effect never judges" {
+  withdrawn = Version { ..second, withdrawn_at: each(noon, second.effective_at) }
+  tightened_at = second.effective_at + each(0us, 1_000_000h)
+  expect judge([first, withdrawn], tightened_at, final).version == 1
+}

@@ -2,7 +2,10 @@
 import keys { FakeKeys }
 import sql
 import server/scenarios { wait }
-import ./steps { at, curve, is_accepted, new_spindle, publish, register, signed_in, with_server }
+import server/test_db
+import ./steps {
+  add_person, at, curve, is_accepted, new_spindle, publish, register, signed_in, with_server,
+}
 
 with scenarios
 with Keys, KeyChecks = FakeKeys.with_keys([("DATABASE_URL", "".bytes)])
@@ -49,6 +52,14 @@ fn add_version(time: Str, min_torque: Int = 0, min_angle: Int = 0) -> Sql {
     select joint, 3, {at(time)}::timestamptz, {min_torque}, 50, {min_angle}, 100,
       published_at, published_by
     from window_version where number = 1
+    """
+}
+
+fn withdraw_version(number: Int, time: Str, also: Sql = "id = id") -> Sql {
+  """
+    update window_version
+    set withdrawn_at = {at(time)}::timestamptz, withdrawn_by = published_by, {also}
+    where number = {number}
     """
 }
 
@@ -162,5 +173,77 @@ test "the database refuses a version that's backdated, or that nothing could pas
     expect not is_accepted(add_version("09:30", min_torque: 51))
     expect not is_accepted(add_version("09:30", min_angle: 101))
     expect is_accepted(add_version("09:30", min_torque: 50, min_angle: 100))
+  })
+}
+
+test "the database lets a version be withdrawn only once, and only by someone" {
+  with_ledger(() => {
+    expect not is_accepted("update window_version set withdrawn_at = now()")
+    expect not is_accepted("update window_version set withdrawn_by = published_by")
+    expect not is_accepted(
+      "update window_version set withdrawn_at = now(), withdrawn_by = 'nobody'"
+    )
+
+    expect is_accepted(withdraw_version(1, "12:00"))
+    expect not is_accepted(withdraw_version(1, "12:01"))
+    expect not is_accepted(
+      "update window_version set withdrawn_at = null, withdrawn_by = null where number = 1"
+    )
+    expect not is_accepted("update window_version set max_torque = 99 where number = 1")
+    expect not is_accepted("delete from window_version where number = 1")
+  })
+}
+
+test "the database refuses a withdrawal that changes anything else" {
+  with_ledger(() => {
+    _ = add_person(signed_in("root"), "jo", "joint_engineer")
+    changes: List<Sql> = [
+      "id = 7",
+      "joint = 'axle'",
+      "number = 7",
+      "effective_at = effective_at + interval '1 microsecond'",
+      "min_torque = 41",
+      "max_torque = 51",
+      "min_angle = 81",
+      "max_angle = 101",
+      "published_at = published_at - interval '1 microsecond'",
+      "published_by = (select id from st_member where id <> published_by)",
+      "bolts = 3",
+    ]
+
+    // A column that's added later has to be added here, and to the rule.
+    expect changes.size
+      == test_db.rows("""
+        select column_name from information_schema.columns
+        where table_name = 'window_version' and column_name not like 'withdrawn%'
+        """).size
+
+    for change in changes {
+      expect not is_accepted(withdraw_version(1, "12:00", also: change))
+    }
+
+    expect is_accepted(withdraw_version(1, "12:00"))
+  })
+}
+
+test "the database refuses a withdrawal that reaches back to a curve that the version judged" {
+  with_ledger(() => {
+    expect not is_accepted(withdraw_version(2, "11:30"))
+    expect is_accepted(withdraw_version(2, "11:30:00.000001"))
+    expect is_accepted(withdraw_version(1, "11:30"))
+  })
+}
+
+test "the database accepts a withdrawn version's verdict only on a bolt from before that" {
+  with_ledger(() => {
+    expect is_accepted(withdraw_version(2, "12:00")) and is_accepted(withdraw_version(1, "13:00"))
+    versions: List<Int?> = [none, 1, 2]
+    rights: List<(Str, Int?)> = [("11:59:59.999999", 2), ("12:00", 1), ("13:00", none)]
+    for (time, right) in rights {
+      for version in versions {
+        verdict = if version is none { "unjudged" } else { "ok" }
+        expect is_accepted(add_curve(time, "45", verdict, version)) == (version == right)
+      }
+    }
   })
 }
