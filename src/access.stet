@@ -83,6 +83,10 @@ pub fn versions_to_publish(_: JointEngineer) -> sql.Writable<Versions, sql.Every
   Versions.rows()
 }
 
+pub fn versions_to_withdraw(_: JointEngineer) -> sql.Writable<Versions, sql.Everyone> {
+  Versions.rows()
+}
+
 pub type Spindles {}
 
 Spindles is tables.Shared {

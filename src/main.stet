@@ -33,6 +33,10 @@ claim never uses curves.save except [curves.file_curve]
 claim never uses access.versions_to_publish except [windows.save]
 claim never uses windows.save except [windows.publish]
 
+// And for `withdraw`, and every withdrawal.
+claim never uses access.versions_to_withdraw except [windows.save_withdrawal]
+claim never uses windows.save_withdrawal except [windows.withdraw]
+
 fn add_routes(edit router: http.Router<Text>) {
   people.add_routes(edit router)
   windows.add_routes(edit router)

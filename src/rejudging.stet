@@ -1,4 +1,4 @@
-// Reports how a joint's curves would fare under one version of its window. Curves and versions
+// Reports how a joint's curves would fare under one version of its window. Curves and limits
 // never change, so this is worked out for each request, and nothing is saved.
 part rejudging_proof
 

@@ -1,5 +1,6 @@
-// Keeps versions and curves in step. A version may not reach back to a moment that has passed, or
-// that a filed curve names. So a curve gets the same verdict whenever it arrives.
+// Keeps versions and curves in step. Neither a version nor its withdrawal may reach back to a
+// moment that has passed, or that a filed curve names. So a curve gets the same verdict whenever it
+// arrives.
 must not panic
 
 import ./judging { Sample, Version }
@@ -31,10 +32,18 @@ pub fn start_of_version(wanted: Moment?, now: Moment, last_curve: Moment?) -> Mo
     }
   }
 
-  earliest = if last_curve is some(last) and last >= now { last + 1us } else { now }
-  start = wanted else earliest
+  start = wanted else first_open_moment(now, last_curve)
   if start < now or (last_curve is some(filed) and start <= filed) { return none }
   start
+}
+
+// Returns the first moment that hasn't passed, and is after `last_curve`.
+pub fn first_open_moment(now: Moment, last_curve: Moment?) -> Moment {
+  claim every moment: Moment {
+    if is_open(moment, now, last_curve) { is_open(result, now, last_curve) and result <= moment }
+  }
+
+  if last_curve is some(last) and last >= now { last + 1us } else { now }
 }
 
 spec fn is_open(start: Moment, now: Moment, last_curve: Moment?) -> Bool {

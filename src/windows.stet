@@ -1,4 +1,5 @@
-// Joint engineers publish each joint's acceptance window, as a series of versions.
+// Joint engineers publish each joint's acceptance window, as a series of versions, and withdraw one
+// that was a mistake.
 import error
 import json { Json }
 import sql { Row }
@@ -16,6 +17,7 @@ import ./timing
 
 pub fn add_routes(edit router: http.Router<Text>) {
   router.change("POST /joints/:joint/versions", publish)
+  router.change("POST /joints/:joint/versions/:number/withdraw", withdraw)
   router.read("GET /joints/:joint/versions", list_versions)
   router.read("GET /joints", list_joints)
 }
@@ -32,6 +34,8 @@ data Published is Row {
   published_at: Moment,
   published_by: Text,
   bolts: Int? = none,
+  withdrawn_at: Moment? = none,
+  withdrawn_by: Text? = none,
 }
 
 Published is Json { writes_null = true }
@@ -118,6 +122,82 @@ fn save(
     values (
       {joint}, {number}, {effective_at}, {min_torque}, {max_torque}, {min_angle}, {max_angle},
       {published_at}, {engineer.caller.id}, {count})
+    returning *
+    """))
+}
+
+fn withdraw(engineer: JointEngineer, edit tx: Tx, joint: Name, number: Int) -> Published {
+  // The version that's named is withdrawn by the caller, and only if it hadn't been.
+  claim before save_withdrawal(_, by, for_joint, for_number, _) {
+    identical(by, engineer)
+      and for_joint == joint
+      and for_number == number
+      and any find(_, of_joint, of_number) returned found {
+        of_joint == joint and of_number == number and found.withdrawn_at is none
+      }
+  }
+
+  // That's as soon as it may be, given the clock and the last curve that the version judged.
+  claim before save_withdrawal(_, _, _, _, withdrawn_at) {
+    any last_judged_by(_, _, of_joint, of_number, now) returned last_curve {
+      of_joint == joint
+        and of_number == number
+        and Clock.now returned now
+        and withdrawn_at == timing.first_open_moment(now, last_curve)
+    }
+  }
+
+  claim if succeeds {
+    save_withdrawal returned result or (find returned result and result.withdrawn_at is not none)
+  }
+
+  // Only an unknown version or the database can have it refused.
+  claim if fails {
+    find failed _ or last_judged_by failed _ or save_withdrawal failed _
+  }
+
+  version = find(edit tx, joint, number)
+  if version.withdrawn_at is not none { return version }
+
+  now = Clock.now()
+  last_curve = last_judged_by(edit tx, engineer.caller, joint, number, since: now)
+  save_withdrawal(edit tx, engineer, joint, number, timing.first_open_moment(now, last_curve))
+}
+
+fn find(edit tx: Tx, joint: Str, number: Int) -> Published {
+  error.found(
+    tx.one<Published>(
+      "select * from {access.versions()} where joint = {joint} and number = {number}"
+    )
+  )
+}
+
+// Only a curve from a fast clock can hold a withdrawal back, so `since` leaves the others unread.
+fn last_judged_by(
+  edit tx: Tx,
+  engineer: Engineer,
+  joint: Str,
+  number: Int,
+  since: Moment,
+) -> Moment? {
+  tx.one<Moment>("""
+    select tightened_at from {access.curves(engineer)}
+    where joint = {joint} and version = {number} and tightened_at >= {since}
+    order by tightened_at desc limit 1
+    """)
+}
+
+fn save_withdrawal(
+  edit tx: Tx,
+  engineer: JointEngineer,
+  joint: Str,
+  number: Int,
+  withdrawn_at: Moment,
+) -> Published {
+  row.required(tx.execute_one<Published>("""
+    update {access.versions_to_withdraw(engineer)}
+    set withdrawn_at = {withdrawn_at}, withdrawn_by = {engineer.caller.id}
+    where joint = {joint} and number = {number}
     returning *
     """))
 }

@@ -5,7 +5,8 @@ import server/request_search
 import server/scenarios
 import server/test_db
 import ./steps {
-  at, curve, hired, new_spindle, on_part, signed_in, window, with_field, with_server,
+  at, curve, hired, new_spindle, on_part, publish, signed_in, window, with_field, with_server,
+  withdraw,
 }
 
 with scenarios
@@ -20,6 +21,7 @@ fn set_up(name: Str) -> Customer {
 
   version = jo.post("/joints/hub/versions", with_field(window(40), "bolts", "2"))
   (version_id, jo_id) = (version.int_at("id"), version.text_at("published_by"))
+  _ = withdraw(jo, publish(jo, 4).int_at("number"))
   body = on_part(curve(at("08:00")), name, 1)
   _ = new_spindle(root, "{name}-2").post("/spindles/{name}-2/curves", body)
   id = spindle.post("/spindles/{name}/curves", body).int_at("id")

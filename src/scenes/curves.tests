@@ -1,17 +1,15 @@
 import keys { FakeKeys }
 import tasks
-import server/scenarios { Reply, anonymous, becomes_true, day, kill, start, wait }
+import server/scenarios { anonymous, becomes_true, day, kill, start, wait }
 import ./steps {
-  add_key, at, curve, curve_count, new_spindle, publish, register, signed_in, window, with_key,
-  with_server,
+  add_key, at, curve, curve_count, judged, new_spindle, publish, register, signed_in, window,
+  with_key, with_server,
 }
 
 with scenarios
 with Keys, KeyChecks = FakeKeys.with_keys([("DATABASE_URL", "".bytes)])
 
 const path: Str = "/spindles/s1/curves"
-
-fn judged(reply: Reply) -> Text { "{reply.text_at("verdict")} by {reply.json_at("version")}" }
 
 test "a late curve is judged by the version in force when it was tightened" {
   with_server(() => {

@@ -28,6 +28,10 @@ fn changes(root: TestClient) -> List<Change> {
       path: "/joints/hub/versions",
       body: window(40),
     },
+    Change {
+      route: "POST /joints/:joint/versions/:number/withdraw",
+      path: "/joints/hub/versions/1/withdraw",
+    },
     Change { route: "POST /spindles", path: "/spindles", body: `{"name":"s2"}` },
     Change {
       route: "POST /spindles/:spindle/keys",

@@ -56,6 +56,10 @@ pub fn publish(engineer: TestClient, min_torque: Int, effective_at: Str? = none)
   engineer.post("/joints/hub/versions", window(min_torque, effective_at))
 }
 
+pub fn withdraw(engineer: TestClient, number: Int, joint: Str = "hub") -> Reply {
+  engineer.post("/joints/{joint}/versions/{number}/withdraw", "")
+}
+
 pub fn register(admin: TestClient, spindle: Str) -> Reply {
   admin.post("/spindles", json.object().put("name", spindle).finish())
 }
@@ -117,6 +121,10 @@ pub fn with_results(scene: fn(TestClient)) {
     _ = s2.post("/spindles/s2/curves", curve(at("13:00"), torque: "48"))
     scene(root)
   })
+}
+
+pub fn judged(result: Reply) -> Text {
+  "{result.text_at("verdict")} by {result.json_at("version")}"
 }
 
 pub fn curve_count() -> Int { test_db.rows("select id from curve").size }

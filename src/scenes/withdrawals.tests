@@ -1,0 +1,146 @@
+import keys { FakeKeys }
+import tasks
+import time
+import server/scenarios { anonymous, becomes_true, wait }
+import ./steps {
+  at, curve, hired, judged, new_spindle, publish, signed_in, window, with_server, withdraw,
+}
+
+with scenarios
+with Keys, KeyChecks = FakeKeys.with_keys([("DATABASE_URL", "".bytes)])
+
+const path: Str = "/spindles/s1/curves"
+
+test "a withdrawn version is listed as it was published, with who withdrew it and when" {
+  with_server(() => {
+    root = signed_in("root")
+    jo = hired(root, "jo", "joint_engineer")
+    published = publish(root, 40)
+    jo_id = jo.post("/joints/axle/versions", window(40)).text_at("published_by")
+    expect published.json_at("withdrawn_at") == "null"
+    expect published.json_at("withdrawn_by") == "null"
+    wait(1h)
+
+    before = Clock.now()
+    withdrawn = withdraw(jo, 1)
+    expect withdrawn.status() == 200 and withdrawn.text_at("withdrawn_by") == jo_id
+    expect time.parse(withdrawn.text_at("withdrawn_at")) is some(end)
+      and before <= end <= Clock.now()
+    for field in ["id", "number", "limits", "effective_at", "published_at", "published_by"] {
+      expect withdrawn.json_at(field) == published.json_at(field)
+    }
+
+    expect root.get("/joints/hub/versions").json_at("items") == "[{withdrawn.body}]"
+    expect root.get("/joints/axle/versions").json_at("items.0.withdrawn_at") == "null"
+  })
+}
+
+test "only a joint engineer withdraws, and only a version that exists" {
+  with_server(() => {
+    root = signed_in("root")
+    (quinn, s1) = (hired(root, "quinn", "quality_engineer"), new_spindle(root, "s1"))
+    _ = publish(root, 40)
+    expect [anonymous(), s1, quinn].map(caller => withdraw(caller, 1).status()) == [401, 401, 403]
+    expect withdraw(quinn, 2).status() == 403
+    for number in [-1, 0, 2, Int.max_value()] { expect withdraw(root, number).status() == 404 }
+    expect withdraw(root, 1, "Hub").status() == 404
+    expect root.get("/joints/hub/versions").json_at("items.0.withdrawn_at") == "null"
+    expect root.post("/joints/hub/versions/1/withdraw", `{}`).status() == 200
+  })
+}
+
+test "a late curve is judged by a withdrawn version if that was in force when it was tightened" {
+  with_server(() => {
+    root = signed_in("root")
+    s1 = new_spindle(root, "s1")
+    _ = (publish(root, 40, at("10:00")), publish(root, 46, at("11:00")))
+    wait(3h)
+    filed = s1.post(path, curve(at("11:30")))
+    end = time.parse(withdraw(root, 2).text_at("withdrawn_at")) else panic("it's a time")
+    wait(3h)
+
+    expect judged(s1.post(path, curve(at("10:59")))) == "ok by 1"
+    expect judged(s1.post(path, curve(at("11:00")))) == "failed by 2"
+    expect judged(s1.post(path, curve("{end - 1us}"))) == "failed by 2"
+    expect judged(s1.post(path, curve("{end}"))) == "ok by 1"
+
+    // A stored verdict stays, and a repeat gets it.
+    expect judged(root.get("/curves/{filed.int_at("id")}")) == "failed by 2"
+    expect s1.post(path, curve(at("11:30"))).body == filed.body
+  })
+}
+
+test "a withdrawal waits for a curve from a fast clock, but only if its version judged that" {
+  with_server(() => {
+    root = signed_in("root")
+    s1 = new_spindle(root, "s1")
+    _ = (publish(root, 40), publish(root, 41, at("09:01")), publish(root, 46, at("09:03")))
+    _ = root.post("/joints/axle/versions", window(40))
+    _ = (
+      root.post("/joints/axle/versions", window(40)),
+      s1.post(path, curve(at("09:05"), joint: "axle")),
+    )
+    expect judged(s1.post(path, curve(at("09:04")))) == "failed by 3"
+    expect judged(s1.post(path, curve(at("09:03:30")))) == "failed by 3"
+
+    expect withdraw(root, 2).text_at("withdrawn_at") < at("09:01")
+    expect judged(s1.post(path, curve(at("09:02")))) == "ok by 1"
+
+    expect withdraw(root, 3).text_at("withdrawn_at") == at("09:04:00.000001")
+    expect judged(s1.post(path, curve(at("09:04"), torque: "44"))) == "failed by 3"
+    expect judged(s1.post(path, curve(at("09:04:00.000001")))) == "ok by 1"
+
+    // It counts as withdrawn while it waits.
+    jo = hired(root, "jo", "joint_engineer")
+    expect withdraw(jo, 3).body == withdraw(root, 3).body
+  })
+}
+
+test "engineers who withdraw a version at once are all told of the one withdrawal" {
+  with_server(() => {
+    root = signed_in("root")
+    engineers = [
+      hired(root, "jo", "joint_engineer"),
+      hired(root, "al", "joint_engineer"),
+      copy root,
+    ]
+    _ = publish(root, 40)
+    replies = tasks.map_index(3, i => withdraw(engineers[i], 1))
+    listed = root.get("/joints/hub/versions").json_at("items.0")
+    for reply in replies { expect reply.status() == 200 and reply.body == listed }
+  })
+}
+
+test "when a withdrawal races curves, those that were tightened together get the same version" {
+  set_time_limit(5m)
+  with_server(() => {
+    root = signed_in("root")
+    spindles = [new_spindle(root, "s0"), new_spindle(root, "s1")]
+    _ = (publish(root, 40), publish(root, 46))
+
+    withdrawer = each(0..3)
+    replies = tasks.map_index(3, i => {
+      if i == withdrawer { return withdraw(root, 2) }
+      n = if i > withdrawer { i - 1 } else { i }
+      spindles[n].post("/spindles/s{n}/curves", curve(at("09:03")))
+    })
+
+    has_waited = replies[withdrawer].text_at("withdrawn_at") == at("09:03:00.000001")
+    for i, reply in replies {
+      if i != withdrawer {
+        expect judged(reply) == if has_waited { "failed by 2" } else { "ok by 1" }
+      }
+    }
+  })
+}
+
+test "an acknowledged withdrawal is kept as it was answered, whatever fails" {
+  set_time_limit(5m)
+  with_server(() => {
+    root = signed_in("root")
+    _ = publish(root, 40)
+    first = simulate(() => withdraw(root, 1))
+    expect becomes_true(2m, () => withdraw(root, 1).end is :status(200))
+    if first.end is :status(200) { expect withdraw(root, 1).body == first.body }
+  })
+}
