@@ -91,7 +91,7 @@ fn publish(
 }
 
 // A proof can't see what a statement does, so these two functions have them, and decide nothing but
-// what follows from the last version: the number, and the `bolts` if those were left out.
+// what follows from earlier versions: the number, and the `bolts` if those were left out.
 fn last_curve_of(edit tx: Tx, engineer: Engineer, joint: Str) -> Moment? {
   tx.one<Moment>("""
     select tightened_at from {access.curves(engineer)} where joint = {joint}
@@ -112,7 +112,11 @@ fn save(
   last =
     tx.one<Version>("select * from {versions} where joint = {joint} order by number desc limit 1")
   number = (last?.number else 0) + 1
-  count: Int? = bolts else last?.bolts
+  last_kept = tx.one<Version>("""
+    select * from {versions} where joint = {joint} and withdrawn_at is null
+    order by number desc limit 1
+    """)
+  count: Int? = bolts else last_kept?.bolts
 
   Limits { min_torque, max_torque, min_angle, max_angle } = limits
   row.required(tx.execute_one<Published>("""

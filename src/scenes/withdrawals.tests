@@ -3,7 +3,8 @@ import tasks
 import time
 import server/scenarios { anonymous, becomes_true, wait }
 import ./steps {
-  at, curve, hired, judged, new_spindle, publish, signed_in, window, with_server, withdraw,
+  at, curve, hired, judged, new_spindle, publish, signed_in, window, with_field, with_server,
+  withdraw,
 }
 
 with scenarios
@@ -93,6 +94,23 @@ test "a withdrawal waits for a curve from a fast clock, but only if its version 
     // It counts as withdrawn while it waits.
     jo = hired(root, "jo", "joint_engineer")
     expect withdraw(jo, 3).body == withdraw(root, 3).body
+  })
+}
+
+test "left out, bolts are those of the last version that isn't withdrawn, even if that has none" {
+  with_server(() => {
+    root = signed_in("root")
+    versions = "/joints/hub/versions"
+    _ = (publish(root, 40), root.post(versions, with_field(window(40), "bolts", "2")))
+    _ = root.post(versions, with_field(window(40), "bolts", "9"))
+    _ = (publish(root, 40), withdraw(root, 3))
+    _ = (publish(root, 40), withdraw(root, 4), withdraw(root, 5))
+    _ = root.post(versions, with_field(window(40), "bolts", "null"))
+    _ = (withdraw(root, 2), withdraw(root, 6), publish(root, 40))
+
+    listed = root.get(versions)
+    expect List.filled_by(7, i => listed.json_at("items.{i}.bolts"))
+      == ["null", "2", "9", "9", "9", "2", "null"]
   })
 }
 
