@@ -17,13 +17,20 @@ import ./timing
 
 pub fn add_routes(edit router: http.Router<Text>) {
   // A spindle may never send a curve again, so one that has arrived is saved even if it hangs up.
-  from_spindles = http.Options { caller_kinds: ["device"], max_body: 2_000_000, slow: :finish }
+  // On a slow machine, the largest curve can take more than the usual 250 ms.
+  from_spindles = http.Options {
+    caller_kinds: ["device"],
+    max_body: 2_000_000,
+    slow: :finish,
+    cpu: 2s,
+  }
+
   router.with(from_spindles, group => {
     // A repeat is known by its contents, which unlike an idempotency key don't expire.
     group.change("POST /spindles/:spindle/curves", file_curve, key: :ignored)
   })
 
-  // On a slow machine, reading back the largest curve can take more than the usual 250 ms.
+  // So can reading it back.
   router.with(http.Options { cpu: 2s }, group => group.read("GET /curves/:id", show_curve))
 }
 
