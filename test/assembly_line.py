@@ -1,6 +1,7 @@
 #!/usr/bin/env python3
 """Runs two copies of the built server on one database. Spindles file curves while an engineer
-publishes versions, and the exports are then compared with a plain reading of the rules."""
+publishes and withdraws versions, and the exports are then compared with a plain reading of the
+rules."""
 import csv
 import http.client
 import io
@@ -71,6 +72,10 @@ def publish_versions(admin):
         limits = {"min_torque": 40 + n % 3, "max_torque": 44, "min_angle": 80, "max_angle": 81 + n % 2}
         version = {"limits": limits, "bolts": 1 + n % 2}
         versions.append(call(201, "POST", "/joints/hub/versions", admin, version))
+        if n % 3 == 2:
+            # One is withdrawn once it's in force, and the next as soon as it's published.
+            time.sleep(0.3 if n % 2 == 0 else 0)
+            versions[n] = call(200, "POST", f"/joints/hub/versions/{n + 1}/withdraw", admin, port=PORTS[1])
     return versions
 
 
@@ -90,9 +95,10 @@ def file_curves(number, key):
 
 def judge(versions, when, final):
     begun = [version for version in versions if moment(version["effective_at"]) <= when]
-    if not begun:
+    kept = [version for version in begun if not version["withdrawn_at"] or when < moment(version["withdrawn_at"])]
+    if not kept:
         return "unjudged", ""
-    chosen = sorted(begun, key=lambda version: moment(version["effective_at"]))[-1]
+    chosen = sorted(kept, key=lambda version: moment(version["effective_at"]))[-1]
     limits = chosen["limits"]
     is_ok = all(limits[f"min_{name}"] <= final[name] <= limits[f"max_{name}"] for name in final)
     return "ok" if is_ok else "failed", str(chosen["number"])

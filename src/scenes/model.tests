@@ -6,7 +6,7 @@ import keys { FakeKeys }
 import random { Rng }
 import time
 import server/scenarios { TestClient, move_clock }
-import ./steps { at, curve, new_spindle, on_part, signed_in, with_server }
+import ./steps { at, curve, new_spindle, on_part, signed_in, with_server, withdraw }
 
 with scenarios
 with Keys, KeyChecks = FakeKeys.with_keys([("DATABASE_URL", "".bytes)])
@@ -39,7 +39,15 @@ fn Range.has(self, reading: Reading) -> Bool {
   reading.compare(as_reading(@low)) >= 0 and reading.compare(as_reading(@high)) <= 0
 }
 
-data Window { joint: Text, number: Int, start: Text, torque: Range, angle: Range }
+// It's withdrawn just after `end`, which is well clear of every tightening.
+data Window {
+  joint: Text,
+  number: Int,
+  start: Text,
+  torque: Range,
+  angle: Range,
+  end: Text? = none,
+}
 
 const wide = Range { low: 40, high: 50 }
 const narrow = Range { low: 45.5, high: 50.001 }
@@ -47,19 +55,22 @@ const signed = Range { low: -9, high: 100 }
 const point = Range { low: 50, high: 50 }
 
 // In order of publication. The hub's third replaces its second, and its fourth comes before both.
+// Its fifth never takes effect, and its sixth brings its third back when it's withdrawn.
 const windows: List<Window> = [
   Window { joint: "hub", number: 1, start: "10:00", torque: wide, angle: signed },
   Window { joint: "hub", number: 2, start: "11:00", torque: point, angle: wide },
   Window { joint: "axle", number: 1, start: "10:30", torque: signed, angle: wide },
   Window { joint: "hub", number: 3, start: "11:00", torque: narrow, angle: signed },
   Window { joint: "hub", number: 4, start: "10:30", torque: wide, angle: narrow },
+  Window { joint: "hub", number: 5, start: "10:00", torque: point, angle: point, end: "09:15" },
+  Window { joint: "hub", number: 6, start: "11:30", torque: wide, angle: wide, end: "11:45" },
 ]
 
 // Hub has no window, and differs from hub only by its case.
 const joints: List<Text> = ["hub", "hub", "hub", "axle", "Hub"]
 const spindles: List<Text> = ["s_1", "sx1"]
 const parts: List<Text> = ["a", "B", "b_1"]
-const times: List<Text> = ["09:30", "10:00", "10:30", "11:00", "11:30"]
+const times: List<Text> = ["09:30", "10:00", "10:30", "11:00", "11:30", "12:00"]
 
 fn moment(time_of_day: Str) -> Moment { time.parse(at(time_of_day)) else panic("it's a time") }
 
@@ -69,7 +80,8 @@ fn Window.verdict(self, torque: Reading, angle: Reading) -> Text {
 
 fn window_at(joint: Str, when: Moment) -> Window? {
   begun = windows.filter(window => window.joint == joint and moment(window.start) <= when)
-  begun.sorted_by(window => moment(window.start)).last()
+  kept = begun.filter(window => not (window.end is some(end) and moment(end) < when))
+  kept.sorted_by(window => moment(window.start)).last()
 }
 
 // The value of one field. It's `empty` if the curve is unjudged or has no part.
@@ -147,7 +159,13 @@ fn fill_ledger(edit rng: Rng, root: TestClient) -> List<Bolt> {
   }
 
   clients = spindles.map(name => new_spindle(root, name))
-  move_clock(3h)
+  for window in windows {
+    end = window.end else continue
+    move_clock(moment(end) - Clock.now())
+    expect withdraw(root, window.number, window.joint).status() == 200
+  }
+
+  move_clock(1h)
 
   var bolts = List<Bolt>()
   while bolts.size < 20 {

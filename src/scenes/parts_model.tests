@@ -4,7 +4,7 @@ import json
 import keys { FakeKeys }
 import random { Rng }
 import server/scenarios { Reply, TestClient, move_clock }
-import ./steps { at, curve, new_spindle, on_part, signed_in, with_field, with_server }
+import ./steps { at, curve, new_spindle, on_part, signed_in, with_field, with_server, withdraw }
 
 with scenarios
 with Keys, KeyChecks = FakeKeys.with_keys([("DATABASE_URL", "".bytes)])
@@ -18,8 +18,16 @@ const joints: List<Text> = ["Wheel", "axle", "hub"]
 const last_position = 3
 
 // It takes effect at `hour`, and allows from `low` to `high`, in both torque and angle. `bolts` is
-// 0 if it has none.
-data Window { joint: Text, number: Int, hour: Int, low: Int, high: Int, bolts: Int }
+// 0 if it has none. It's withdrawn soon after the tightenings of `last_hour`.
+data Window {
+  joint: Text,
+  number: Int,
+  hour: Int,
+  low: Int,
+  high: Int,
+  bolts: Int,
+  last_hour: Int? = none,
+}
 
 data Curve {
   id: Int = 0,
@@ -37,12 +45,18 @@ fn pick<T: Copy>(edit rng: Rng, choices: [T]) -> T {
   rng.choice(choices) else panic("there's a choice")
 }
 
+fn Window.withdraw(edit self, root: TestClient, last_hour: Int) {
+  expect withdraw(root, @number, @joint).status() == 200
+  @last_hour = last_hour
+}
+
 // Wheel has none. The others' may take effect in any order.
 fn publish_windows(edit rng: Rng, root: TestClient) -> List<Window> {
   var windows = List<Window>()
   for joint in joints[1..] {
-    var bolts = 0
-    for number in 1..=3 {
+    for number in 1..=4 {
+      last_kept = windows.last_where(window => window.joint == joint and window.last_hour is none)
+      var bolts = last_kept?.bolts else 0
       hour = if number == 1 { 10 } else { rng.between(10, 12) }
       (low, high) = (rng.between(40, 41), rng.between(49, 50))
       limits = json.object()
@@ -58,7 +72,16 @@ fn publish_windows(edit rng: Rng, root: TestClient) -> List<Window> {
       }
 
       expect root.post("/joints/{joint}/versions", body).status() == 201
-      windows.push(Window { joint, number, hour, low, high, bolts })
+      var window = Window { joint, number, hour, low, high, bolts }
+      if rng.chance(0.2) { window.withdraw(root, last_hour: 9) }
+      windows.push(window)
+    }
+  }
+
+  for hour in 10..=11 {
+    move_clock(1h)
+    for edit window in windows {
+      if window.last_hour is none and rng.chance(0.15) { window.withdraw(root, last_hour: hour) }
     }
   }
 
@@ -72,13 +95,14 @@ fn draw_reading(edit rng: Rng) -> Int {
 // There are few hours and positions, so attempts often tie, and they arrive in any order.
 fn file_curves(edit rng: Rng, root: TestClient, windows: [Window]) -> List<Curve> {
   spindles = [new_spindle(root, "s0"), new_spindle(root, "s1")]
-  move_clock(4h)
+  move_clock(2h)
 
   var curves = List<Curve>()
   for _ in 0..40 {
     joint = if rng.chance(0.7) { joints[2] } else { pick(edit rng, joints) }
     hour = if rng.chance(0.1) { 9 } else { rng.between(10, 12) }
     begun = windows.filter(window => window.joint == joint and window.hour <= hour)
+    kept = begun.filter(window => hour <= (window.last_hour else hour))
     var drawn = Curve {
       spindle: rng.below(2),
       part: pick(edit rng, parts),
@@ -87,7 +111,7 @@ fn file_curves(edit rng: Rng, root: TestClient, windows: [Window]) -> List<Curve
       hour,
       torque: draw_reading(edit rng),
       angle: draw_reading(edit rng),
-      judge: begun.sorted_by(window => window.hour).last(),
+      judge: kept.sorted_by(window => window.hour).last(),
     }
 
     body = curve(at("{hour.zero_pad(2)}:00"), "{drawn.torque}", joint, "{drawn.angle}")
