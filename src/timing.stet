@@ -68,11 +68,41 @@ pub proof fn publishing_leaves_the_past_alone(
   claim judging.judge(after, tightened_at, final) == judging.judge(before, tightened_at, final)
 }
 
-// The harm: a spindle whose clock is fast keeps a joint from getting its new limits. The curve was
-// let in at `filed_at`, and holds them back for at most five minutes and a microsecond from then.
+// The harm: a withdrawal changes the judgement of a bolt that's already been tightened, whether its
+// curve is on file or still on its way. `last_curve` is the latest on file that the version judged,
+// of those from `now` on.
+pub proof fn withdrawing_leaves_the_past_alone(
+  before: [Version],
+  after: [Version],
+  index: Size,
+  now: Moment,
+  last_curve: Moment?,
+  tightened_at: Moment,
+  final: Sample,
+) {
+  require index < before.size and before[index].withdrawn_at is none
+  require after
+    == before[..index]
+      + [Version { ..before[index], withdrawn_at: first_open_moment(now, last_curve) }]
+      + before[index + 1..]
+  require every i in 0..before.size {
+    every j in 0..i { before[i].number != before[j].number }
+  }
+
+  require tightened_at.seconds() < 253_402_300_800  // the year 10000, since a Moment's range ends
+  require tightened_at < now
+    or (last_curve is some(last) and tightened_at <= last)
+    or judging.judge(before, tightened_at, final).version != some(before[index].number)
+  claim judging.judge(after, tightened_at, final) == judging.judge(before, tightened_at, final)
+}
+
+// The harm: a spindle whose clock is fast keeps a joint from getting its new limits, or from being
+// rid of wrong ones. The curve was let in at `filed_at`, and holds either back for at most five
+// minutes and a microsecond from then.
 pub proof fn a_fast_clock_only_delays_a_version(last_curve: Moment, filed_at: Moment, now: Moment) {
   require not is_in_the_future(last_curve, filed_at)
   require filed_at.seconds() < 253_402_300_800  // the year 10000, since a Moment's range ends
   claim start_of_version(none, now, last_curve) is some(start)
     and start <= max(now, filed_at + 5m + 1us)
+  claim first_open_moment(now, last_curve) <= max(now, filed_at + 5m + 1us)
 }
