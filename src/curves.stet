@@ -17,7 +17,7 @@ import ./timing
 
 pub fn add_routes(edit router: http.Router<Text>) {
   // A spindle may never send a curve again, so one that has arrived is saved even if it hangs up.
-  // On a slow machine, the largest curve can take more than the usual 250 ms.
+  // On a slow machine, filing the largest can take more than the usual 250 ms.
   from_spindles = http.Options {
     caller_kinds: ["device"],
     max_body: 2_000_000,
@@ -30,7 +30,7 @@ pub fn add_routes(edit router: http.Router<Text>) {
     group.change("POST /spindles/:spindle/curves", file_curve, key: :ignored)
   })
 
-  // So can reading it back.
+  // On a slow machine, reading back the largest curve can take more than the usual 250 ms.
   router.with(http.Options { cpu: 2s }, group => group.read("GET /curves/:id", show_curve))
 }
 

@@ -168,6 +168,7 @@ fn withdraw(engineer: JointEngineer, edit tx: Tx, joint: Name, number: Int) -> P
   save_withdrawal(edit tx, engineer, joint, number, timing.first_open_moment(now, last_curve))
 }
 
+// As with publishing, these three functions have the statements, and decide nothing.
 fn find(edit tx: Tx, joint: Str, number: Int) -> Published {
   error.found(
     tx.one<Published>(
