@@ -8,8 +8,9 @@ they find as CSV.
 ## Running it
 Build it with `stet release`, which writes the program to out/. It needs Postgres 14 or later, and
 creates its own tables. Any number of copies can share one database. Don't leave an older release
-running beside this one. It refuses a curve that has a part, and a version that it publishes has no
-`bolts`. One that kept only three decimal places also gives 500 for a result with more.
+running beside this one. It gives 500 for a curve that it would judge by a withdrawn version, and a
+version that it publishes may take that one's `bolts`. One from before parts also refuses a curve
+that has one, and one that kept only three decimal places gives 500 for a result with more.
 
 | Setting | Meaning |
 |-|-|
@@ -47,6 +48,9 @@ api $me /joints/hub/versions/2/rejudged.csv -G -d rejudged=failed --data-urlenco
 # Look up a part, and export the parts that passed but would now fail.
 api $me /parts/H-1001
 api $me /joints/hub/versions/2/rejudged/parts.csv -G -d standing=ok -d rejudged=failed
+
+# Withdraw the tighter window, so that version 1 judges the bolts that are tightened from now on.
+api $me /joints/hub/versions/2/withdraw -X POST
 ```
 
 ## Routes
@@ -59,6 +63,7 @@ URL has a parameter. Filing a curve ignores any.
 |-|-|-|
 | `POST /spindles/:spindle/curves` | That spindle | Files `{joint, tightened_at, samples, part?, position?}`. It's 201, or 200 if that curve is already on file |
 | `POST /joints/:joint/versions` | Joint engineer | Publishes `{limits, bolts?, effective_at?}`. With no time, it takes effect as soon as it may |
+| `POST /joints/:joint/versions/:number/withdraw` | Joint engineer | Withdraws that version for good, and replies with it. Its `withdrawn_at` and `withdrawn_by` are null until then, and withdrawing it again changes neither |
 | `GET /joints`, `/joints/:joint/versions`, `/spindles` | Any role | Lists them |
 | `GET /curves/:id` | Any role | One result, with its samples |
 | `GET /results`, `/results.csv` | Any role | Searches the results |
@@ -80,6 +85,12 @@ places, and more only where it needs them. A spreadsheet keeps just 15 of those 
 **Nothing is rounded, so a floating-point reading can just miss a limit.** A controller that holds
 45.1 in a 32-bit float sends 45.099998474121094, which is below a minimum of 45.1, and so is failed.
 Likewise, 50.0004 is above a maximum of 50.
+
+**A withdrawal doesn't reach back.** The joint's other versions judge the bolts that are tightened
+from `withdrawn_at` on. One that was tightened while the version was in force is still judged by it,
+even if its curve arrives later, so re-judge those. `withdrawn_at` is the time of the request,
+unless the version has judged a curve from a fast clock. It's then just after that curve, which can
+be five minutes away.
 
 A part is `failed` if a bolt was left failed, `incomplete` if one is unjudged or missing, and
 otherwise `ok`. Only a bolt's latest attempt counts, and its earlier results are `superseded`.
@@ -109,14 +120,16 @@ and on any copy of the server.
 **Proved,** for all inputs, of the functions that decide:
 - Under a version, a curve is OK exactly when its final torque and angle are within the limits,
   limits included, and otherwise it's failed. That's to the 40th decimal place.
-- Of a joint's versions, the one chosen is the latest to take effect at or before the tightening. A
-  curve is unjudged exactly when there's none.
+- Of a joint's versions, the one chosen is the latest to take effect at or before the tightening,
+  leaving out any that had been withdrawn by then. A curve is unjudged exactly when there's none.
 - A curve is too far ahead exactly when it's dated more than five minutes from now. One that's let
-  in holds a new version back by at most that, and a microsecond.
+  in holds a new version or a withdrawal back by at most that, and a microsecond.
 - A new version's start is accepted exactly when it isn't in the past and is after the joint's last
   filed curve. With no time asked for, it gets the earliest such start. Publishing it changes the
   judgement of no bolt that's already tightened or on file. The time of a tightening is always the
   one that its spindle reports, so a wrong clock can get a curve the wrong version.
+- A withdrawal's time is the earliest that isn't in the past and is after the last curve that its
+  version judged. It changes the judgement of no bolt that's already tightened or on file.
 - A caller is admitted as a spindle exactly when the library says that their key is that spindle's.
 - The filter for `rejudged=ok` or `failed` picks exactly the joint's curves to which that version
   gives that verdict. This assumes that the library compares a reading's text with a limit exactly,
@@ -126,15 +139,21 @@ and on any copy of the server.
   bolt is missing and all those attempts are OK, and `failed` exactly when one of them failed.
   Finding the attempts and showing them are only tested, and so are the standings in a list.
 
-**Proved,** of the two routes that write to the ledger:
+**Proved,** of the three routes that write to the ledger:
 - Filing hands its insert the curve as it was sent, the spindle that was admitted, the last sample,
   and that sample's judgement under the versions that it read for the joint. It never does so for a
   curve that's too far ahead, and it only replies with success once the insert has returned.
 - Publishing hands its insert the joint, the limits and any `bolts` as they were sent, and the start
   that's decided as above, from the clock and the last curve that it read for the joint.
+- Withdrawing hands its update the version that's named, the caller, and the time that's decided as
+  above, from the clock and the last curve that it read for the version. It never does so for a
+  version that it read as withdrawn. It only replies with success for such a version, or once the
+  update has returned.
 - A request that reaches its handler is refused only for a wrong key, a curve that's too far ahead,
-  an empty window, a start that's too early, or a failure of the database.
-- Only those inserts use the functions in src/access.stet that allow writes to curves and versions.
+  an empty window, a start that's too early, a version that isn't found, or a failure of the
+  database.
+- Only those three statements use the functions in src/access.stet that allow writes to curves and
+  versions.
 
 The proofs stop at SQL. They don't cover which rows a statement reads, which column gets each value,
 a version's number, the `bolts` that it inherits, or turning a filter into SQL. Nor do they cover
@@ -143,15 +162,19 @@ tested, and partly checked as below.
 
 **Checked by the database on every write,** even another program's, unless the tables' owner turns
 the checks off:
-- No curve or version is changed or deleted.
+- No curve is changed or deleted. Nor is a version, except that it can be withdrawn once, which sets
+  both `withdrawn_at` and `withdrawn_by`, and nothing else.
 - A curve's final values are its last sample's, its version is the one in force, and its verdict
   follows that version's limits.
 - A curve has both a part and a position from 1 to 999, or neither.
 - No version takes effect before its `published_at`, or at or before a filed curve of its joint.
+- No version is withdrawn at or before a filed curve that it judged.
 
 **Only tested:**
 - An acknowledged curve is kept and filed once, despite crashes, lost replies and repeats. That
   includes one from a release that kept only three places.
+- An acknowledged withdrawal is kept, and engineers who race to make it are all told of the same
+  one. The version is still listed, counted and able to re-judge, and passes on no `bolts`.
 - A reading is read, stored and shown to its last digit, however it's written. Drawn numbers of up
   to 40 places are compared with what comes back.
 - Roles, sessions and keys. Nothing is filed with a key once its revoking has been answered.
@@ -169,7 +192,8 @@ the checks off:
 - Slow searches don't hold up a spindle, and a slow download holds up nobody else.
 - Nobody can tell what searches someone else has saved. Passwords, tokens and keys aren't logged or
   sent to the database.
-- Two real copies, with spindles and a publisher racing, agree with a plain reading of the spec.
+- Two real copies, with spindles racing an engineer who publishes and withdraws, agree with a plain
+  reading of the spec.
 
 Measured by hand on four cores, with a million curves on file: a page of results by joint, spindle,
 verdict or time took about 20 ms, and exporting them all took 6 s, or 14 s in order of torque, with
