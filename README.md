@@ -121,44 +121,51 @@ and on any copy of the server.
 - Under a version, a curve is OK exactly when its final torque and angle are within the limits,
   limits included, and otherwise it's failed. That's to the 40th decimal place.
 - Of a joint's versions, the one chosen is the latest to take effect at or before the tightening,
-  leaving out any that had been withdrawn by then. A curve is unjudged exactly when there's none.
+  leaving out any whose `withdrawn_at` is at or before it. A curve is unjudged exactly when there's
+  none.
 - A curve is too far ahead exactly when it's dated more than five minutes from now. One that's let
   in holds a new version or a withdrawal back by at most that, and a microsecond.
 - A new version's start is accepted exactly when it isn't in the past and is after the joint's last
-  filed curve. With no time asked for, it gets the earliest such start. Publishing it changes the
-  judgement of no bolt that's already tightened or on file. The time of a tightening is always the
-  one that its spindle reports, so a wrong clock can get a curve the wrong version.
-- A withdrawal's time is the earliest that isn't in the past and is after the last curve that its
-  version judged. It changes the judgement of no bolt that's already tightened or on file.
-- A caller is admitted as a spindle exactly when the library says that their key is that spindle's.
-- The filter for `rejudged=ok` or `failed` picks exactly the joint's curves to which that version
-  gives that verdict. This assumes that the library compares a reading's text with a limit exactly,
-  which is tested.
-- For one part, given its attempts in any order, a bolt has the worst verdict of those that aren't
-  superseded, and is missing exactly when it's needed and has none. The part is `ok` exactly when no
-  bolt is missing and all those attempts are OK, and `failed` exactly when one of them failed.
-  Finding the attempts and showing them are only tested, and so are the standings in a list.
+  filed curve. With no time asked for, it gets the earliest such start.
+- `withdrawn_at` is the earliest time that isn't in the past and is after the last curve that the
+  version judged. So a version can go on judging for five minutes after its withdrawal is answered.
+- Neither publishing nor withdrawing changes the judgement of a bolt that's already tightened or on
+  file.
+- A key is accepted for a spindle exactly when looking it up finds that spindle. The lookup is only
+  tested.
+- In a re-judging of results, `rejudged=ok` or `failed` picks exactly the joint's curves to which
+  that version gives that verdict. This assumes that a filter compares a reading with a limit
+  exactly, which is tested.
+- When one part is shown, each bolt has the worst verdict of its attempts that aren't superseded,
+  and is missing exactly when it's needed and has none. The part is `ok` exactly when no bolt is
+  missing and all those attempts are OK, and `failed` exactly when one of them failed. The order of
+  arrival doesn't matter. Finding the attempts and each version's `bolts` is only tested, and so is
+  every standing in a list or an export, re-judged or not.
+
+All of these take the time of a tightening to be the one that its spindle reports. So a wrong clock
+can get a curve the wrong version. It can also make a failed retightening look like the earlier
+attempt, which leaves the part `ok`.
 
 **Proved,** of the three routes that write to the ledger:
-- Filing hands its insert the curve as it was sent, the spindle that was admitted, the last sample,
-  and that sample's judgement under the versions that it read for the joint. It never does so for a
-  curve that's too far ahead, and it only replies with success once the insert has returned.
-- Publishing hands its insert the joint, the limits and any `bolts` as they were sent, and the start
-  that's decided as above, from the clock and the last curve that it read for the joint.
-- Withdrawing hands its update the version that's named, the caller, and the time that's decided as
-  above, from the clock and the last curve that it read for the version. It never does so for a
-  version that it read as withdrawn. It only replies with success for such a version, or once the
-  update has returned.
-- A request that reaches its handler is refused only for a wrong key, a curve that's too far ahead,
-  an empty window, a start that's too early, a version that isn't found, or a failure of the
-  database.
-- Only those three statements use the functions in src/access.stet that allow writes to curves and
-  versions.
+- Filing asks to save the curve as it was sent, under the key's spindle, with the judgement of its
+  last sample by the versions that were read for its joint. It never does so for a curve that's too
+  far ahead.
+- Publishing asks to save the joint, the limits and any `bolts` as they were sent, with the start
+  that's decided as above.
+- Withdrawing asks to mark the version that's named as withdrawn by the caller, at the time that's
+  decided as above. It leaves alone a version that it finds withdrawn already, and replies with it.
+- Otherwise, none of them succeeds before the save has returned. That the save is then committed and
+  kept is only tested.
+- Once a request has been signed in and read, these routes refuse it only for a wrong key, a curve
+  that's too far ahead, a minimum above its maximum, a start that's too early, a version that isn't
+  found, or a failure of the database. The server can still refuse one that's malformed or too
+  large, or give up on one when it's short of time or memory.
+- No other code uses the functions in src/access.stet that allow writes to curves and versions.
 
 The proofs stop at SQL. They don't cover which rows a statement reads, which column gets each value,
-a version's number, the `bolts` that it inherits, or turning a filter into SQL. Nor do they cover
-reading a request or writing a reply, including the new verdict that a re-judging shows. Those are
-tested, and partly checked as below.
+whether a curve is a repeat, a version's number, the `bolts` that it inherits, or turning a filter
+into SQL. Nor do they cover reading a request or writing a reply, including a result's `superseded`
+and the new verdict that a re-judging shows. Those are tested, and partly checked as below.
 
 **Checked by the database on every write,** even another program's, unless the tables' owner turns
 the checks off:
