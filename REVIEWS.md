@@ -81,3 +81,74 @@ Each follows README.md or NOTES.md, and I saw each happen. The right limits are 
 6. **A mistyped joint spoils a part for good.** One curve for `Cap` in place of `cap` leaves its
    part `incomplete`, even after that bolt is tightened properly under `cap`. Should there be a way
    to set such a curve aside?
+
+## 2027-01-07, at d4543e5
+This looked where the review above didn't. The code is the same, so its bugs and gaps still stand.
+I found no lost curve, no answer that breaks NOTES.md, and no way to exceed a role. There are two
+more bugs. Both are about time, and one needs a large ledger and the other a very large part.
+
+Tried, on Postgres 15 with its default memory settings and four cores, in the program that
+`stet build` makes:
+- Upgrading through three earlier releases while spindles filed, with the database set to another
+  time zone and date style. All 2,628 curves were then sent again, and each was known as a repeat.
+- Sending each curve three times at once to two copies, during publishes and withdrawals, and then
+  with the database's connections being killed. None of the 10,594 was lost or filed twice, and
+  every failure was a 503.
+- Spindles that hang up once they've sent, a backlog on 300 connections with one key, odd headers,
+  readings with a million digits, and 2 MB curves that read back as 7 MB.
+- Admins who disable or demote each other at once, look-alike names, and starting with an
+  `ADMIN_NAME` that's a lesser or a disabled account's.
+- Exports whose database connection is killed, over HTTP/1.0 and 1.1, or whose reader is disabled.
+  Each broke off visibly, the last after 15 s. Searches that are abandoned stop in the database.
+- 2,000 drawn filters and sorts, page by page, with nulls, two fields compared, wildcards and 40
+  places. All matched a plain reading.
+- Publishing, withdrawing and searching with ten million curves, which I loaded by SQL, and
+  exporting 4,990,002 parts, nearly all with names of 64 characters.
+
+### Bugs
+1. **One person's lookups of a large part hold up the spindles.**
+   - Input: 100,000 curves name the part `NOREAD`, as from a stuck scanner. One quality engineer
+     sends 20 of `GET /parts/NOREAD` at once, as a script might. Alone, one takes 2 s. Meanwhile a
+     spindle files a curve every 0.1 s, on another joint and with no part.
+   - Right: the spindle isn't held up. A lookup isn't strictly a search, but README.md's "Slow
+     searches don't hold up a spindle" is there for the same reason. With 20 slow `/results`
+     searches at once, the spindle's longest wait was 0.02 s.
+   - Got: a curve waited 7 s for its 201, in each of two runs, and 9 s with 40 or 100 lookups. With
+     100, the spindle filed 8 curves in 30 s. None was refused or lost. Four lookups did no harm.
+2. **On a large ledger, a search that's sorted by `superseded` gets 504.**
+   - Input: `GET /results?sort=superseded&limit=1`, with ten million curves on five million parts.
+     `sort=-superseded` does the same.
+   - Right: a page, and the rest by following `next` (rules 6 and 10). README.md lists that field
+     for sorting, and gives no limit on size.
+   - Got: 504 "the request took too long" after 30 s, on the first page or else the second, in all
+     four tries. With five million curves, the first page took 9 s, and the second 15 to 23 s. It
+     works with a filter for one part.
+
+### Gaps for the owner to decide
+I saw each happen, and none breaks a rule in NOTES.md. The limits are 40 to 50 throughout.
+
+1. **Nothing limits a slow clock, so one that has been reset hides a failure.** A bolt is tightened
+   to 45. The same spindle then retightens it to 10, with its clock back in 1970, as after a power
+   cut. That curve gets 201, is `unjudged` and counts as the earlier attempt, so the part is `ok`.
+   Should a curve that's dated before its spindle was registered be flagged?
+2. **A retry gets round the five minutes that a clock may be fast.** A tightening to 45 that's dated
+   303 s ahead gets 422. Another spindle retightens that bolt to 10, and the part is `failed`. The
+   first curve is sent again four seconds later, and gets 201, so the part turns `ok`. Nothing
+   remembers a refusal, so a spindle that keeps its curves until they're accepted can be fast by any
+   amount. Should such a curve be kept at once, and marked?
+3. **Lowering `bolts` can pass a part that was built with bolts missing.** Under `bolts` 4, a part
+   gets positions 1 and 2, and is `incomplete`. A version with `bolts` 2 is published, as for a new
+   model. Retightening position 1 then makes the old part `ok`. Likewise, re-judging by a version
+   with no `bolts` gives `rejudged_standing` `ok` beside `missing` 3. Should a part go on needing
+   the positions that it has ever needed?
+4. **An admin who has left can still turn a failed part `ok`.** An admin makes a second key for a
+   spindle, and is then disabled. That key files a 45 for a bolt that another spindle had left
+   failed, and the part is `ok`, even after the key is revoked. A result doesn't say which key filed
+   it, and only the server's log names the key. Should a result show its key, or disabling an admin
+   name the keys that they made?
+5. **Two filters can give a recall list that's short, with no warning.**
+   - `tightened_at <= 2027-01-07` leaves out that day's bolts, and `tightened_at = 2027-01-07` finds
+     none of them, since a date is midnight. Should those two be refused, or mean the whole day?
+   - `starts_with`, `contains` and `like` ignore case, though NOTES.md says that it matters in a
+     name. So `not part starts_with "ab"` leaves out the failed part `AB2`. Neither README.md nor
+     NOTES.md says so. Should they heed case?
