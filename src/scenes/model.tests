@@ -70,7 +70,7 @@ const windows: List<Window> = [
 const joints: List<Text> = ["hub", "hub", "hub", "axle", "Hub"]
 const spindles: List<Text> = ["s_1", "sx1"]
 const parts: List<Text> = ["a", "B", "b_1"]
-const times: List<Text> = ["09:30", "10:00", "10:30", "11:00", "11:30", "12:00"]
+const times: List<Text> = ["00:00", "09:30", "10:00", "10:30", "11:00", "11:30", "12:00"]
 
 fn moment(time_of_day: Str) -> Moment { time.parse(at(time_of_day)) else panic("it's a time") }
 
@@ -232,6 +232,8 @@ fn Cell.in_filter(self) -> Text {
   }
 }
 
+const operators: List<Text> = ["=", "!=", "<", "<=", ">", ">="]
+
 fn holds(cell: Cell, operator: Str, value: Cell) -> Bool {
   if operator == "=" { return cell == value }
   if operator == "!=" { return cell != value }
@@ -267,15 +269,52 @@ fn draw_comparison(edit rng: Rng, bolts: [Bolt]) -> Condition {
   }
 
   // A null can only come after the first two, and results.tests has the refusal of another.
-  operators: List<Text> = ["=", "!=", "<", "<=", ">", ">="]
   operator = operators[rng.below(if value is :empty { 2 } else { operators.size })]
   condition("{name} {operator} {value.in_filter()}", bolts, bolt => {
     holds(bolt.cells[field], operator, value)
   })
 }
 
+// The ledger's times are on the middle two of these days.
+const dates: List<Text> = ["2027-02-27", "2027-02-28", "2027-03-01", "2027-03-02"]
+
+// A time in UTC begins with its date, and dates sort as text.
+fn Cell.date(self) -> Cell { :text(@in_csv()[..10]) }
+
+// A date is compared with the date of a bolt's time, whatever the time of day.
+fn draw_date_comparison(edit rng: Rng, bolts: [Bolt]) -> Condition {
+  (name, date) = (pick(edit rng, ["tightened_at", "received_at"]), pick(edit rng, dates))
+  if rng.chance(0.25) {
+    other: Cell = if rng.chance(0.5) {
+      :text(pick(edit rng, dates))
+    } else {
+      pick(edit rng, bolts).cell(name)
+    }
+
+    return condition("{name} in ({date}, {other.in_csv()})", bolts, bolt => {
+      own = bolt.cell(name)
+      own.date() == :text(date) or own.date() == other or own == other
+    })
+  }
+
+  operator = pick(edit rng, operators)
+  if rng.chance(0.5) {
+    return condition("{date} {operator} {name}", bolts, bolt => {
+      holds(:text(date), operator, bolt.cell(name).date())
+    })
+  }
+
+  condition("{name} {operator} {date}", bolts, bolt => {
+    holds(bolt.cell(name).date(), operator, :text(date))
+  })
+}
+
 fn draw_condition(edit rng: Rng, bolts: [Bolt], depth: Int) -> Condition {
-  if depth == 0 or rng.chance(0.3) { return draw_comparison(edit rng, bolts) }
+  if depth == 0 or rng.chance(0.3) {
+    if rng.chance(0.2) { return draw_date_comparison(edit rng, bolts) }
+    return draw_comparison(edit rng, bolts)
+  }
+
   (a, b) = (draw_condition(edit rng, bolts, depth - 1), draw_condition(edit rng, bolts, depth - 1))
   match rng.below(3) {
     0 => condition("not ({a.text})", bolts, bolt => not a.ids.has(bolt.id))
