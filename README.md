@@ -105,8 +105,15 @@ Its fields are `id`, `spindle`, `joint`, `tightened_at`, `received_at`, `final_t
 `final_angle`, `verdict` (`ok`, `failed` or `unjudged`), `version`, that version's `min_torque`,
 `max_torque`, `min_angle` and `max_angle`, and then `part`, `position` and `superseded`. Those three
 end each row of an export, and the reply to filing leaves out `superseded`. A filter has
-`= != < <= > >=`, `in (…)`, `contains`, `starts_with`, `and`, `or` and `not`. A date by itself is
-midnight in UTC. Conditions go in `filter`, so `?joint=hub` gets 400.
+`= != < <= > >=`, `in (…)`, `contains`, `starts_with`, `like`, `and`, `or` and `not`. Conditions go
+in `filter`, so `?joint=hub` gets 400.
+
+A date by itself is that whole day in UTC, on either side of a comparison, and in a saved search
+too. `=` and `in` match any time in it, and `!=` any outside it. `<=` and `>=` include it, and `<`
+and `>` exclude it. A full time, such as `2026-03-07T00:00:00Z`, is just that moment.
+
+**`contains`, `starts_with` and `like` ignore case,** though it matters in a name. So
+`not part starts_with "ab"` leaves out the part `AB2` too.
 
 Results, parts, versions, joints, spindles and saved searches come in pages. If a reply has a
 `next`, pass that as `after`. `limit` makes a page smaller. A CSV file has every match.
@@ -186,7 +193,8 @@ the checks off:
   to 40 places are compared with what comes back.
 - Roles, sessions and keys. Nothing is filed with a key once its revoking has been answered.
 - Searches, saved searches, exports and re-judgings have every match and no others, in order. Drawn
-  filters and sorts are compared with a plain reading, page by page and as CSV.
+  filters, with dates and times, and drawn sorts are compared with a plain reading, page by page and
+  as CSV.
 - A list of parts has every part that matches, once, with the right standing, counts and re-judged
   standing. Drawn ledgers, whose attempts tie and arrive in any order, are compared with a plain
   reading, and so is each result's `superseded`.

@@ -4,6 +4,7 @@ import filters { Filter }
 import sql
 import server/db_query { column }
 import ./access { Curves, Engineer }
+import ./days
 import ./evidence
 import ./judging { Verdict }
 
@@ -35,15 +36,23 @@ fn is_unknown_verdict(field: filters.Name, value: filters.Value) -> Bool {
 pub data Criteria { filter: Filter, order: List<filters.Sort> }
 
 // With no sort order, the earliest tightening comes first. Building the query finds any mistake.
-pub fn checked(engineer: Engineer, take filter: Filter, sort: Str) -> Criteria {
+pub fn checked(engineer: Engineer, filter: Filter, sort: Str) -> Criteria {
   order = filters.parse_sort(if sort.is_blank() { "tightened_at" } else { sort })
-  criteria = Criteria { filter, order }
-  _ = criteria.query(access.curves(engineer))
-  criteria
+  _ = db_query.build("curves", filter, order, _ => describe(access.curves(engineer)), as_written)
+  Criteria { filter: days.spelled_out(filter), order }
+}
+
+// The limits on a filter's size are for what the engineer wrote. Spelling out a day makes two
+// comparisons of one, and in a list they're two levels deeper.
+const as_written = db_query.Limits {}
+
+const with_days = db_query.Limits {
+  max_terms: as_written.max_terms * 2,
+  max_depth: as_written.max_depth + 2,
 }
 
 pub fn Criteria.query(self, curves: sql.Rows<Curves>) -> db_query.Query {
-  db_query.build("curves", @filter, @order, _ => describe(curves))
+  db_query.build("curves", @filter, @order, _ => describe(curves), with_days)
 }
 
 // Whether a curve that's filed later can move a result to another place in the order.

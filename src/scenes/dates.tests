@@ -68,7 +68,34 @@ test "a date is a day on either side, in a list and for either field, and a time
     expect_found(root, "tightened_at in (2026-03-06, 2026-03-07T00:00:00Z)", "D1 D2")
     expect_found(root, "tightened_at <= 2026-03-07T00:00:00Z", "D1 D2")
     expect_found(root, "tightened_at <= 9999-12-31", "D1 D2 D3 D4")
-    expect_found(root, "tightened_at > 0000-01-01", "D1 D2 D3 D4")
+    expect_found(root, "tightened_at > 0001-01-01", "D1 D2 D3 D4")
     expect_found(root, "received_at = 2027-03-01", "D1 D2 D3 D4")
+  })
+}
+
+test "a date that's compared with a time, or with another date, is a day too" {
+  with_four_parts(root => {
+    expect_found(root, "2026-03-07 in (2026-03-07T12:00:00Z) and id = 1", "D1")
+    expect_found(root, "2026-03-07 = 2026-03-07 and id = 1", "D1")
+    expect_found(root, "2026-03-07 < 2026-03-07 or 2026-03-07 < 2026-03-07T12:00:00Z", "")
+  })
+}
+
+fn days(count: Size) -> Text {
+  List.filled_by(count, _ => "tightened_at = 2026-03-07").join(" or ")
+}
+
+fn nested(depth: Size) -> Text {
+  innermost = "tightened_at in (2026-03-07, 2026-03-08)"
+  "id = 0 or (id > 0 and (".repeat(depth) + innermost + "))".repeat(depth)
+}
+
+test "a date counts once toward the limits on a filter's size and depth" {
+  with_four_parts(root => {
+    expect_found(root, days(499), "D2 D3")
+    expect save(root, days(500)).status() == 400
+
+    expect_found(root, nested(24), "D2 D3 D4")
+    expect save(root, nested(26)).status() == 400
   })
 }

@@ -1,0 +1,38 @@
+// In a filter, a date by itself is that whole day in UTC. The library would take it for midnight.
+import filters { Comparison, Filter, Operand }
+import time { Date }
+
+// Returns `filter` with each date replaced by its day's first moment, its last, or both.
+pub fn spelled_out(filter: Filter) -> Filter {
+  match filter {
+    :all_of(parts) => :all_of(parts.map(spelled_out))
+    :any_of(parts) => :any_of(parts.map(spelled_out))
+    :none_of(parts) => :none_of(parts.map(spelled_out))
+    :compare(other, comparison, :value(:date(day))) => compare_with_day(other, comparison, day)
+    :compare(:value(:date(day)), comparison, other) =>
+      compare_with_day(other, mirrored(comparison), day)
+    :one_of(operand, values)
+      if operand is :value(:date(_)) or values.any(each => each is :date(_)) =>
+        :any_of(values.map(value => spelled_out(:compare(operand, :equal, :value(value)))))
+    else => filter
+  }
+}
+
+// Times are kept to the microsecond, so none falls between a day's last and the next day's first.
+fn compare_with_day(other: Operand, comparison: Comparison, day: Date) -> Filter {
+  first: Operand = :value(:time(day.start_of_day()))
+  last: Operand = :value(:time(day.start_of_day() + 24h - 1us))
+  match comparison {
+    :equal => :all_of([:compare(other, :at_least, first), :compare(other, :at_most, last)])
+    :at_most | :greater => :compare(other, comparison, last)
+    else => :compare(other, comparison, first)
+  }
+}
+
+table mirrored(comparison: Comparison) -> Comparison {
+  :less     => :greater
+  :at_most  => :at_least
+  :greater  => :less
+  :at_least => :at_most
+  else      => comparison
+}
