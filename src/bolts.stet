@@ -10,7 +10,13 @@ pub type Position = Int where 1 <= it <= 999
 pub data Bolt { joint: Text, position: Int }
 
 // One of a part's curves. By the version that judged it, its joint needs positions 1 to `needed`.
-pub data Attempt { bolt: Bolt, tightened_at: Moment, verdict: Verdict, needed: Int }
+pub data Attempt {
+  bolt: Bolt,
+  tightened_at: Moment,
+  received_at: Moment,
+  verdict: Verdict,
+  needed: Int,
+}
 
 pub type BoltVerdict = ok | failed | unjudged | missing
 pub BoltVerdict is Json
@@ -57,6 +63,21 @@ spec fn verdict_of(bolt: Bolt, attempts: [Attempt]) -> BoltVerdict? {
   if is_missing(bolt, attempts) { :missing } else { none }
 }
 
+// Whether the bolt's other curves had all arrived before this one was tightened and filed. A date
+// that's over a year old says nothing of when that was.
+spec fn is_made_last(attempt: Attempt, attempts: [Attempt]) -> Bool {
+  every other in attempts {
+    other == attempt
+      or other.bolt != attempt.bolt
+      or (other.received_at < attempt.received_at
+        and (other.received_at < attempt.tightened_at or is_over_a_year_late(attempt)))
+  }
+}
+
+spec fn is_over_a_year_late(attempt: Attempt) -> Bool {
+  attempt.received_at.micros() - attempt.tightened_at.micros() > 365 * 86_400 * 1_000_000
+}
+
 pub data Assessment { standing: Standing, verdicts: Map<Bolt, BoltVerdict> }
 
 // Takes all of one part's attempts, in any order.
@@ -79,6 +100,11 @@ pub fn assess(attempts: [Attempt]) -> Assessment {
           and good.tightened_at >= attempt.tightened_at
       }
     }
+  }
+
+  // The harm: a bad attempt is hidden by curves that had all arrived before it was made.
+  claim every bad in attempts {
+    if bad.verdict != :ok and is_made_last(bad, attempts) { result.standing != :ok }
   }
 
   verdicts = verdicts_of(attempts)

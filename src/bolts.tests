@@ -3,7 +3,8 @@ const noon = Moment.from_seconds(1_803_902_400)
 fn hub(position: Int) -> Bolt { Bolt { joint: "hub", position } }
 
 fn attempt(position: Int, verdict: Verdict, second: Int, needed: Int = 0) -> Attempt {
-  Attempt { bolt: hub(position), tightened_at: noon + 1s * second, verdict, needed }
+  tightened_at = noon + 1s * second
+  Attempt { bolt: hub(position), tightened_at, received_at: noon + 1h, verdict, needed }
 }
 
 test "of attempts that tie, the worst counts, in either order" {

@@ -50,6 +50,7 @@ fn Traced.attempt(self) -> Attempt {
   Attempt {
     bolt: @bolt(),
     tightened_at: entry.tightened_at,
+    received_at: entry.received_at,
     verdict: entry.verdict,
     needed: @bolts else 0,
   }

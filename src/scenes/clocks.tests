@@ -1,7 +1,9 @@
 // Bolts that are retightened by spindles whose clocks are wrong.
 import keys { FakeKeys }
-import server/scenarios { Reply, TestClient, wait }
-import ./steps { curve, new_spindle, on_part, signed_in, window, with_field, with_server }
+import server/scenarios { Reply, TestClient, day, wait }
+import ./steps {
+  curve, is_accepted, new_spindle, on_part, signed_in, window, with_field, with_server,
+}
 
 with scenarios
 with Keys, KeyChecks = FakeKeys.with_keys([("DATABASE_URL", "".bytes)])
@@ -79,5 +81,46 @@ test "a fast clock supersedes its own earlier attempt, and a late curve is still
     _ = line.tighten("A", "F4", 45, Clock.now())
     _ = line.tighten("A", "F4", 10, Clock.now() - 30s)
     line.expect_part("F4", "ok", superseded: ["10.000"])
+  })
+}
+
+// Only another program can choose a curve's `received_at`. One from before the hub's version is
+// unjudged.
+fn add_curve(part: Str, torque: Int, verdict: Str, dated: Moment, received: Moment) {
+  expect is_accepted("""
+    insert into curve (
+      spindle, joint, tightened_at, received_at, torques, angles, digest,
+      final_torque, final_angle, verdict, version, part, position)
+    values (
+      'A', 'hub', {dated}, {received}, array[{torque}], array[90], convert_to({part}, 'UTF8'),
+      {torque}, 90, {verdict}, case when {verdict} <> 'unjudged' then 1 end, {part}, 1)
+    """)
+}
+
+test "each comparison of two times is exact to the microsecond" {
+  with_line(line => {
+    now = Clock.now()
+    for (part, dated, received, is_superseded) in [
+      ("tightened-just-before", now - 1us, now + 1s, true),
+      ("tightened-as-it-arrived", now, now + 1s, false),
+      ("fast-and-filed-just-before", now + 1s, now - 1us, true),
+      ("fast-and-filed-with-it", now + 1s, now, false),
+      ("a-year-late", now + 1s - day * 365, now + 1s, true),
+      ("over-a-year-late", now + 1s - day * 365 - 1us, now + 1s, false),
+    ] {
+      (verdict, standing) = if dated < now - 1m {
+        ("unjudged", "incomplete")
+      } else {
+        ("failed", "failed")
+      }
+
+      add_curve(part, 10, verdict, dated, received)
+      add_curve(part, 45, "ok", dated: now + 2m, received: now)
+      if is_superseded {
+        line.expect_part(part, "ok", superseded: ["10.000"])
+      } else {
+        line.expect_part(part, standing, superseded: [])
+      }
+    }
   })
 }

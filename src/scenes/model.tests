@@ -209,6 +209,8 @@ fn fill_ledger(edit rng: Rng, root: TestClient) -> List<Bolt> {
 
 fn Bolt.cell(self, field: Str) -> Cell { @cells[fields.find(field) else panic("it's a field")] }
 
+// Every curve here arrives within a day of its date, so its clock can be believed, and any that's
+// dated later arrived after it was tightened. parts_model.tests has the clocks that are wrong.
 fn supersedes(later: Bolt, earlier: Bolt) -> Bool {
   earlier.cell("part") is not :empty
     and ["part", "joint", "position"].all(field => later.cell(field) == earlier.cell(field))

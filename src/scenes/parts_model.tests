@@ -3,8 +3,11 @@
 import json
 import keys { FakeKeys }
 import random { Rng }
-import server/scenarios { Reply, TestClient, move_clock }
-import ./steps { at, curve, new_spindle, on_part, signed_in, with_field, with_server, withdraw }
+import time
+import server/scenarios { Reply, TestClient, day, move_clock }
+import ./steps {
+  at, curve, ids_in, new_spindle, on_part, signed_in, with_field, with_server, withdraw,
+}
 
 with scenarios
 with Keys, KeyChecks = FakeKeys.with_keys([("DATABASE_URL", "".bytes)])
@@ -35,7 +38,8 @@ data Curve {
   part: Text,
   joint: Text,
   position: Int,
-  hour: Int,
+  dated: Moment,
+  received: Moment = Moment.epoch(),
   torque: Int,
   angle: Int,
   judge: Window?,
@@ -92,7 +96,22 @@ fn draw_reading(edit rng: Rng) -> Int {
   if rng.chance(0.6) { 45 } else { pick(edit rng, [39, 40, 41, 49, 50, 51]) }
 }
 
-// There are few hours and positions, so attempts often tie, and they arrive in any order.
+fn moment(hour: Int) -> Moment {
+  time.parse(at("{hour.zero_pad(2)}:00")) else panic("it's a time")
+}
+
+// Curves are filed from 13:00 to about 13:03, so a date in those minutes may be ahead or behind.
+fn draw_date(edit rng: Rng) -> Moment {
+  match rng.below(10) {
+    0 => moment(9)
+    1 => Moment.epoch() + 1m * rng.below(2)
+    2 => moment(13) - day * 365 + 1m * rng.below(4)
+    3..=5 => moment(13) + 1m * rng.below(4)
+    else => moment(rng.between(10, 12))
+  }
+}
+
+// There are few dates and positions, so attempts often tie, and they arrive in any order.
 fn file_curves(edit rng: Rng, root: TestClient, windows: [Window]) -> List<Curve> {
   spindles = [new_spindle(root, "s0"), new_spindle(root, "s1")]
   move_clock(2h)
@@ -100,25 +119,27 @@ fn file_curves(edit rng: Rng, root: TestClient, windows: [Window]) -> List<Curve
   var curves = List<Curve>()
   for _ in 0..40 {
     joint = if rng.chance(0.7) { joints[2] } else { pick(edit rng, joints) }
-    hour = if rng.chance(0.1) { 9 } else { rng.between(10, 12) }
-    begun = windows.filter(window => window.joint == joint and window.hour <= hour)
-    kept = begun.filter(window => hour <= (window.last_hour else hour))
+    dated = draw_date(edit rng)
+    begun = windows.filter(window => window.joint == joint and moment(window.hour) <= dated)
+    kept = begun.filter(window => not (window.last_hour is some(last) and moment(last) < dated))
     var drawn = Curve {
       spindle: rng.below(2),
       part: pick(edit rng, parts),
       joint,
       position: pick(edit rng, [1, 1, 1, 2, 2, last_position]),
-      hour,
+      dated,
       torque: draw_reading(edit rng),
       angle: draw_reading(edit rng),
       judge: kept.sorted_by(window => window.hour).last(),
     }
 
-    body = curve(at("{hour.zero_pad(2)}:00"), "{drawn.torque}", joint, "{drawn.angle}")
+    body = curve("{dated}", "{drawn.torque}", joint, "{drawn.angle}")
     path = "/spindles/s{drawn.spindle}/curves"
-    drawn.id =
-      spindles[drawn.spindle].post(path, on_part(body, drawn.part, drawn.position)).int_at("id")
+    filed = spindles[drawn.spindle].post(path, on_part(body, drawn.part, drawn.position))
+    drawn.id = filed.int_at("id")
+    drawn.received = time.parse(filed.text_at("received_at")) else panic("it's a time")
     curves.push_unique(drawn)
+    move_clock(5s)
   }
 
   curves
@@ -136,8 +157,11 @@ fn Curve.verdict(self) -> Text {
 }
 
 fn Curve.is_superseded(self, curves: [Curve]) -> Bool {
+  is_clock_wrong = @dated > @received or @dated + day * 365 < @received
   curves.any(other => {
-    (other.part, other.joint, other.position) == (@part, @joint, @position) and other.hour > @hour
+    (other.part, other.joint, other.position) == (@part, @joint, @position)
+      and other.dated > @dated
+      and other.received > if is_clock_wrong { @received } else { @dated }
   })
 }
 
@@ -148,7 +172,7 @@ fn bolts_of(part: Str, curves: [Curve]) -> List<Bolt> {
   for joint in joints {
     on_joint = curves
       .filter(each => each.part == part and each.joint == joint)
-      .sorted_by(each => (each.hour, each.id))
+      .sorted_by(each => (each.dated, each.id))
     latest = on_joint.last() else continue
 
     for position in 1..=last_position {
@@ -275,6 +299,8 @@ test "parts and lists of them are as a plain reading says, in any order of arriv
     curves = file_curves(edit rng, root, windows)
 
     for part in parts { check_part(root, part, curves) }
+    expect ids_in(root.get("/results?filter=superseded&sort=id"))
+      == curves.filter(each => each.is_superseded(curves)).map(each => each.id)
     for _ in 0..15 { check_drawn_list(edit rng, root, windows, curves) }
   })
 }
