@@ -8,14 +8,18 @@ pub fn spelled_out(filter: Filter) -> Filter {
     :all_of(parts) => :all_of(parts.map(spelled_out))
     :any_of(parts) => :any_of(parts.map(spelled_out))
     :none_of(parts) => :none_of(parts.map(spelled_out))
-    :compare(other, comparison, :value(:date(day))) => compare_with_day(other, comparison, day)
-    :compare(:value(:date(day)), comparison, other) =>
-      compare_with_day(other, mirrored(comparison), day)
+    :compare(left, comparison, right) => compare(left, comparison, right)
     :one_of(operand, values)
       if operand is :value(:date(_)) or values.any(each => each is :date(_)) =>
-        :any_of(values.map(value => spelled_out(:compare(operand, :equal, :value(value)))))
+        :any_of(values.map(value => compare(operand, :equal, :value(value))))
     else => filter
   }
+}
+
+fn compare(left: Operand, comparison: Comparison, right: Operand) -> Filter {
+  if right is :value(:date(day)) { return compare_with_day(left, comparison, day) }
+  if left is :value(:date(day)) { return compare_with_day(right, mirrored(comparison), day) }
+  :compare(left, comparison, right)
 }
 
 // Times are kept to the microsecond, so none falls between a day's last and the next day's first.
