@@ -25,8 +25,8 @@
 9. A request that changes versions, spindles, keys, people or saved searches does nothing if its URL
    has a parameter. No curve is lost over one.
 10. Following `next` gives the rest of the same search, or a refusal.
-11. A part is `ok` exactly when no bolt is missing and every attempt that isn't superseded is OK, in
-    whatever order its curves arrived.
+11. A part is `ok` exactly when no bolt is missing and every attempt that isn't superseded is OK. With
+    true clocks, and curves at most 365 days late, the order of arrival changes no standing.
 12. A list of parts has every part that matches, once, and no others.
 13. Retightening changes no stored verdict, and hides no result.
 14. Once a version is withdrawn, the joint's other versions judge its new tightenings: those at or
@@ -34,6 +34,7 @@
 15. A withdrawn version stays on record as it was published, with who withdrew it.
 16. No withdrawal is backdated: `withdrawn_at` is the first moment that hasn't passed, and is after
     every filed curve that the version judged.
+17. A curve never supersedes an attempt that was tightened and filed after that curve arrived.
 
 ## Other rules
 - A reading's places are counted with the number written out in full, without its trailing zeros.
@@ -51,14 +52,17 @@
   Samples match if they're equal as numbers, however they're written. If anything differs, both are
   kept.
 - A bolt is a part, a joint and a position, and its attempts are its curves, from any spindle. One
-  is superseded if another was tightened later. A bolt's verdict is the worst of those that aren't:
-  `failed`, then `unjudged`, then `ok`. A curve with no part is never superseded.
+  is superseded if another is dated later, and was also received after the first was tightened. For
+  that second test alone, an attempt that's dated after its own `received_at`, or more than 365 days
+  before it, counts as tightened at its `received_at`. A curve with no part is never superseded.
+- A bolt's verdict is the worst of its attempts that aren't superseded: `failed`, then `unjudged`,
+  then `ok`.
 - A version's `bolts` is from 1 to 999. Left out or null, it's that of the joint's last published
   version that has no `withdrawn_at`, or null if there's none. It stays if that one is withdrawn
   later.
-- On a part, a joint needs positions 1 to `bolts`, by the version that judged the part's latest
-  curve on that joint. With no such version or count, it needs none. A needed position with no curve
-  is a `missing` bolt, and a position that isn't needed counts like any other.
+- On a part, a joint needs positions 1 to `bolts`, by the version that judged the part's curve on
+  that joint with the latest date. With no such version or count, it needs none. A needed position
+  with no curve is a `missing` bolt, and a position that isn't needed counts like any other.
 - A part is `failed` if any bolt is, or else `incomplete` if any is unjudged or missing, or else
   `ok`.
 - A list of parts has each part with a matching result, even a superseded one, in ASCII order. Its

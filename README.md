@@ -93,8 +93,18 @@ unless the version has judged a curve from a fast clock. It's then just after th
 be five minutes away.
 
 A part is `failed` if a bolt was left failed, `incomplete` if one is unjudged or missing, and
-otherwise `ok`. Only a bolt's latest attempt counts, and its earlier results are `superseded`.
-NOTES.md has the exact rules.
+otherwise `ok`. An attempt at a bolt counts until it's `superseded`, by one that's dated later and
+was also received after the first was tightened. So a good attempt from a fast clock doesn't hide a
+failed retightening, and nor does a clock that was reset to 1970. NOTES.md has the exact rules.
+
+**Some wrong clocks can't be noticed,** and each of these can leave a loose bolt's part `ok`:
+- A clock that's slow, by anything up to 365 days. If its failed retightening is dated before the
+  good attempt, it looks just like a late curve of an earlier one.
+- A good curve from a fast clock that arrives only after the bolt was retightened, as after an
+  outage. That includes one that got 422 and is sent again later, since a refusal isn't remembered.
+
+A wrong clock can also keep a good part on the list. A failure from a fast clock counts until
+there's an attempt that's dated later still, so a retightening by a true clock may not clear it.
 
 **A joint with no curve on a part can't be noticed.** The ledger doesn't know which joints a part
 should have, so one whose whole joint was skipped can still be `ok`. Nor is a bolt `missing` unless
@@ -145,13 +155,16 @@ and on any copy of the server.
   exactly, which is tested.
 - When one part is shown, each bolt has the worst verdict of its attempts that aren't superseded,
   and is missing exactly when it's needed and has none. The part is `ok` exactly when no bolt is
-  missing and all those attempts are OK, and `failed` exactly when one of them failed. The order of
-  arrival doesn't matter. Finding the attempts and each version's `bolts` is only tested, and so is
-  every standing in a list or an export, re-judged or not.
+  missing and all those attempts are OK, and `failed` exactly when one of them failed. Finding the
+  attempts and each version's `bolts` is only tested, and so is every standing in a list or an
+  export, re-judged or not.
+- There, an attempt is superseded exactly as NOTES.md says. That's never by a curve that had arrived
+  before the attempt's date and its arrival. If no curve is dated after it arrived, or more than 365
+  days before, only the dates matter. A bad attempt that's over 365 days old by its date, and was
+  the last of its bolt's to arrive, keeps its part from being `ok`.
 
-All of these take the time of a tightening to be the one that its spindle reports. So a wrong clock
-can get a curve the wrong version. It can also make a failed retightening look like the earlier
-attempt, which leaves the part `ok`.
+All of these know the time of a tightening only from what its spindle reports. So a wrong clock can
+get a curve the wrong version, or hide a failed retightening in the ways that are listed above.
 
 **Proved,** of the three routes that write to the ledger:
 - Filing asks to save the curve as it was sent, under the key's spindle, with the judgement of its
@@ -196,8 +209,8 @@ the checks off:
   filters, with dates and times, and drawn sorts are compared with a plain reading, page by page and
   as CSV.
 - A list of parts has every part that matches, once, with the right standing, counts and re-judged
-  standing. Drawn ledgers, whose attempts tie and arrive in any order, are compared with a plain
-  reading, and so is each result's `superseded`.
+  standing. Drawn ledgers, whose attempts tie, arrive in any order and come from wrong clocks, are
+  compared with a plain reading, and so is each result's `superseded`.
 - An `after` gives the rest of its own search, and any other search refuses it. A retightening
   between two pages makes no result repeat or go missing by moving it in the order.
 - A search with a parameter that it wouldn't read is refused. So is a change with any, on every

@@ -59,16 +59,23 @@ pub const entry_columns: Sql = """
   part, "position"
   """
 
-// An entry never changes, but a later attempt at its bolt supersedes it.
+// An entry never changes, but a later attempt at its bolt can supersede it.
 pub data Result { entry: Entry, superseded: Bool }
 pub Result is Row
+
+// When the curve `c` counts as tightened, for asking whether another arrived after that. This says
+// again what bolts.stet decides.
+pub const believed_at: Sql = """
+  case when c.received_at - c.tightened_at between interval '0' and interval '365 days'
+    then c.tightened_at else c.received_at end
+  """
 
 pub fn results(curves: sql.Rows<Curves>) -> sql.Rows<Result> {
   """
     select {entry_columns}, c.part is not null and exists (
         select 1 from {curves} later
         where later.part = c.part and later.joint = c.joint and later."position" = c."position"
-          and later.tightened_at > c.tightened_at
+          and later.tightened_at > c.tightened_at and later.received_at > {believed_at}
       ) as superseded
     from {curves} c
     """

@@ -10,7 +10,7 @@ import server/owned
 import server/verbs { Verbs }
 import ./access { Engineer }
 import ./bolts { Attempt, Bolt, BoltVerdict, Standing }
-import ./curves { Result, ShownResult }
+import ./curves { Entry, Result, ShownResult }
 import ./evidence
 import ./matches
 import ./names { Name }
@@ -38,27 +38,30 @@ data ShownBolt is Json {
 data ShownPart is Json { part: Text, standing: Standing, bolts: List<ShownBolt> }
 
 // `bolts` is that of the version that judged the curve.
-data Traced is Row { found: Result, bolts: Int? }
+data Traced is Row { entry: Entry, bolts: Int? }
 
 fn Traced.bolt(self) -> Bolt {
-  position = @found.entry.position else panic("a curve that has a part has a position")
-  Bolt { joint: @found.entry.joint, position }
+  position = @entry.position else panic("a curve that has a part has a position")
+  Bolt { joint: @entry.joint, position }
 }
 
 fn Traced.attempt(self) -> Attempt {
-  entry = @found.entry
   Attempt {
     bolt: @bolt(),
-    tightened_at: entry.tightened_at,
-    received_at: entry.received_at,
-    verdict: entry.verdict,
+    tightened_at: @entry.tightened_at,
+    received_at: @entry.received_at,
+    verdict: @entry.verdict,
     needed: @bolts else 0,
   }
 }
 
+fn Traced.shown(self, assessed: bolts.Assessment) -> ShownResult {
+  Result { entry: @entry, superseded: not assessed.counted.has(@attempt()) }.shown()
+}
+
 fn show_part(engineer: Engineer, request: Request, part: Name) -> http.Response {
   traced = db.all<Traced>("""
-    select r.*, v.bolts from {curves.results(access.curves(engineer))} r
+    select r.*, v.bolts from (select {curves.entry_columns} from {access.curves(engineer)}) r
     left join {access.versions()} v on v.joint = r.joint and v.number = r.version
     where r.part = {part} order by r.tightened_at, r.id
     """)
@@ -72,7 +75,7 @@ fn trace_part(part: Str, traced: [Traced]) -> ShownPart {
   assessed = bolts.assess(traced.map(each => each.attempt()))
   by_bolt = traced.group_by(each => each.bolt())
   var shown = assessed.verdicts.map((bolt, verdict) => {
-    attempts = by_bolt.get(bolt).map(all => all.map(each => each.found.shown())) else []
+    attempts = by_bolt.get(bolt).map(all => all.map(each => each.shown(assessed))) else []
     ShownBolt { joint: bolt.joint, position: bolt.position, verdict, attempts }
   })
 

@@ -4,6 +4,7 @@ import json { Json }
 import sql { Row }
 import ./access { Engineer }
 import ./bolts { Standing }
+import ./curves
 import ./judging { Limits, Verdict, Version }
 import ./readings { Reading }
 
@@ -59,6 +60,8 @@ data Judged is Row {
   joint: Text,
   position: Int?,
   tightened_at: Moment,
+  received_at: Moment,
+  believed_at: Moment,
   final_torque: Reading,
   final_angle: Reading,
   verdict: Verdict,
@@ -67,8 +70,8 @@ data Judged is Row {
 
 fn as_stored(engineer: Engineer) -> sql.Rows<Judged> {
   """
-    select c.part, c.joint, c."position", c.tightened_at, c.final_torque, c.final_angle,
-      c.verdict, v.bolts
+    select c.part, c.joint, c."position", c.tightened_at, c.received_at,
+      {curves.believed_at} as believed_at, c.final_torque, c.final_angle, c.verdict, v.bolts
     from {access.curves(engineer)} c
     left join {access.versions()} v on v.joint = c.joint and v.number = c.version
     """
@@ -78,7 +81,7 @@ fn as_rejudged(stored: sql.Rows<Judged>, rejudging: Rejudging) -> sql.Rows<Judge
   Rejudging { joint, version, .. } = rejudging
   Limits { min_torque, max_torque, min_angle, max_angle } = version.limits
   """
-    select part, joint, "position", tightened_at, final_torque, final_angle,
+    select part, joint, "position", tightened_at, received_at, believed_at, final_torque, final_angle,
       case
         when joint <> {joint} then verdict
         when final_torque between {min_torque} and {max_torque}
@@ -92,8 +95,9 @@ fn as_rejudged(stored: sql.Rows<Judged>, rejudging: Rejudging) -> sql.Rows<Judge
 
 data Totals is Row { part: Text, standing: Standing, failed: Int, unjudged: Int, missing: Int }
 
-// The innermost query has a row for each bolt that has a curve: its latest attempt, or the worst of
-// those that tie. The next has one for each joint.
+// The innermost query has a row for each attempt, with the last arrival among its bolt's attempts
+// that are dated later. The next has the worst that isn't superseded for each bolt, and the next
+// has a row for each joint.
 fn totals(attempts: sql.Rows<Judged>) -> sql.Rows<Totals> {
   """
     select part,
@@ -109,10 +113,17 @@ fn totals(attempts: sql.Rows<Judged>) -> sql.Rows<Totals> {
         count(*) filter (where verdict = 'unjudged') as unjudged,
         needed - count(*) filter (where "position" <= needed) as missing
       from (
-        select distinct on (part, joint, "position") part, joint, "position", verdict,
-          coalesce(first_value(bolts) over (partition by part, joint order by tightened_at desc), 0) as needed
-        from {attempts} a where part is not null
-        order by part, joint, "position", tightened_at desc, verdict = 'ok', verdict = 'unjudged'
+        select distinct on (part, joint, "position") part, joint, "position", verdict, needed
+        from (
+          select part, joint, "position", verdict, believed_at,
+            coalesce(first_value(bolts) over (partition by part, joint order by tightened_at desc), 0) as needed,
+            max(received_at) over (
+              partition by part, joint, "position" order by tightened_at desc
+              groups between unbounded preceding and 1 preceding) as last_arrival
+          from {attempts} a where part is not null
+        ) each_attempt
+        where last_arrival is null or last_arrival <= believed_at
+        order by part, joint, "position", verdict = 'ok', verdict = 'unjudged'
       ) each_bolt
       group by part, joint, needed
     ) each_joint

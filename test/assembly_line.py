@@ -89,7 +89,8 @@ def file_curves(number, key):
         curve = {"joint": "hub", "tightened_at": when.isoformat(), "samples": samples}
         curve.update(part=f"P{rng.randrange(PARTS)}", position=rng.choice([1, 1, 1, 2]))
         entry = call(201, "POST", f"/spindles/s{number}/curves", key, curve, port=rng.choice(PORTS))
-        filed[entry["id"]] = (f"s{number}", when, final, curve["part"], curve["position"])
+        received = moment(entry["received_at"])
+        filed[entry["id"]] = (f"s{number}", when, received, final, curve["part"], curve["position"])
     return filed
 
 
@@ -104,16 +105,25 @@ def judge(versions, when, final):
     return "ok" if is_ok else "failed", str(chosen["number"])
 
 
+def is_superseded(curve, curves):
+    """No curve here is a year late, so only a fast clock's date isn't believed."""
+    _, when, received, _, *bolt = curve
+    return any(
+        other == bolt and later > when and arrived > min(when, received) for _, later, arrived, _, *other in curves
+    )
+
+
 def sum_up(versions, curves, part):
     """Returns the part's row of /parts.csv."""
-    attempts = [(when, position, final) for _, when, final, name, position in curves if name == part]
+    attempts = [curve for curve in curves if curve[4] == part]
     left = {}
-    for when, position, final in attempts:
-        if not any(other == position and later > when for later, other, _ in attempts):
+    for attempt in attempts:
+        _, when, _, final, _, position = attempt
+        if not is_superseded(attempt, attempts):
             left.setdefault(position, []).append(judge(versions, when, final)[0])
-    verdicts = [min(tied, key=["failed", "unjudged", "ok"].index) for tied in left.values()]
+    verdicts = [min(each, key=["failed", "unjudged", "ok"].index) for each in left.values()]
 
-    when, _, final = max(attempts, key=lambda attempt: attempt[0])
+    _, when, _, final, *_ = max(attempts, key=lambda attempt: attempt[1])
     number = judge(versions, when, final)[1]
     needed = versions[int(number) - 1]["bolts"] if number else 0
     failed, unjudged = verdicts.count("failed"), verdicts.count("unjudged")
@@ -134,11 +144,11 @@ def check_busy_line(admin):
     assert status == 200 and len(filed) == SPINDLES * CURVES_EACH
     assert sorted(int(row["id"]) for row in rows) == sorted(filed)
     for row in rows:
-        spindle, when, final, *bolt = filed[int(row["id"])]
+        spindle, when, _, final, *bolt = curve = filed[int(row["id"])]
         assert (row["spindle"], moment(row["tightened_at"])) == (spindle, when), row
         assert (row["verdict"], row["version"]) == judge(versions, when, final), row
-        is_superseded = any(other == bolt and later > when for _, later, _, *other in filed.values())
-        assert [row["part"], int(row["position"]), row["superseded"]] == [*bolt, json.dumps(is_superseded)], row
+        superseded = json.dumps(is_superseded(curve, filed.values()))
+        assert [row["part"], int(row["position"]), row["superseded"]] == [*bolt, superseded], row
 
     parts = sorted({row["part"] for row in rows})
     listed = send("GET", "/parts.csv", admin)[1].splitlines()[1:]
