@@ -1,8 +1,9 @@
+import json
 import keys { FakeKeys }
 import tasks
-import server/scenarios { anonymous }
+import server/scenarios { Reply, TestClient, anonymous, day }
 import ./steps {
-  at, curve, hired, new_spindle, publish, signed_in, window, with_field, with_server,
+  at, curve, hired, new_spindle, on_part, publish, signed_in, window, with_field, with_server,
 }
 
 with scenarios
@@ -59,6 +60,38 @@ test "a version's bolts are from 1 to 999, and left out they're those of the las
     versions = root.get(path)
     expect List.filled_by(5, i => versions.json_at("items.{i}.bolts"))
       == ["null", "999", "1", "1", "1"]
+  })
+}
+
+// With no `start`, it takes effect at once.
+fn publish_with(engineer: TestClient, joint: Str, bolts: Int?, start: Moment? = none) -> Reply {
+  var version = window(40)
+  if bolts is some(count) { version = with_field(version, "bolts", "{count}") }
+  if start is some(moment) {
+    version = with_field(version, "effective_at", json.quote("{moment}"))
+  }
+
+  engineer.post("/joints/{joint}/versions", version)
+}
+
+test "next year's bolts aren't used today" {
+  with_server(() => {
+    root = signed_in("root")
+    next_year = Clock.now() + day * 365
+    _ = (publish_with(root, "cap", 4), publish_with(root, "cap", 1, next_year))
+    expect publish_with(root, "cap", none).int_at("bolts") == 4
+
+    s1 = new_spindle(root, "s1")
+    _ = s1.post("/spindles/s1/curves", on_part(curve("{Clock.now()}", joint: "cap"), "C1", 1))
+    listed = root.get("/parts")
+    expect listed.text_at("items.0.standing") == "incomplete"
+      and listed.int_at("items.0.missing") == 3
+
+    expect publish_with(root, "cap", none, next_year + day * 365).int_at("bolts") == 1
+
+    // With none in force, it's the last that was published.
+    _ = publish_with(root, "lid", 3, next_year)
+    expect publish_with(root, "lid", none).int_at("bolts") == 3
   })
 }
 
