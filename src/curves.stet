@@ -145,7 +145,7 @@ fn file_curve(caller: SignedIn<Text>, edit tx: Tx, spindle: Str, new: NewCurve) 
 }
 
 // A proof can't see what a statement does, so these two functions have them, and decide nothing.
-fn versions_of(edit tx: Tx, joint: Str) -> List<Version> {
+pub fn versions_of(edit tx: Tx, joint: Str) -> List<Version> {
   tx.all<Version>("select * from {access.versions()} where joint = {joint}")
 }
 

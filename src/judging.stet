@@ -108,3 +108,44 @@ pub fn judge(versions: [Version], tightened_at: Moment, final: Sample) -> Judgem
     else return Judgement { verdict: :unjudged, version: none }
   chosen.judge(final)
 }
+
+// Whether `version` would be in force at `at`, if those with a `withdrawn_at` had never been.
+spec fn would_be_in_force(version: Version, versions: [Version], at: Moment) -> Bool {
+  version.withdrawn_at is none and version.effective_at <= at and every other in versions {
+    other.withdrawn_at is not none
+      or other.effective_at > at
+      or other.effective_at < version.effective_at
+      or (other.effective_at == version.effective_at and other.number <= version.number)
+  }
+}
+
+// The `bolts` of a new version that leaves them out, and takes effect at `start`.
+pub fn inherited_bolts(versions: [Version], start: Moment) -> Int? {
+  spec is_any_kept = any version in versions { version.withdrawn_at is none }
+  spec has_any_begun = any version in versions {
+    version.withdrawn_at is none and version.effective_at <= start
+  }
+
+  claim if has_any_begun {
+    any replaced in versions {
+      would_be_in_force(replaced, versions, start) and result == replaced.bolts
+    }
+  } else if is_any_kept {
+    any last in versions {
+      last.withdrawn_at is none and result == last.bolts and every other in versions {
+        other.withdrawn_at is not none or other.number <= last.number
+      }
+    }
+  } else {
+    result is none
+  }
+
+  // The harm: an engineer leaves the count alone, and parts then need another number of bolts than
+  // they would have.
+  claim if in_force(versions, start) is some(current) and current.withdrawn_at is none {
+    any version in versions { version.number == current.number and result == version.bolts }
+  }
+
+  kept = versions.filter(version => version.withdrawn_at is none)
+  kept.max_by(version => version.number)?.bolts
+}

@@ -11,6 +11,7 @@ import server/row_ids { Id }
 import server/verbs { Verbs }
 import ./access { Engineer, JointEngineer, Versions }
 import ./bolts { Position }
+import ./curves
 import ./judging { Limits, Version }
 import ./names { Name }
 import ./timing
@@ -46,8 +47,16 @@ fn publish(
   joint: Name,
   new: NewVersion,
 ) -> Created<Published> {
-  claim before save(_, _, for_joint, limits, bolts, _, _) {
-    for_joint == joint and limits == new.limits and bolts == new.bolts
+  claim before save(_, _, for_joint, limits, bolts, effective_at, _) {
+    for_joint == joint
+      and limits == new.limits
+      and if new.bolts is some(count) {
+        bolts == some(count)
+      } else {
+        any curves.versions_of(_, of_joint) returned versions {
+          of_joint == joint and bolts == judging.inherited_bolts(versions, effective_at)
+        }
+      }
   }
 
   // It takes effect when `start_of_version` says, given the clock and its joint's last curve.
@@ -66,6 +75,7 @@ fn publish(
     new.limits.min_torque > new.limits.max_torque
       or new.limits.min_angle > new.limits.max_angle
       or last_curve_of failed _
+      or curves.versions_of failed _
       or save failed _
       or any last_curve_of(_, _, of_joint) returned last_curve {
         of_joint == joint
@@ -87,11 +97,13 @@ fn publish(
       code: "backdated",
     )
 
-  Created(save(edit tx, engineer, joint, new.limits, new.bolts, effective_at, published_at: now))
+  bolts: Int? =
+    new.bolts else judging.inherited_bolts(curves.versions_of(edit tx, joint), effective_at)
+  Created(save(edit tx, engineer, joint, new.limits, bolts, effective_at, published_at: now))
 }
 
 // A proof can't see what a statement does, so these two functions have them, and decide nothing but
-// what follows from earlier versions: the number, and the `bolts` if those were left out.
+// the version's number.
 fn last_curve_of(edit tx: Tx, engineer: Engineer, joint: Str) -> Moment? {
   tx.one<Moment>("""
     select tightened_at from {access.curves(engineer)} where joint = {joint}
@@ -104,7 +116,7 @@ fn save(
   engineer: JointEngineer,
   joint: Str,
   limits: Limits,
-  bolts: Position?,
+  bolts: Int?,
   effective_at: Moment,
   published_at: Moment,
 ) -> Published {
@@ -112,11 +124,6 @@ fn save(
   last =
     tx.one<Version>("select * from {versions} where joint = {joint} order by number desc limit 1")
   number = (last?.number else 0) + 1
-  last_kept = tx.one<Version>("""
-    select * from {versions} where joint = {joint} and withdrawn_at is null
-    order by number desc limit 1
-    """)
-  count: Int? = bolts else last_kept?.bolts
 
   Limits { min_torque, max_torque, min_angle, max_angle } = limits
   row.required(tx.execute_one<Published>("""
@@ -125,7 +132,7 @@ fn save(
       published_at, published_by, bolts)
     values (
       {joint}, {number}, {effective_at}, {min_torque}, {max_torque}, {min_angle}, {max_angle},
-      {published_at}, {engineer.caller.id}, {count})
+      {published_at}, {engineer.caller.id}, {bolts})
     returning *
     """))
 }

@@ -59,9 +59,10 @@ fn publish_windows(edit rng: Rng, root: TestClient) -> List<Window> {
   var windows = List<Window>()
   for joint in joints[1..] {
     for number in 1..=4 {
-      last_kept = windows.last_where(window => window.joint == joint and window.last_hour is none)
-      var bolts = last_kept?.bolts else 0
       hour = if number == 1 { 10 } else { rng.between(10, 12) }
+      kept = windows.filter(window => window.joint == joint and window.last_hour is none)
+      begun = kept.filter(window => window.hour <= hour).sorted_by(window => window.hour)
+      var bolts = (begun.last() else kept.last())?.bolts else 0
       (low, high) = (rng.between(40, 41), rng.between(49, 50))
       limits = json.object()
         .put("min_torque", low)
@@ -75,7 +76,9 @@ fn publish_windows(edit rng: Rng, root: TestClient) -> List<Window> {
         body = with_field(body, "bolts", "{bolts}")
       }
 
-      expect root.post("/joints/{joint}/versions", body).status() == 201
+      published = root.post("/joints/{joint}/versions", body)
+      expect published.status() == 201
+      expect published.json_at("bolts") == if bolts == 0 { "null" } else { "{bolts}" }
       var window = Window { joint, number, hour, low, high, bolts }
       if rng.chance(0.2) { window.withdraw(root, last_hour: 9) }
       windows.push(window)
