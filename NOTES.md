@@ -57,9 +57,10 @@
   before it, counts as tightened at its `received_at`. A curve with no part is never superseded.
 - A bolt's verdict is the worst of its attempts that aren't superseded: `failed`, then `unjudged`,
   then `ok`.
-- A version's `bolts` is from 1 to 999. Left out or null, it's that of the joint's last published
-  version that has no `withdrawn_at`, or null if there's none. It stays if that one is withdrawn
-  later.
+- A version's `bolts` is from 1 to 999. Left out or null, it's that of the version that would
+  otherwise be in force at the new one's start, even if that's null. With none in force then, it's
+  that of the last one published, or null if there's none. Both pass over any version with a
+  `withdrawn_at`. The count stays, whatever is published or withdrawn later.
 - On a part, a joint needs positions 1 to `bolts`, by the version that judged the part's curve on
   that joint with the latest date. With no such version or count, it needs none. A needed position
   with no curve is a `missing` bolt, and a position that isn't needed counts like any other.

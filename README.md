@@ -62,7 +62,7 @@ URL has a parameter. Filing a curve ignores any.
 | Route | Who | What it does |
 |-|-|-|
 | `POST /spindles/:spindle/curves` | That spindle | Files `{joint, tightened_at, samples, part?, position?}`. It's 201, or 200 if that curve is already on file |
-| `POST /joints/:joint/versions` | Joint engineer | Publishes `{limits, bolts?, effective_at?}`. With no time, it takes effect as soon as it may |
+| `POST /joints/:joint/versions` | Joint engineer | Publishes `{limits, bolts?, effective_at?}`. With no time, it takes effect as soon as it may. With no `bolts`, it has those of the version that it takes over from |
 | `POST /joints/:joint/versions/:number/withdraw` | Joint engineer | Withdraws that version for good, and replies with it. Its `withdrawn_at` and `withdrawn_by` are null until then, and withdrawing it again changes neither |
 | `GET /joints`, `/joints/:joint/versions`, `/spindles` | Any role | Lists them |
 | `GET /curves/:id` | Any role | One result, with its samples |
@@ -144,6 +144,8 @@ and on any copy of the server.
   in holds a new version or a withdrawal back by at most that, and a microsecond.
 - A new version's start is accepted exactly when it isn't in the past and is after the joint's last
   filed curve. With no time asked for, it gets the earliest such start.
+- A version that leaves out `bolts` gets those of the one that would otherwise be in force at its
+  start, or with none, of the last one published. Any with a `withdrawn_at` is passed over.
 - `withdrawn_at` is the earliest time that isn't in the past and is after the last curve that the
   version judged. So a version can go on judging for five minutes after its withdrawal is answered.
 - Neither publishing nor withdrawing changes the judgement of a bolt that's already tightened or on
@@ -171,7 +173,7 @@ get a curve the wrong version, or hide a failed retightening in the ways that ar
   last sample by the versions that were read for its joint. It never does so for a curve that's too
   far ahead.
 - Publishing asks to save the joint, the limits and any `bolts` as they were sent, with the start
-  that's decided as above.
+  and any inherited `bolts` that are decided as above, from the versions that were read.
 - Withdrawing asks to mark the version that's named as withdrawn by the caller, at the time that's
   decided as above. It leaves alone a version that it finds withdrawn already, and replies with it.
 - Otherwise, none of them succeeds before the save has returned. That the save is then committed and
@@ -183,9 +185,9 @@ get a curve the wrong version, or hide a failed retightening in the ways that ar
 - No other code uses the functions in src/access.stet that allow writes to curves and versions.
 
 The proofs stop at SQL. They don't cover which rows a statement reads, which column gets each value,
-whether a curve is a repeat, a version's number, the `bolts` that it inherits, or turning a filter
-into SQL. Nor do they cover reading a request or writing a reply, including a result's `superseded`
-and the new verdict that a re-judging shows. Those are tested, and partly checked as below.
+whether a curve is a repeat, a version's number, or turning a filter into SQL. Nor do they cover
+reading a request or writing a reply, including a searched result's `superseded` and the new verdict
+that a re-judging shows. Those are tested, and partly checked as below.
 
 **Checked by the database on every write,** even another program's, unless the tables' owner turns
 the checks off:

@@ -147,5 +147,5 @@ pub fn inherited_bolts(versions: [Version], start: Moment) -> Int? {
   }
 
   kept = versions.filter(version => version.withdrawn_at is none)
-  kept.max_by(version => version.number)?.bolts
+  (in_force(kept, start) else kept.max_by(version => version.number))?.bolts
 }

@@ -4,6 +4,7 @@ import tasks
 import server/scenarios { Reply, TestClient, anonymous, day }
 import ./steps {
   at, curve, hired, new_spindle, on_part, publish, signed_in, window, with_field, with_server,
+  withdraw,
 }
 
 with scenarios
@@ -41,7 +42,7 @@ test "a version is refused if it's backdated, or if nothing could pass it" {
   })
 }
 
-test "a version's bolts are from 1 to 999, and left out they're those of the last one published" {
+test "a version's bolts are from 1 to 999, and left out they're those of the one that it replaces" {
   with_server(() => {
     root = signed_in("root")
     path = "/joints/hub/versions"
@@ -53,13 +54,15 @@ test "a version's bolts are from 1 to 999, and left out they're those of the las
     // The last one published isn't the last to take effect, nor the one in force.
     expect root.post(path, with_field(window(40, at("12:00")), "bolts", "999")).status() == 201
     expect root.post(path, with_field(window(40, at("11:00")), "bolts", "1")).status() == 201
-    expect publish(root, 41).int_at("bolts") == 1
-    expect root.post(path, with_field(window(40), "bolts", "null")).int_at("bolts") == 1
+    expect publish(root, 41).json_at("bolts") == "null"
+    expect publish(root, 41, at("11:59:59.999999")).int_at("bolts") == 1
+    expect root.post(path, with_field(window(40, at("12:00")), "bolts", "null")).int_at("bolts")
+      == 999
     expect root.post("/joints/axle/versions", window(40)).json_at("bolts") == "null"
 
     versions = root.get(path)
-    expect List.filled_by(5, i => versions.json_at("items.{i}.bolts"))
-      == ["null", "999", "1", "1", "1"]
+    expect List.filled_by(6, i => versions.json_at("items.{i}.bolts"))
+      == ["null", "999", "1", "null", "1", "999"]
   })
 }
 
@@ -92,6 +95,21 @@ test "next year's bolts aren't used today" {
     // With none in force, it's the last that was published.
     _ = publish_with(root, "lid", 3, next_year)
     expect publish_with(root, "lid", none).int_at("bolts") == 3
+  })
+}
+
+test "bolts come from the version's own start, even if a fast clock has put that off" {
+  with_server(() => {
+    root = signed_in("root")
+    soon = Clock.now() + 1m
+    _ = (
+      publish_with(root, "hub", 4),
+      publish_with(root, "hub", 2, soon),
+      publish_with(root, "hub", 9, soon + 1m),
+    )
+    _ = new_spindle(root, "s1").post("/spindles/s1/curves", curve("{soon + 2m}"))
+    _ = withdraw(root, 3)
+    expect publish_with(root, "hub", none).int_at("bolts") == 2
   })
 }
 
