@@ -1,0 +1,103 @@
+// Lists of parts on a ledger that takes longer to read than a page may.
+import json
+import keys { FakeKeys }
+import tasks
+import server/db
+import server/scenarios { TestClient, wait }
+import server/test_db
+import ./steps { at, is_accepted, register, signed_in, window, with_server }
+
+with scenarios
+with Keys, KeyChecks = FakeKeys.with_keys([("DATABASE_URL", "".bytes)])
+
+const curve_count = 8_000
+const curves_each_second = 500  // as in the policy below
+
+// A statement takes none of a scene's time. So to stand for a large ledger, a policy has each curve
+// wait for a lock, and `reading_slowly` lets go of those in order.
+//
+// Curve n is on the part numbered n / 3, and fails if `failing` has n. Each hub has two bolts, so
+// the first of a part's three curves is superseded. The hub's second version would fail them all.
+fn with_ledger(failing: [Int], scene: fn(TestClient)) {
+  with_server(() => {
+    root = signed_in("root")
+    _ = register(root, "s1")
+    _ = root.post("/joints/hub/versions", window(40, at("09:01")))
+    _ = root.post("/joints/hub/versions", window(46, at("10:00")))
+    expect is_accepted("alter table curve disable trigger user")
+    expect is_accepted("""
+      insert into curve (
+        id, spindle, joint, tightened_at, received_at, torques, angles, digest,
+        final_torque, final_angle, verdict, version, part, position)
+      select n, 's1', 'hub', made, made, array[torque], array[90], '', torque, 90,
+        case when torque = 45 then 'ok' else 'failed' end, 1,
+        'P' || lpad((n / 3)::text, 4, '0'), 1 + n % 3 / 2
+      from generate_series(0, {curve_count} - 1) n, lateral (
+        select {at("09:01")}::timestamptz + n * interval '1 ms' as made,
+          case when n = any({failing}::bigint[]) then 10 else 45 end as torque) drawn
+      """)
+    expect is_accepted("analyze curve")
+    expect is_accepted("alter table curve enable row level security, force row level security")
+    expect is_accepted("""
+      create policy slow on curve using (pg_advisory_xact_lock_shared(id / 500)::text = '')
+      """)
+
+    scene(root)
+  })
+}
+
+// Runs `work` while the ledger's curves become readable one stretch after another.
+fn reading_slowly(work: concurrent fn()) {
+  seconds = curve_count / curves_each_second
+  var nothing = ()
+  _ = tasks.all(
+    () => {
+      with db.Pool = db.new_pool(), db.Db = test_db.of_scene() {
+        db.long_snapshot(edit nothing, (tx, _) => {
+          _ = tx.all<Text>(
+            "select pg_advisory_lock(n)::text from generate_series(0, {seconds} - 1) n"
+          )
+          for second in 0..seconds {
+            wait(1s)
+            _ = tx.one<Bool>("select pg_advisory_unlock({second})")
+          }
+        })
+      }
+    },
+    () => {
+      wait(100ms)
+      work()
+    },
+  )
+}
+
+// Follows `next` to the end, and returns the parts. Every page has to come within 10 s.
+fn follow(root: TestClient, list: Str, limit: Int) -> List<Text> {
+  var parts = List<Text>(), afters: List<Text> = [""]
+  loop {
+    asked = Clock.now()
+    page = root.get("{list}&limit={limit}&after={afters[afters.size - 1]}")
+    expect (list, page.status(), Clock.now() - asked < 10s) == (list, 200, true)
+
+    reply = json.parse(page.body)
+    items = reply.at("items").items().list()
+    expect items.size <= limit
+    for item in items { parts.push(item.at("part").text()) }
+
+    next = reply.at("next").opt_text() else return parts
+    expect not afters.has(next)
+    afters.push(next)
+  }
+}
+
+test "a list with a rare standing, or one that no part has, comes in pages that are in time" {
+  with_ledger(failing: [4, 7_001], root => {
+    reading_slowly(() => {
+      expect follow(root, "/parts?standing=failed", limit: 1_000) == ["P0001", "P2333"]
+    })
+
+    reading_slowly(() => {
+      expect follow(root, "/parts?standing=incomplete", limit: 1) == []
+    })
+  })
+}
