@@ -1,6 +1,7 @@
 // Lists of parts on a ledger that takes longer to read than a page may.
 import json
 import keys { FakeKeys }
+import random { Rng }
 import tasks
 import server/db
 import server/scenarios { TestClient, wait }
@@ -71,9 +72,10 @@ fn reading_slowly(work: concurrent fn()) {
   )
 }
 
-// Follows `next` to the end, and returns the parts. Every page has to come within 10 s.
+// Follows `next` to the end, and writes each item as a line of CSV. Every page has to come within
+// 10 s.
 fn follow(root: TestClient, list: Str, limit: Int) -> List<Text> {
-  var parts = List<Text>(), afters: List<Text> = [""]
+  var rows = List<Text>(), afters: List<Text> = [""]
   loop {
     asked = Clock.now()
     page = root.get("{list}&limit={limit}&after={afters[afters.size - 1]}")
@@ -82,9 +84,11 @@ fn follow(root: TestClient, list: Str, limit: Int) -> List<Text> {
     reply = json.parse(page.body)
     items = reply.at("items").items().list()
     expect items.size <= limit
-    for item in items { parts.push(item.at("part").text()) }
+    for item in items {
+      rows.push(item.entries().map(field => field.value.json().replace(`"`, "")).join(","))
+    }
 
-    next = reply.at("next").opt_text() else return parts
+    next = reply.at("next").opt_text() else return rows
     expect not afters.has(next)
     afters.push(next)
   }
@@ -93,11 +97,54 @@ fn follow(root: TestClient, list: Str, limit: Int) -> List<Text> {
 test "a list with a rare standing, or one that no part has, comes in pages that are in time" {
   with_ledger(failing: [4, 7_001], root => {
     reading_slowly(() => {
-      expect follow(root, "/parts?standing=failed", limit: 1_000) == ["P0001", "P2333"]
+      expect follow(root, "/parts?standing=failed", limit: 1_000)
+        == ["P0001,failed,1,0,0", "P2333,failed,1,0,0"]
     })
 
     reading_slowly(() => {
       expect follow(root, "/parts?standing=incomplete", limit: 1) == []
     })
+  })
+}
+
+fn pick<T: Copy>(edit rng: Rng, choices: [T]) -> T {
+  rng.choice(choices) else panic("there's a choice")
+}
+
+// Returns a list's path and its query.
+fn draw_list(edit rng: Rng) -> (Text, Text) {
+  filters: List<Text> = [
+    "",
+    "",
+    "verdict = 'failed'",
+    "superseded",
+    "final_torque > 99",
+    "part like '%77'",
+    "part > 'P0600' and position = 2",
+  ]
+  var query = "filter={pick(edit rng, filters).percent_encode()}"
+  if rng.chance(0.6) {
+    query += "&standing={pick(edit rng, ["ok", "incomplete", "failed"])}"
+  }
+
+  if rng.chance(0.6) { return ("/parts", query) }
+
+  if rng.chance(0.6) { query += "&rejudged={pick(edit rng, ["ok", "failed"])}" }
+  ("/joints/hub/versions/{rng.between(1, 2)}/rejudged/parts", query)
+}
+
+test "whatever the list, its pages are in time, and together have just the rows of its export" {
+  set_time_limit(5m)
+  var rng = random.new(each(0..6))
+  failing = List.filled_by(pick(edit rng, [3, 10, 300]), _ => rng.below(curve_count))
+  with_ledger(failing, root => {
+    for _ in 0..6 {
+      (path, query) = draw_list(edit rng)
+      rows = root.get("{path}.csv?{query}").body.lines()[1..].map(row => copy row)
+      limit = min(1 + rows.size / pick(edit rng, [1, 2, 5]), 1_000)
+      reading_slowly(() => {
+        expect (path, query, follow(root, "{path}?{query}", limit)) == (path, query, rows)
+      })
+    }
   })
 }
