@@ -27,7 +27,8 @@
 10. Following `next` gives the rest of the same search, or a refusal.
 11. A part is `ok` exactly when no bolt is missing and every attempt that isn't superseded is OK. With
     true clocks, and curves at most 365 days late, the order of arrival changes no standing.
-12. A list of parts has every part that matches, once, and no others.
+12. A list of parts, followed by `next` to its end, has every part that matches, once, and no
+    others.
 13. Retightening changes no stored verdict, and hides no result.
 14. Once a version is withdrawn, the joint's other versions judge its new tightenings: those at or
     after its `withdrawn_at`.
@@ -69,6 +70,9 @@
 - A list of parts has each part with a matching result, even a superseded one, in ASCII order. Its
   standing and counts come from all of its curves. The list is a search, and its CSV file is an
   export, so their rules hold for it. But `sort` gets 400, and a saved search's is ignored.
+- A page of parts is full, or the last, unless filling it would take more than 2 s. It then has what
+  3 more seconds find, and a `next` that gets further. So with ten million curves on two million
+  parts, every page comes within 10 s of getting its turn.
 - A part's re-judged standing is what it would be if that version, with its limits and its `bolts`,
   had judged all of that joint's curves. Other joints count as stored, and so do the row's counts.
 - A joint needs no setting up. A curve for one with no window, as after a typing mistake, is filed

@@ -128,6 +128,9 @@ and `>` exclude it. A full time, such as `2026-03-07T00:00:00Z`, is just that mo
 Results, parts, versions, joints, spindles and saved searches come in pages. If a reply has a
 `next`, pass that as `after`. `limit` makes a page smaller. A CSV file has every match.
 
+**Only a page with no `next` is the last.** Where filling a page of parts would take seconds, as for
+a rare standing on a large ledger, it may be short or even empty. Its `next` gets further.
+
 In a search, a re-judging or a list of parts, send an `after` with the same path, `filter`, `sort`,
 `saved`, `standing` and `rejudged` as the search that gave it. With any others, or if that saved
 search has changed, it gets 400 and `wrong_search`. `limit` may differ. It works after a restart,
@@ -213,6 +216,8 @@ the checks off:
 - A list of parts has every part that matches, once, with the right standing, counts and re-judged
   standing. Drawn ledgers, whose attempts tie, arrive in any order and come from wrong clocks, are
   compared with a plain reading, and so is each result's `superseded`.
+- On a ledger that's slow to read, every page of parts comes within 10 s, and together they have
+  just the rows of the export.
 - An `after` gives the rest of its own search, and any other search refuses it. A retightening
   between two pages makes no result repeat or go missing by moving it in the order.
 - A search with a parameter that it wouldn't read is refused. So is a change with any, on every

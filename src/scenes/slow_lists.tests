@@ -15,7 +15,8 @@ const curve_count = 8_000
 const curves_each_second = 500  // as in the policy below
 
 // A statement takes none of a scene's time. So to stand for a large ledger, a policy has each curve
-// wait for a lock, and `reading_slowly` lets go of those in order.
+// wait for a lock, and `reading_slowly` lets go of those in order. It says `is not null` so that
+// Postgres expects every curve to pass, and plans as it would without the policy.
 //
 // Curve n is on the part numbered n / 3, and fails if `failing` has n. Each hub has two bolts, so
 // the first of a part's three curves is superseded. The hub's second version would fail them all.
@@ -40,7 +41,7 @@ fn with_ledger(failing: [Int], scene: fn(TestClient)) {
     expect is_accepted("analyze curve")
     expect is_accepted("alter table curve enable row level security, force row level security")
     expect is_accepted("""
-      create policy slow on curve using (pg_advisory_xact_lock_shared(id / 500)::text = '')
+      create policy slow on curve using (pg_advisory_xact_lock_shared(id / 500)::text is not null)
       """)
 
     scene(root)
