@@ -62,6 +62,26 @@ test "an engineer's sixteen slow searches don't hold up a spindle" {
   })
 }
 
+test "an engineer's twenty slow lookups of a part don't hold up a spindle" {
+  with_ledger((root, s1) => {
+    (_, lookups, _) = tasks.all(
+      () => slow_down_axle(10s),
+      () => {
+        wait(1s)
+        tasks.map_index(20, _ => root.get("/parts/by-s1"))
+      },
+      () => {
+        wait(2s)
+        sent = Clock.now()
+        expect s1.post("/spindles/s1/curves", curve(at("08:00"))).status() == 201
+        expect Clock.now() - sent < 1s
+      },
+    )
+
+    expect lookups.all(has_the_axle)
+  })
+}
+
 const searching_routes: List<Text> = [
   "/results",
   "/results.csv",

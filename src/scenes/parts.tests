@@ -2,7 +2,8 @@
 import keys { FakeKeys }
 import server/scenarios { Reply, TestClient, wait }
 import ./steps {
-  at, curve, hired, ids_in, new_spindle, on_part, signed_in, window, with_field, with_server,
+  at, curve, hired, ids_in, is_accepted, new_spindle, on_part, signed_in, window, with_field,
+  with_server,
 }
 
 with scenarios
@@ -234,5 +235,30 @@ test "a re-judging of parts needs its version, and refuses what it wouldn't read
 
     expect line.quinn.get(path.replace("hub", "axle")).status() == 404
     expect line.spindles[0].get(path).status() == 401
+  })
+}
+
+test "a part with more than 10,000 curves isn't looked up, but is filed, listed and exported" {
+  set_time_limit(5m)
+  with_server(() => {
+    root = signed_in("root")
+    s1 = new_spindle(root, "s1")
+    expect is_accepted("""
+      insert into curve (
+        spindle, joint, tightened_at, received_at, torques, angles, digest,
+        final_torque, final_angle, verdict, part, position)
+      select 's1', 'hub', {at("06:00")}::timestamptz + n * interval '1 second', now(),
+        array[45], array[90], '', 45, 90, 'unjudged', 'STUCK', 1
+      from generate_series(1, 10000) n
+      """)
+    expect root.get("/parts/STUCK").int_at("bolts.0.attempts.size") == 10_000
+
+    expect s1.post("/spindles/s1/curves", on_part(curve(at("09:00")), "STUCK", 1)).status() == 201
+    refused = root.get("/parts/STUCK")
+    expect refused.status() == 422 and refused.text_at("code") == "too_many_curves"
+    expect refused.text_at("error").contains("/results")
+
+    expect each_of(root.get("/parts"), "items", ["part"]) == ["STUCK"]
+    expect root.get("/results.csv").body.lines()[1..].size == 10_001
   })
 }
