@@ -17,3 +17,6 @@ limits src/main.stet
 
   // A search can be slow, so one file runs them all, and limits how many run at once.
   only src/matches may use server/db_query except db_query.build, db_query.table, db_query.column
+
+  // So can any other read that nothing bounds. An export reads only the batches that were found.
+  only src/matches, src/evidence may use db.all

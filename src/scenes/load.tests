@@ -87,6 +87,7 @@ const searching_routes: List<Text> = [
   "/results.csv",
   "/parts",
   "/parts.csv",
+  "/parts/by-s1",
   "/joints/axle/versions/1/rejudged",
   "/joints/axle/versions/1/rejudged.csv",
   "/joints/axle/versions/1/rejudged/parts",
