@@ -36,6 +36,7 @@
 16. No withdrawal is backdated: `withdrawn_at` is the first moment that hasn't passed, and is after
     every filed curve that the version judged.
 17. A curve never supersedes an attempt that was tightened and filed after that curve arrived.
+18. Lookups never hold up a spindle.
 
 ## Other rules
 - A reading's places are counted with the number written out in full, without its trailing zeros.
@@ -113,6 +114,7 @@
 - Each copy of the server runs eight searches at once, and two for one person. An export counts as
   one until it has found its matches, and a person can download four at once. A request over a limit
   waits up to 20 s for its turn, and then gets 429 if the limit is that person's, or else 503.
+  Looking up a part counts as a search.
 - An export of more than 100 million results, or five million parts, may get 507, before any row is
   sent.
 - A spindle can have several keys at once. Each works until it's revoked, even if the admin who made

@@ -68,7 +68,7 @@ URL has a parameter. Filing a curve ignores any.
 | `GET /curves/:id` | Any role | One result, with its samples |
 | `GET /results`, `/results.csv` | Any role | Searches the results |
 | `GET /joints/:joint/versions/:number/rejudged`, `…/rejudged.csv` | Any role | Searches that joint's results, and adds that version's verdict beside each original. `rejudged=ok` or `failed` keeps only those |
-| `GET /parts/:part` | Any role | The part's `standing` and `bolts`, in order of joint and position, or 404 if it has no curve. Each bolt has its `verdict`, and its `attempts` by time of tightening and then id |
+| `GET /parts/:part` | Any role | The part's `standing` and `bolts`, in order of joint and position, or 404 if it has no curve. Each bolt has its `verdict`, and its `attempts` by time of tightening and then id. A part with more than 10,000 curves gets 422 and `too_many_curves`, but they're still filed, searched, listed and exported |
 | `GET /parts`, `/parts.csv` | Any role | Lists the parts that have a result matching `filter` and `saved`. Each has its `standing`, and how many bolts are `failed`, `unjudged` and `missing`. `standing=ok`, `incomplete` or `failed` keeps only those |
 | `GET /joints/:joint/versions/:number/rejudged/parts`, `…/parts.csv` | Any role | The same for that joint's results, and adds `rejudged_standing`. `rejudged=` keeps only the parts with that new standing |
 | `PUT`, `DELETE /searches/:name`, `GET /searches` | Any role | The caller's saved searches, each `{filter, sort?}` |
@@ -224,7 +224,8 @@ the checks off:
   route but filing and logging in and out, and it saves nothing.
 - An export shows the ledger at one moment, even if a bolt is retightened as it's sent. If it breaks
   off, the response is left incomplete, so a client has to heed that error.
-- Slow searches don't hold up a spindle, and a slow download holds up nobody else.
+- Slow searches and lookups don't hold up a spindle, and a slow download holds up nobody else. With
+  100 lookups at once, of a part with 10,000 curves or 100,000, a spindle files within a second.
 - Nobody can tell what searches someone else has saved. Passwords, tokens and keys aren't logged or
   sent to the database.
 - Two real copies, with spindles racing an engineer who publishes and withdraws, agree with a plain

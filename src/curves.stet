@@ -70,13 +70,25 @@ pub const believed_at: Sql = """
     then c.tightened_at else c.received_at end
   """
 
+// Whether `later` is at the bolt of `c`, and is dated after it. With a plain `=` on the part,
+// Postgres would drop that from the orders below, and might walk another index, or the table.
+const is_dated_later: Sql = """
+  later.part = any(array[c.part]) and later.joint = c.joint and later."position" = c."position"
+    and later.tightened_at > c.tightened_at
+  """
+
+// A stuck scanner can give a bolt any number of attempts, and each mustn't read them all. The last
+// by date nearly always settles it. If not, the next few do, since clocks run forward.
 pub fn results(curves: sql.Rows<Curves>) -> sql.Rows<Result> {
   """
-    select {entry_columns}, c.part is not null and exists (
-        select 1 from {curves} later
-        where later.part = c.part and later.joint = c.joint and later."position" = c."position"
-          and later.tightened_at > c.tightened_at and later.received_at > {believed_at}
-      ) as superseded
+    select {entry_columns}, c.part is not null and (
+        select case when later.received_at > {believed_at} then true else (
+          select true from {curves} later
+          where {is_dated_later} and later.received_at > {believed_at}
+          order by later.part, later.tightened_at limit 1) end
+        from {curves} later where {is_dated_later}
+        order by later.part desc, later.tightened_at desc limit 1
+      ) is true as superseded
     from {curves} c
     """
 }

@@ -1,5 +1,5 @@
 // Finds the results that match a search. That can mean reading the whole ledger, so searches take
-// turns, and leave connections for the spindles.
+// turns, as do lookups, and leave connections for the spindles.
 import error
 import json
 import sql { Row }
@@ -205,6 +205,16 @@ pub fn batches_of_parts(engineer: Engineer, query: Query, listing: Listing) -> L
     )
     all
   })
+}
+
+// A lookup takes its turn as a search does. It keeps that while `show` makes its reply, which can
+// take as long as the reading.
+pub fn look_up<R: Row, T: Owned>(
+  engineer: Engineer,
+  statement: sql.Statement<R>,
+  show: fn([R]) -> T fails error.Error,
+) -> T {
+  in_turn(engineer, () => show(db.all<R>(statement)))
 }
 
 const max_searches = 8  // half of the server's connections

@@ -59,16 +59,30 @@ fn Traced.shown(self, assessed: bolts.Assessment) -> ShownResult {
   Result { entry: @entry, superseded: not assessed.counted.has(@attempt()) }.shown()
 }
 
-fn show_part(engineer: Engineer, request: Request, part: Name) -> http.Response {
-  traced = db.all<Traced>("""
-    select r.*, v.bolts from (select {curves.entry_columns} from {access.curves(engineer)}) r
-    left join {access.versions()} v on v.joint = r.joint and v.number = r.version
-    where r.part = {part} order by r.tightened_at, r.id
-    """)
-  if traced.is_empty() { fail error.not_found("no curve names that part") }
+// A scanner that's stuck can give one serial to any number of curves.
+const max_curves_shown = 10_000
 
-  // Nothing limits a part's curves, and a scanner that's stuck can give one serial to them all.
-  http.json(200, request.compute(() => json.encode(trace_part(part, traced))))
+fn show_part(engineer: Engineer, request: Request, part: Name) -> http.Response {
+  // The limit comes before the sort, so the rest of a huge part's curves aren't read.
+  statement: sql.Statement<Traced> = """
+    select r.*, v.bolts from (
+      select {curves.entry_columns} from {access.curves(engineer)}
+      where part = {part} limit {max_curves_shown + 1}) r
+    left join {access.versions()} v on v.joint = r.joint and v.number = r.version
+    order by r.tightened_at, r.id
+    """
+  matches.look_up(engineer, statement, traced => {
+    if traced.is_empty() { fail error.not_found("no curve names that part") }
+    if traced.size > max_curves_shown {
+      fail error.new(
+        422,
+        "that part has more than 10,000 curves: search for it by `filter`, in /results, /results.csv or /parts",
+        code: "too_many_curves",
+      )
+    }
+
+    http.json(200, request.compute(() => json.encode(trace_part(part, traced))))
+  })
 }
 
 fn trace_part(part: Str, traced: [Traced]) -> ShownPart {
