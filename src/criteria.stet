@@ -43,12 +43,12 @@ pub fn checked(engineer: Engineer, filter: Filter, sort: Str) -> Criteria {
 }
 
 // The limits on a filter's size are for what the engineer wrote. Spelling out a day makes two
-// comparisons of one, and in a list they're two levels deeper.
+// comparisons of one, and in a list they're three levels deeper.
 const as_written = db_query.Limits {}
 
 const with_days = db_query.Limits {
   max_terms: as_written.max_terms * 2,
-  max_depth: as_written.max_depth + 2,
+  max_depth: as_written.max_depth + 3,
 }
 
 pub fn Criteria.query(self, curves: sql.Rows<Curves>) -> db_query.Query {

@@ -85,6 +85,10 @@ fn days(count: Size) -> Text {
   List.filled_by(count, _ => "tightened_at = 2026-03-07").join(" or ")
 }
 
+fn listed(count: Size) -> Text {
+  "tightened_at in ({List.filled_by(count, _ => "2026-03-07").join(",")})"
+}
+
 fn nested(depth: Size) -> Text {
   innermost = "tightened_at in (2026-03-07, 2026-03-08)"
   "id = 0 or (id > 0 and (".repeat(depth) + innermost + "))".repeat(depth)
@@ -94,6 +98,9 @@ test "a date counts once toward the limits on a filter's size and depth" {
   with_four_parts(root => {
     expect_found(root, days(499), "D2 D3")
     expect save(root, days(500)).status() == 400
+
+    expect_found(root, listed(498), "D2 D3")
+    expect save(root, listed(499)).status() == 400
 
     expect_found(root, nested(24), "D2 D3 D4")
     expect save(root, nested(26)).status() == 400
