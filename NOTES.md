@@ -1,12 +1,7 @@
 # Notes
 
 ## Open questions
-- Should a withdrawn version still judge a late curve, whose bolt was tightened while it was in
-  force? For now it does, by rule 2. To see that curve under the right limits, re-judge it.
-- Should a withdrawal wait for a fast clock? If the version has judged a curve that's dated ahead,
-  it does for now, for up to five minutes (rule 16), and the version judges the tightenings until
-  then. Otherwise two bolts that were tightened together could get different versions, by when their
-  curves arrived, which rule 2 forbids.
+None.
 
 ## Rules that must always hold
 1. A curve is OK exactly when its final torque and its final angle are both within the limits,
@@ -82,6 +77,9 @@
   or a digit. Case matters. A spindle can't be renamed or deleted.
 - Of two versions with the same `effective_at`, the one published later counts, until it's
   withdrawn.
+- A withdrawn version still judges a late curve whose bolt was tightened while it was in force
+  (rule 2). If it has judged a curve from a fast clock, it goes on judging until just after that
+  curve's date (rule 16).
 - A withdrawal can't be undone, and a second one changes nothing. It ignores a body. The version
   stays in its joint's list and count, and its number isn't used again.
 - A version may take effect before one that was published earlier, which still takes over at its

@@ -8,9 +8,10 @@ they find as CSV.
 ## Running it
 Build it with `stet release`, which writes the program to out/. It needs Postgres 14 or later, and
 creates its own tables. Any number of copies can share one database. Don't leave an older release
-running beside this one. It gives 500 for a curve that it would judge by a withdrawn version, and a
-version that it publishes may take that one's `bolts`. One from before parts also refuses a curve
-that has one, and one that kept only three decimal places gives 500 for a result with more.
+running beside this one. It takes a date for midnight, believes every clock, and may give a version
+the wrong `bolts`. This one refuses its `after` for a list of parts. One from before withdrawals
+also gives 500 for a curve that it would judge by a withdrawn version, one from before parts refuses
+a curve that has one, and one that kept only three decimal places gives 500 for a result with more.
 
 | Setting | Meaning |
 |-|-|
