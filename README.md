@@ -238,6 +238,14 @@ the server under 40 MB. Forty spindles filed 600 curves a second, of 450 samples
 second on a single joint.
 
 With a million curves over 30 days, on parts of five bolts or of 500: one part took about 10 ms, and
-a page of one day's parts at most 0.2 s, or 0.3 s re-judged. Reading every part, for an export or to
-fill a page with a rare standing, took 5 s, or 10 s re-judged. Exporting every result took 8 to
-12 s, and a page of them all in order of `superseded` took 3 s.
+a page of one day's parts at most 0.2 s, or 0.3 s re-judged. Exporting every part took 5 s, or 10 s
+re-judged. Exporting every result took 8 to 12 s, and a page of them all in order of `superseded`
+took 3 s.
+
+With ten million curves on two million parts, by slow/large_ledger.py: no page of parts took over
+5 s. The 1,003 failed parts came on 17 pages in 82 s, or on 26 in 130 s re-judged. Before each short
+page, the server logs that a statement ran out of time.
+
+With 100,000 curves on one bolt, exporting them took 1 s, and a spindle waited at most 0.02 s during
+100 lookups. Searching such a bolt is slow if most of its curves are dated over a year back, and
+each arrived after all those that are dated later. A page then took 25 s.

@@ -22,11 +22,11 @@ PARTS, MAX_BOLTS = 200, 999
 MAX_BODY = 2_000_000
 
 
-def send(method, path, token=None, body=None, port=PORTS[0]):
+def send(method, path, token=None, body=None, port=PORTS[0], timeout=60):
     headers = {"content-type": "application/json"}
     if token:
         headers["authorization"] = f"Bearer {token}"
-    connection = http.client.HTTPConnection("127.0.0.1", port, timeout=60)
+    connection = http.client.HTTPConnection("127.0.0.1", port, timeout=timeout)
     try:
         connection.request(method, path, body and json.dumps(body, separators=(",", ":")), headers)
         reply = connection.getresponse()
