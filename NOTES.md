@@ -20,8 +20,8 @@ None.
 9. A request that changes versions, spindles, keys, people or saved searches does nothing if its URL
    has a parameter. No curve is lost over one.
 10. Following `next` gives the rest of the same search, or a refusal.
-11. A part is `ok` exactly when no bolt is missing and every attempt that isn't superseded is OK. With
-    true clocks, and curves at most 365 days late, the order of arrival changes no standing.
+11. A part is `ok` exactly when no bolt is missing and every attempt that isn't superseded is OK.
+    With true clocks, and curves at most 365 days late, the order of arrival changes no standing.
 12. A list of parts, followed by `next` to its end, has every part that matches, once, and no
     others.
 13. Retightening changes no stored verdict, and hides no result.

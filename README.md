@@ -116,8 +116,8 @@ Its fields are `id`, `spindle`, `joint`, `tightened_at`, `received_at`, `final_t
 `final_angle`, `verdict` (`ok`, `failed` or `unjudged`), `version`, that version's `min_torque`,
 `max_torque`, `min_angle` and `max_angle`, and then `part`, `position` and `superseded`. Those three
 end each row of an export, and the reply to filing leaves out `superseded`. A filter has
-`= != < <= > >=`, `in (…)`, `contains`, `starts_with`, `like`, `and`, `or` and `not`. Conditions go
-in `filter`, so `?joint=hub` gets 400.
+`= != < <= > >=`, `in (…)`, `contains`, `starts_with`, `like`, `and`, `or` and `not`. Conditions
+go in `filter`, so `?joint=hub` gets 400.
 
 A date by itself is that whole day in UTC, on either side of a comparison, and in a saved search
 too. `=` and `in` match any time in it, and `!=` any outside it. `<=` and `>=` include it, and `<`
@@ -164,10 +164,10 @@ and on any copy of the server.
   missing and all those attempts are OK, and `failed` exactly when one of them failed. Finding the
   attempts and each version's `bolts` is only tested, and so is every standing in a list or an
   export, re-judged or not.
-- There, an attempt is superseded exactly as NOTES.md says. That's never by a curve that had arrived
-  before the attempt's date and its arrival. If no curve is dated after it arrived, or more than 365
-  days before, only the dates matter. A bad attempt that's over 365 days old by its date, and was
-  the last of its bolt's to arrive, keeps its part from being `ok`.
+- There, an attempt is superseded exactly as NOTES.md says. That's never by a curve that arrived
+  before the attempt was both dated and filed. If every curve arrives from 0 to 365 days after its
+  date, only the dates matter. A bad attempt that's dated further back than that, and was the last
+  of its bolt's to arrive, keeps its part from being `ok`. For a search, all this is only tested.
 
 All of these know the time of a tightening only from what its spindle reports. So a wrong clock can
 get a curve the wrong version, or hide a failed retightening in the ways that are listed above.
