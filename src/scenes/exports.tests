@@ -5,7 +5,8 @@ import server/scenarios {
   TestClient, kill, send_sigterm, set_peer, wait, write_bytes, write_bytes_until,
 }
 import ./steps {
-  at, curve, hired, is_accepted, log_in, new_spindle, on_part, publish, signed_in, with_server,
+  at, curve, hired, is_accepted, log_in, new_spindle, on_part, publish, signed_in, window,
+  with_server,
 }
 
 with scenarios
@@ -190,6 +191,27 @@ test "an export that the server gives up on ends with a broken connection" {
     }
 
     expect write_bytes("download", "", 1m).end is :truncated
+  })
+}
+
+fn attachment(name: Str) -> Text { "attachment; filename=\"{name}\"; filename*=UTF-8''{name}" }
+
+test "a re-judging's export is named for its joint and version, and has a header even if it's empty" {
+  with_server(() => {
+    root = signed_in("root")
+    s1 = new_spindle(root, "s1")
+    for _ in 0..2 { _ = root.post("/joints/cap/versions", window(40)) }
+    _ = s1.post("/spindles/s1/curves", on_part(curve("{Clock.now()}", joint: "cap"), "C", 1))
+
+    results = root.get("/joints/cap/versions/2/rejudged.csv?filter=false")
+    expect results.header("content-disposition") == attachment("cap-rejudged-by-2.csv")
+    expect results.body.lines() == [
+      "id,spindle,joint,tightened_at,received_at,final_torque,final_angle,verdict,version,min_torque,max_torque,min_angle,max_angle,rejudged_verdict,rejudged_version,rejudged_min_torque,rejudged_max_torque,rejudged_min_angle,rejudged_max_angle,part,position,superseded",
+    ]
+
+    parts = root.get("/joints/cap/versions/2/rejudged/parts.csv?filter=false")
+    expect parts.header("content-disposition") == attachment("cap-parts-rejudged-by-2.csv")
+    expect parts.body.lines() == ["part,standing,failed,unjudged,missing,rejudged_standing"]
   })
 }
 

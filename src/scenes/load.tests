@@ -1,6 +1,5 @@
 // Slow searches, beside everyone else's work.
 import keys { FakeKeys }
-import sql
 import tasks
 import server/db
 import server/scenarios { Reply, TestClient, wait }

@@ -1,9 +1,10 @@
 // Following `next` gives the rest of the same search, or a refusal.
 import json
 import keys { FakeKeys }
-import server/scenarios { Reply, TestClient, kill, start }
+import server/scenarios { Reply, TestClient, kill, start, wait }
 import ./steps {
-  at, curve, hired, ids_in, is_accepted, new_spindle, on_part, signed_in, window, with_server,
+  at, curve, hired, ids_in, is_accepted, new_spindle, on_part, publish, signed_in, window,
+  with_server,
 }
 
 with scenarios
@@ -100,6 +101,37 @@ test "an after works after a restart, and with the parameters in any order" {
     kill()
     start([])
     expect ids_in(root.get("/results?limit=2&after={after}&sort=-id&filter=id%3c5")) == [3, 2]
+  })
+}
+
+// A client may hold an `after` while the server is upgraded, so these came from an earlier release.
+test "each form of after stays as it was given" {
+  with_server(() => {
+    root = signed_in("root")
+    s1 = new_spindle(root, "s1")
+    _ = publish(root, 40)
+    wait(1h)
+    for i, part in ["A", "B", "C"] {
+      _ = s1.post("/spindles/s1/curves", on_part(curve(at("09:1{i}")), part, 1))
+    }
+
+    // TEMP
+    for (search, after) in [
+      (
+        "/results?",
+        "g3x4h6u87GLB2PNWMjAyNy0wMy0wMSAwOToxMDowMCswMMHY80ExG0fE0ygA.5a1f42a2e70cf9e4b1d364d71a9a0b34",
+      ),
+      (
+        "/results?sort=superseded&",
+        "3.g3x4h6u87GLB2PNBZsHY80ExGz5bcU0A.899bb3b350020d06e1a282a63305fb3b",
+      ),
+      ("/parts?", "A.5884d8c038937904969af4aee5f033b1"),
+    ] {
+      expect root.get("{search}limit=1").text_at("next") == after
+      rest = root.get("{search}after={after}")
+      expect rest.int_at("items.size") == 2
+      expect rest.text_at("items.0.part") == "B" and rest.text_at("items.1.part") == "C"
+    }
   })
 }
 

@@ -2,8 +2,8 @@
 import keys { FakeKeys }
 import server/scenarios { Reply, TestClient, wait }
 import ./steps {
-  at, curve, hired, ids_in, is_accepted, new_spindle, on_part, signed_in, window, with_field,
-  with_server,
+  at, curve, hired, ids_in, is_accepted, new_spindle, on_part, publish, signed_in, window,
+  with_field, with_server,
 }
 
 with scenarios
@@ -139,6 +139,31 @@ test "a list has each part with a matching result once, and its standing from al
   })
 }
 
+fn parts_found(engineer: TestClient, text: Str) -> List<Text> {
+  page = engineer.get("/parts?{filter(text)}")
+  expect page.status() == 200
+  each_of(page, "items", ["part"])
+}
+
+test "a pattern ignores case though = doesn't, and a filter can compare two fields" {
+  with_server(() => {
+    root = signed_in("root")
+    s1 = new_spindle(root, "s1")
+    _ = publish(root, 40)
+    for part in ["ab1", "AB2", "b3"] {
+      _ = s1.post("/spindles/s1/curves", on_part(curve("{Clock.now()}"), part, 1))
+    }
+
+    expect parts_found(root, `part like "ab%"`) == ["AB2", "ab1"]
+    expect parts_found(root, `not part starts_with "ab"`) == ["b3"]
+    expect parts_found(root, `part = "ab2"`) == []
+    expect parts_found(root, `verdict contains "nok"`) == []
+
+    _ = s1.post("/spindles/s1/curves", on_part(curve("{Clock.now() + 120s}"), "FAST", 1))
+    expect parts_found(root, "tightened_at > received_at") == ["FAST"]
+  })
+}
+
 test "parts come in pages, in ASCII order" {
   with_six_parts(line => {
     var after = ""
@@ -223,6 +248,28 @@ test "a version that needs another bolt changes a part's own standing only once 
     expect line.standing("A") == "incomplete"
       and line.bolts("A") == ["hub 1 ok", "hub 2 ok", "hub 3 missing"]
     expect line.listed("/parts?{filter(`part = "A"`)}") == ["A incomplete"]
+  })
+}
+
+test "a version with fewer bolts, or with none, can pass a part that has bolts missing" {
+  with_server(() => {
+    root = signed_in("root")
+    s1 = new_spindle(root, "s1")
+    _ = root.post("/joints/cap/versions", window(40))
+    _ = root.post("/joints/cap/versions", with_field(window(40), "bolts", "4"))
+    for position in [1, 2] {
+      body = on_part(curve("{Clock.now()}", joint: "cap"), "C", position)
+      _ = s1.post("/spindles/s1/curves", body)
+    }
+
+    rejudged = root.get("/joints/cap/versions/1/rejudged/parts")
+    expect each_of(rejudged, "items", ["part", "standing", "missing", "rejudged_standing"])
+      == ["C incomplete 2 ok"]
+
+    _ = root.post("/joints/cap/versions", with_field(window(40), "bolts", "2"))
+    expect root.get("/parts/C").text_at("standing") == "incomplete"
+    _ = s1.post("/spindles/s1/curves", on_part(curve("{Clock.now()}", joint: "cap"), "C", 1))
+    expect root.get("/parts/C").text_at("standing") == "ok"
   })
 }
 

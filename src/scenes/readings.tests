@@ -124,6 +124,19 @@ test "a reading may have 40 places, and a limit three" {
   })
 }
 
+test "in quotes, a reading may have an exponent, but a limit may not" {
+  with_server(() => {
+    root = signed_in("root")
+    s1 = new_spindle(root, "s1")
+    for (limit, status) in [(`"40.5"`, 201), (`"4.05E+1"`, 400)] {
+      expect root.post("/joints/hub/versions", window(40).replace("40", limit)).status() == status
+    }
+
+    filed = s1.post(path, curve("{Clock.now()}", torque: `"4.05E+1"`))
+    expect filed.text_at("verdict") == "ok" and filed.json_at("final_torque") == "40.500"
+  })
+}
+
 // ## Drawn readings
 
 // A number as its digits, so that these tests do no arithmetic on it. `whole` has no leading zero

@@ -1,7 +1,8 @@
+import json
 import keys { FakeKeys }
 import tasks
 import time
-import server/scenarios { anonymous, becomes_true, wait }
+import server/scenarios { anonymous, becomes_true, day, wait }
 import ./steps {
   at, curve, hired, judged, new_spindle, publish, signed_in, window, with_field, with_server,
   withdraw,
@@ -47,6 +48,18 @@ test "only a joint engineer withdraws, and only a version that exists" {
     expect withdraw(root, 1, "Hub").status() == 404
     expect root.get("/joints/hub/versions").json_at("items.0.withdrawn_at") == "null"
     expect root.post("/joints/hub/versions/1/withdraw", `{}`).status() == 200
+  })
+}
+
+test "a withdrawal ignores its body, so it can't be put off" {
+  with_server(() => {
+    root = signed_in("root")
+    s1 = new_spindle(root, "s1")
+    _ = publish(root, 40)
+    next_year = json.object().put("effective_at", "{Clock.now() + day * 365}").finish()
+    expect root.post("/joints/hub/versions/1/withdraw", next_year).status() == 200
+    wait(1s)
+    expect judged(s1.post(path, curve("{Clock.now()}"))) == "unjudged by null"
   })
 }
 
