@@ -1,7 +1,6 @@
 // Finds the results that match a search. That can mean reading the whole ledger, so searches take
 // turns, as do lookups, and leave connections for the spindles.
 import error
-import json
 import sql { Row }
 import tasks
 import server/db { Page }
@@ -19,12 +18,13 @@ pub data Query { criteria: Criteria, identity: Text }
 pub fn page(engineer: Engineer, query: Query, wanted: db.PageRequest) -> Page<Result> {
   if query.criteria.has_changing_order() { return page_as_at_first(engineer, query, wanted) }
 
-  place = unmarked(wanted, query.identity)
+  form = cursors.of_results(query.identity)
+  place = form.unmarked(wanted)
   found = in_turn(engineer, () => db.snapshot(tx => {
     read_page(edit tx, access.curves(engineer), query.criteria, place)
   }))
 
-  marked(found, query.identity)
+  form.marked(found)
 }
 
 // If the page's own statement selected `superseded`, Postgres would sort the ledger on one core.
@@ -44,25 +44,19 @@ fn read_page(
 }
 
 // A retightening could move a result onto a page that has been read, or off one. So every page
-// reads just the curves that the first did, and `next` begins with the last of their ids.
+// reads just the curves that the first did, which are those up to `last_id`.
 fn page_as_at_first(engineer: Engineer, query: Query, wanted: db.PageRequest) -> Page<Result> {
   in_turn(engineer, () => db.snapshot(tx => {
-    var place = copy wanted
     last_id = if wanted.after is some(after) {
-      (id, rest) = after.cut('.')
-      place.after = copy (rest else fail wrong_search())
-      id.to_int() else fail wrong_search()
+      cursors.last_id_in(after)
     } else {
       row.required(tx.one<Int>("select coalesce(max(id), 0) from {access.curves(engineer)}"))
     }
 
-    // Ids aren't committed in order. If an attempt has turned up among these, `after` is refused.
     ledger = access.curves(engineer).where("id <= {last_id}")
     attempts = row.required(tx.one<Int>("select count(*) from {ledger} where part is not null"))
-    identity = json.encode((query.identity, last_id, attempts))
-
-    found = marked(read_page(edit tx, ledger, query.criteria, unmarked(place, identity)), identity)
-    Page { items: found.items, next: found.next.map(next => "{last_id}.{next}") }
+    form = cursors.of_results_up_to(query.identity, last_id, attempts)
+    form.marked(read_page(edit tx, ledger, query.criteria, form.unmarked(wanted)))
   }))
 }
 
@@ -82,10 +76,8 @@ pub fn page_of_parts(
   wanted: db.PageRequest,
 ) -> Page<Summary> {
   rows = parts(engineer, query, listing)
-
-  // This differs from an earlier release's, whose cursor would be misread as a name.
-  identity = json.encode((query.identity, "part"))
-  after = unmarked(wanted, identity).after else ""
+  form = cursors.of_parts(query.identity)
+  after = form.unmarked(wanted).after else ""
   found = in_turn(engineer, () => {
     tasks.limit_waits(
       time_to_fill,
@@ -95,7 +87,7 @@ pub fn page_of_parts(
     }
   })
 
-  marked(found, identity)
+  form.marked(found)
 }
 
 fn fill_page(rows: sql.Rows<Summary>, after: Str, limit: Int) -> Page<Summary> {
@@ -150,26 +142,6 @@ fn cut_to(limit: Int, take items: List<Summary>) -> Page<Summary> {
 fn parts(engineer: Engineer, query: Query, listing: Listing) -> sql.Rows<Summary> {
   results = query.criteria.query(access.curves(engineer))
   summaries.rows(engineer, results.rows<summaries.Match>(), listing)
-}
-
-fn marked<R>(take found: Page<R>, identity: Str) -> Page<R> {
-  found.next = found.next.map(cursor => cursors.marked(cursor, identity))
-  found
-}
-
-fn unmarked(take wanted: db.PageRequest, identity: Str) -> db.PageRequest {
-  if wanted.after is some(after) {
-    wanted.after = cursors.unmarked(after, identity) else fail wrong_search()
-  }
-
-  wanted
-}
-
-fn wrong_search() -> error.Error {
-  error.bad_request(
-    "`after` isn't from this search: send the search that gave it, or start again",
-    code: "wrong_search",
-  )
 }
 
 data Match is Row { id: Int, superseded: Bool }
