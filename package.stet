@@ -12,11 +12,14 @@ limits src/main.stet
   nobody may use db.unchecked
 
   // A long read keeps its connection, so the file that writes to a client can't begin one.
-  only src/matches may use db.each_batch, db.long_snapshot, db_query.Query.each_record_batch
+  only src/batches may use db.each_batch, db.long_snapshot, db_query.Query.each_record_batch
   only src/evidence may use http.BodyWriter.add
 
-  // A search can be slow, so one file runs them all, and limits how many run at once.
-  only src/matches may use server/db_query except db_query.build, db_query.table, db_query.column
+  // A search can be slow, so only the files that take a turn for it can run one. src/summaries only
+  // builds the query for a list of parts.
+  only src/result_pages, src/batches may use server/db_query except db_query.build, db_query.table, db_query.column, db_query.Query.rows
+  only src/summaries may use db_query.Query.rows
+  only src/part_pages, src/batches may use src/summaries.rows
 
   // So can any other read that nothing bounds. An export reads only the batches that were found.
-  only src/matches, src/evidence may use db.all
+  only src/turns, src/batches may use db.all

@@ -12,11 +12,12 @@ import ./access { Engineer }
 import ./bolts { Attempt, Bolt, BoltVerdict, Standing }
 import ./curves { Entry, Result, ShownResult }
 import ./evidence
-import ./matches
 import ./names { Name }
+import ./part_pages
+import ./queries { Query, Search }
 import ./rejudging
-import ./results { Search }
 import ./summaries { Listing, Rejudging, Summary }
+import ./turns
 
 pub fn add_routes(edit router: http.Router<Text>) {
   router.with(http.Options { memory: 1 << 30 }, group => group.read("GET /parts/:part", show_part))
@@ -71,7 +72,7 @@ fn show_part(engineer: Engineer, request: Request, part: Name) -> http.Response 
     left join {access.versions()} v on v.joint = r.joint and v.number = r.version
     order by r.tightened_at, r.id
     """
-  matches.look_up(engineer, statement, traced => {
+  turns.look_up(engineer, statement, traced => {
     if traced.is_empty() { fail error.not_found("no curve names that part") }
     if traced.size > max_curves_shown {
       fail error.new(
@@ -108,7 +109,7 @@ fn PartSearch.query(
   request: Request,
   also_reads: [Text],
   scope: Filter = filters.everything(),
-) -> matches.Query {
+) -> Query {
   Search { filter: @filter, saved: @saved }.query(
     engineer,
     request,
@@ -124,7 +125,7 @@ fn list_parts(
   paging: owned.Wanted<1_000>,
 ) -> Page<Summary> {
   query = search.query(engineer, request, also_reads: ["after", "limit"])
-  matches.page_of_parts(engineer, query, Listing { standing: search.standing }, paging.page())
+  part_pages.read(engineer, query, Listing { standing: search.standing }, paging.page())
 }
 
 fn export_parts(engineer: Engineer, edit out: http.Stream, request: Request, search: PartSearch) {
@@ -157,7 +158,7 @@ fn list_rejudged(
 ) -> Page<Summary> {
   listing = rejudged_listing(joint, number, search, only)
   query = search.query(engineer, request, ["rejudged", "after", "limit"], of_joint(joint))
-  matches.page_of_parts(engineer, query, listing, paging.page())
+  part_pages.read(engineer, query, listing, paging.page())
 }
 
 fn export_rejudged(

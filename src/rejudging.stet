@@ -15,10 +15,10 @@ import ./access { Engineer }
 import ./curves { Entry, ShownResult }
 import ./evidence
 import ./judging { Judgement, Limits, Version }
-import ./matches
 import ./names { Name }
+import ./queries { Search }
 import ./readings { Limit, Reading, value_of }
-import ./results { Search }
+import ./result_pages
 
 pub fn add_routes(edit router: http.Router<Text>) {
   router.read("GET /joints/:joint/versions/:number/rejudged", list_rejudged)
@@ -46,7 +46,7 @@ fn list_rejudged(
   version = find_version(joint, number)
   wanted = scope(joint, version, only)
   query = search.query(engineer, request, ["sort", "rejudged", "after", "limit"], wanted)
-  page = matches.page(engineer, query, paging.page())
+  page = result_pages.read(engineer, query, paging.page())
   items = page.items.map(found => {
     Rejudged { original: format.Flat(found.shown()), rejudged: version.judge(found.entry.final()) }
   })

@@ -4,6 +4,7 @@ import json { Json }
 import sql { Row }
 import ./access { Engineer }
 import ./bolts { Standing }
+import ./criteria { Criteria }
 import ./curves
 import ./judging { Limits, Verdict, Version }
 import ./readings { Reading }
@@ -21,17 +22,16 @@ pub data Summary {
 pub Summary is Json
 pub Summary is Row
 
-// The part of a result that matches a search.
-pub data Match { part: Text? }
-pub Match is Row
-
 // Each `standing` keeps only the parts that have it, as they're stored or as they're re-judged.
 pub data Listing { standing: Standing?, rejudging: Rejudging? = none }
 pub data Rejudging { joint: Text, version: Version, standing: Standing? }
 
-// Returns one row for each part that `matches` names. They're summed up one at a time and in order,
-// so a page only has to read parts until it's full. `limit 1` keeps Postgres to that plan.
-pub fn rows(engineer: Engineer, matches: sql.Rows<Match>, listing: Listing) -> sql.Rows<Summary> {
+data PartOfResult is Row { part: Text? }
+
+// Returns one row for each part that has a matching result. They're summed up one at a time and in
+// order, so a page only has to read parts until it's full. `limit 1` keeps Postgres to that plan.
+pub fn rows(engineer: Engineer, criteria: Criteria, listing: Listing) -> sql.Rows<Summary> {
+  matches = criteria.query(access.curves(engineer)).rows<PartOfResult>()
   stored = as_stored(engineer)
   var listed: sql.Rows<Summary> = """
     select p.part, t.standing, t.failed, t.unjudged, t.missing, null::text as rejudged_standing
