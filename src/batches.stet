@@ -3,8 +3,7 @@
 import sql { Row }
 import server/db
 import ./access { Engineer }
-import ./curves
-import ./evidence { Evidence }
+import ./ledger { ResultWithLimits }
 import ./queries { Query }
 import ./summaries { Listing, Summary }
 import ./turns
@@ -33,12 +32,12 @@ pub fn of_results(engineer: Engineer, query: Query) -> List<Batch> {
 }
 
 // Returns the batch's results in its order, as they were when they were found.
-pub fn Batch.read(self, engineer: Engineer) -> List<Evidence> {
-  found = db.all<Evidence>("""
-    select {curves.entry_columns}, wanted.superseded, min_torque, max_torque, min_angle, max_angle
+pub fn Batch.read(self, engineer: Engineer) -> List<ResultWithLimits> {
+  found = db.all<ResultWithLimits>("""
+    select {ledger.entry_columns}, wanted.superseded, min_torque, max_torque, min_angle, max_angle
     from unnest({@ids}::bigint[], {@superseded}::boolean[])
       with ordinality wanted (curve_id, superseded, place)
-    join {evidence.rows(access.curves(engineer))} e on e.id = wanted.curve_id
+    join {ledger.results_with_limits(access.curves(engineer))} e on e.id = wanted.curve_id
     order by wanted.place
     """)
   if found.size != @ids.size { panic("a curve is never deleted") }

@@ -5,8 +5,8 @@ import sql
 import server/db_query { column }
 import ./access { Curves, Engineer }
 import ./days
-import ./evidence
 import ./judging { Verdict }
+import ./ledger
 
 pub fn parse_filter(text: Str) -> Filter {
   if text.is_blank() { return filters.everything() }
@@ -62,7 +62,7 @@ fn describe(curves: sql.Rows<Curves>) -> db_query.Table {
   from curves
 
   db_query.table(
-    evidence.rows(curves),
+    ledger.results_with_limits(curves),
     fields: [
       column("id", :int),
       column("spindle", :text),

@@ -1,9 +1,7 @@
 // Spindles file their curves. Each is judged once, in the transaction that saves it.
 import error
-import format
 import json { Json }
 import sha256
-import sql { Row }
 import server/db { Tx }
 import server/http { Response, SignedIn }
 import server/row
@@ -11,8 +9,8 @@ import server/verbs { Verbs }
 import ./access { Curves, Engineer }
 import ./bolts { Position }
 import ./judging { Judgement, Sample, Verdict, Version }
+import ./ledger { Entry, entry_columns }
 import ./names { Name }
-import ./readings { Reading }
 import ./timing
 
 pub fn add_routes(edit router: http.Router<Text>) {
@@ -29,75 +27,6 @@ pub fn add_routes(edit router: http.Router<Text>) {
     // A repeat is known by its contents, which unlike an idempotency key don't expire.
     group.change("POST /spindles/:spindle/curves", file_curve, key: :ignored)
   })
-
-  // On a slow machine, reading back the largest curve can take more than the usual 250 ms.
-  router.with(http.Options { cpu: 2s }, group => group.read("GET /curves/:id", show_curve))
-}
-
-// What the ledger says of one curve. `version` is the number of the version that judged it.
-pub data Entry {
-  id: Int,
-  spindle: Text,
-  joint: Text,
-  tightened_at: Moment,
-  received_at: Moment,
-  final_torque: Reading,
-  final_angle: Reading,
-  verdict: Verdict,
-  version: Int?,
-  part: Text? = none,
-  position: Int? = none,
-}
-
-pub Entry is Json { writes_null = true }
-pub Entry is Row
-
-pub fn Entry.final(self) -> Sample { Sample { torque: @final_torque, angle: @final_angle } }
-
-pub const entry_columns: Sql = """
-  id, spindle, joint, tightened_at, received_at, final_torque, final_angle, verdict, version,
-  part, "position"
-  """
-
-// An entry never changes, but a later attempt at its bolt can supersede it.
-pub data Result { entry: Entry, superseded: Bool }
-pub Result is Row
-
-// When the curve `c` counts as tightened, for asking whether another arrived after that. This says
-// again what bolts.stet decides.
-pub const believed_at: Sql = """
-  case when c.received_at - c.tightened_at between interval '0' and interval '365 days'
-    then c.tightened_at else c.received_at end
-  """
-
-// Whether `later` is at the bolt of `c`, and is dated after it. With a plain `=` on the part,
-// Postgres would drop that from the orders below, and might walk another index, or the table.
-const is_dated_later: Sql = """
-  later.part = any(array[c.part]) and later.joint = c.joint and later."position" = c."position"
-    and later.tightened_at > c.tightened_at
-  """
-
-// A stuck scanner can give a bolt any number of attempts, and each mustn't read them all. The last
-// by date nearly always settles it. If not, the next few do, since clocks run forward.
-pub fn results(curves: sql.Rows<Curves>) -> sql.Rows<Result> {
-  """
-    select {entry_columns}, c.part is not null and (
-        select case when later.received_at > {believed_at} then true else (
-          select true from {curves} later
-          where {is_dated_later} and later.received_at > {believed_at}
-          order by later.part, later.tightened_at limit 1) end
-        from {curves} later where {is_dated_later}
-        order by later.part desc, later.tightened_at desc limit 1
-      ) is true as superseded
-    from {curves} c
-    """
-}
-
-pub data ShownResult { entry: format.Flat<Entry>, superseded: Bool }
-pub ShownResult is Json
-
-pub fn Result.shown(self) -> ShownResult {
-  ShownResult { entry: format.Flat(@entry), superseded: @superseded }
 }
 
 type Samples = List<Sample> where not it.is_empty(), "can't be empty"
@@ -222,20 +151,4 @@ fn digest_of(samples: [Sample]) -> List<u8> {
 fn place_of(new: NewCurve) -> List<u8> {
   (some(part), some(position)) = (new.part, new.position) else return []
   "{part}/{position}".into_bytes()
-}
-
-data StoredCurve is Row { found: Result, torques: List<Reading>, angles: List<Reading> }
-data ShownCurve is Json { found: format.Flat<ShownResult>, samples: List<Sample> }
-
-fn show_curve(engineer: Engineer, id: Int) -> ShownCurve {
-  curves = access.curves(engineer)
-  stored = error.found(db.one<StoredCurve>("""
-    select r.*, c.torques, c.angles from {results(curves)} r join {curves} c on c.id = r.id
-    where r.id = {id}
-    """))
-  samples = List.filled_by(stored.torques.size, i => {
-    Sample { torque: stored.torques[i], angle: stored.angles[i] }
-  })
-
-  ShownCurve { found: format.Flat(stored.found.shown()), samples }
 }

@@ -1,14 +1,12 @@
 // The exports: results as CSV, each beside the limits that it was judged by, and lists of parts.
 import csv
-import sql { Row }
 import server/http
 import server/sheets
 import ./access { Curves, Engineer }
 import ./batches
-import ./curves { Entry }
 import ./judging { Version }
+import ./ledger { Entry, ResultWithLimits }
 import ./queries { Query }
-import ./readings { Limit }
 import ./summaries { Listing, Summary }
 import ./turns
 
@@ -16,33 +14,13 @@ import ./turns
 // so this much memory is enough for 100 million.
 pub const route_options = http.Options { priority: :low, memory: 1 << 30 }
 
-// The limits are none if the curve is unjudged.
-pub data Evidence {
-  entry: Entry,
-  superseded: Bool,
-  min_torque: Limit?,
-  max_torque: Limit?,
-  min_angle: Limit?,
-  max_angle: Limit?,
-}
-
-pub Evidence is Row
-
-pub fn rows(ledger: sql.Rows<Curves>) -> sql.Rows<Evidence> {
-  """
-    select r.*, v.min_torque, v.max_torque, v.min_angle, v.max_angle
-    from {curves.results(ledger)} r
-    left join {access.versions()} v on v.joint = r.joint and v.number = r.version
-    """
-}
-
 const header: List<Text> = [
   "id", "spindle", "joint", "tightened_at", "received_at", "final_torque", "final_angle",
   "verdict", "version", "min_torque", "max_torque", "min_angle", "max_angle",
 ]
 
-fn Evidence.cells(self) -> List<Text> {
-  entry = @entry
+fn stored_cells(row: ResultWithLimits) -> List<Text> {
+  entry = row.entry
   [
     "{entry.id}",
     entry.spindle,
@@ -53,10 +31,10 @@ fn Evidence.cells(self) -> List<Text> {
     entry.final_angle.text(),
     entry.verdict.name,
     entry.version.map(number => "{number}") else "",
-    @min_torque.map(limit => limit.text()) else "",
-    @max_torque.map(limit => limit.text()) else "",
-    @min_angle.map(limit => limit.text()) else "",
-    @max_angle.map(limit => limit.text()) else "",
+    row.min_torque.map(limit => limit.text()) else "",
+    row.max_torque.map(limit => limit.text()) else "",
+    row.min_angle.map(limit => limit.text()) else "",
+    row.max_angle.map(limit => limit.text()) else "",
   ]
 }
 
@@ -80,8 +58,12 @@ fn rejudged_cells(entry: Entry, version: Version) -> List<Text> {
 // These come last, after any re-judging's.
 const bolt_header: List<Text> = ["part", "position", "superseded"]
 
-fn Evidence.bolt_cells(self) -> List<Text> {
-  [@entry.part else "", @entry.position.map(position => "{position}") else "", "{@superseded}"]
+fn bolt_cells(row: ResultWithLimits) -> List<Text> {
+  [
+    row.entry.part else "",
+    row.entry.position.map(position => "{position}") else "",
+    "{row.superseded}",
+  ]
 }
 
 fn format_of(column: Str) -> csv.ColumnFormat {
@@ -107,9 +89,9 @@ pub fn send(
 
       for batch in found {
         for row in batch.read(engineer) {
-          var cells = row.cells()
+          var cells = stored_cells(row)
           if rejudged_by is some(version) { cells += rejudged_cells(row.entry, version) }
-          cells += row.bolt_cells()
+          cells += bolt_cells(row)
           sheet.write_row(cells)
         }
 

@@ -10,8 +10,8 @@ import server/owned
 import server/verbs { Verbs }
 import ./access { Engineer }
 import ./bolts { Attempt, Bolt, BoltVerdict, Standing }
-import ./curves { Entry, Result, ShownResult }
 import ./evidence
+import ./ledger { Entry, Result, ShownResult }
 import ./names { Name }
 import ./part_pages
 import ./queries { Query, Search }
@@ -67,7 +67,7 @@ fn show_part(engineer: Engineer, request: Request, part: Name) -> http.Response 
   // The limit comes before the sort, so the rest of a huge part's curves aren't read.
   statement: sql.Statement<Traced> = """
     select r.*, v.bolts from (
-      select {curves.entry_columns} from {access.curves(engineer)}
+      select {ledger.entry_columns} from {access.curves(engineer)}
       where part = {part} limit {max_curves_shown + 1}) r
     left join {access.versions()} v on v.joint = r.joint and v.number = r.version
     order by r.tightened_at, r.id

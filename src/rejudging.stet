@@ -12,9 +12,9 @@ import server/http { Request }
 import server/owned
 import server/verbs { Verbs }
 import ./access { Engineer }
-import ./curves { Entry, ShownResult }
 import ./evidence
 import ./judging { Judgement, Limits, Version }
+import ./ledger { Entry, ShownResult }
 import ./names { Name }
 import ./queries { Search }
 import ./readings { Limit, Reading, value_of }

@@ -5,7 +5,7 @@ import server/row
 import ./access { Curves, Engineer }
 import ./criteria { Criteria }
 import ./cursors
-import ./curves { Entry, Result }
+import ./ledger { Entry, Result }
 import ./queries { Query }
 import ./turns
 
@@ -24,14 +24,14 @@ pub fn read(engineer: Engineer, query: Query, wanted: db.PageRequest) -> Page<Re
 // If the page's own statement selected `superseded`, Postgres would sort the ledger on one core.
 fn read_page(
   edit tx: db.Tx,
-  ledger: sql.Rows<Curves>,
+  curves: sql.Rows<Curves>,
   criteria: Criteria,
   wanted: db.PageRequest,
 ) -> Page<Result> {
-  found = criteria.query(ledger).page_in<Entry>(edit tx, wanted)
+  found = criteria.query(curves).page_in<Entry>(edit tx, wanted)
   ids = found.items.map(entry => entry.id)
   superseded = Set.of(
-    tx.all<Int>("select id from {curves.results(ledger)} r where id = any({ids}) and superseded")
+    tx.all<Int>("select id from {ledger.results(curves)} r where id = any({ids}) and superseded")
   )
   items = found.items.map(entry => Result { entry, superseded: superseded.has(entry.id) })
   Page { items, next: found.next }
@@ -47,9 +47,9 @@ fn read_as_at_first(engineer: Engineer, query: Query, wanted: db.PageRequest) ->
       row.required(tx.one<Int>("select coalesce(max(id), 0) from {access.curves(engineer)}"))
     }
 
-    ledger = access.curves(engineer).where("id <= {last_id}")
-    attempts = row.required(tx.one<Int>("select count(*) from {ledger} where part is not null"))
+    curves = access.curves(engineer).where("id <= {last_id}")
+    attempts = row.required(tx.one<Int>("select count(*) from {curves} where part is not null"))
     form = cursors.of_results_up_to(query.identity, last_id, attempts)
-    form.marked(read_page(edit tx, ledger, query.criteria, form.unmarked(wanted)))
+    form.marked(read_page(edit tx, curves, query.criteria, form.unmarked(wanted)))
   }))
 }

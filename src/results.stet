@@ -1,19 +1,27 @@
-// Engineers search the ledger, and export what they find.
+// Engineers search the results, export what they find, and read one with its samples.
+import error
+import format
+import json { Json }
+import sql { Row }
 import server/db { Page }
 import server/http { Request }
 import server/owned
 import server/verbs { Verbs }
 import ./access { Engineer }
-import ./criteria
-import ./curves { ShownResult }
 import ./evidence
+import ./judging { Sample }
+import ./ledger { Result, ShownResult }
 import ./queries { Search }
+import ./readings { Reading }
 import ./result_pages
 import ./searches { SavedSearch }
 
 pub fn add_routes(edit router: http.Router<Text>) {
   router.read("GET /results", list_results)
   router.with(evidence.route_options, group => group.stream("GET /results.csv", export_results))
+
+  // On a slow machine, reading back the largest curve can take more than the usual 250 ms.
+  router.with(http.Options { cpu: 2s }, group => group.read("GET /curves/:id", show_curve))
 }
 
 fn list_results(
@@ -31,4 +39,20 @@ fn export_results(engineer: Engineer, edit out: http.Stream, request: Request, s
   evidence.send(engineer, edit out, "results.csv", search.query(engineer, request, also_reads: [
     "sort",
   ]))
+}
+
+data StoredCurve is Row { found: Result, torques: List<Reading>, angles: List<Reading> }
+data ShownCurve is Json { found: format.Flat<ShownResult>, samples: List<Sample> }
+
+fn show_curve(engineer: Engineer, id: Int) -> ShownCurve {
+  curves = access.curves(engineer)
+  stored = error.found(db.one<StoredCurve>("""
+    select r.*, c.torques, c.angles from {ledger.results(curves)} r join {curves} c on c.id = r.id
+    where r.id = {id}
+    """))
+  samples = List.filled_by(stored.torques.size, i => {
+    Sample { torque: stored.torques[i], angle: stored.angles[i] }
+  })
+
+  ShownCurve { found: format.Flat(stored.found.shown()), samples }
 }

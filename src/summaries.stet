@@ -5,8 +5,8 @@ import sql { Row }
 import ./access { Engineer }
 import ./bolts { Standing }
 import ./criteria { Criteria }
-import ./curves
 import ./judging { Limits, Verdict, Version }
+import ./ledger
 import ./readings { Reading }
 
 // The counts are of bolts, as they're stored. Only a re-judging has `rejudged_standing`.
@@ -71,8 +71,8 @@ data Judged is Row {
 fn as_stored(engineer: Engineer) -> sql.Rows<Judged> {
   """
     select c.part, c.joint, c."position", c.tightened_at, c.received_at,
-      {curves.believed_at} as believed_at, c.final_torque, c.final_angle, c.verdict, v.bolts
-    from {access.curves(engineer)} c
+      c.believed_at, c.final_torque, c.final_angle, c.verdict, v.bolts
+    from {ledger.with_believed_at(access.curves(engineer))} c
     left join {access.versions()} v on v.joint = c.joint and v.number = c.version
     """
 }
