@@ -6,12 +6,13 @@ import server/db { Tx }
 import server/http { Response, SignedIn }
 import server/row
 import server/verbs { Verbs }
-import ./access { Curves, Engineer }
+import ./access
 import ./bolts { Position }
-import ./judging { Judgement, Sample, Verdict, Version }
+import ./judging { Judgement, Sample }
 import ./ledger { Entry, entry_columns }
 import ./names { Name }
 import ./timing
+import ./windows
 
 pub fn add_routes(edit router: http.Router<Text>) {
   // A spindle may never send a curve again, so one that has arrived is saved even if it hangs up.
@@ -50,7 +51,7 @@ fn file_curve(caller: SignedIn<Text>, edit tx: Tx, spindle: Str, new: NewCurve) 
   }
 
   claim before save(_, _, _, _, final, judgement) {
-    new.samples.last() == some(final) and any versions_of(_, joint) returned versions {
+    new.samples.last() == some(final) and any windows.versions_of(_, joint) returned versions {
       joint == new.joint and judgement == judging.judge(versions, new.tightened_at, final)
     }
   }
@@ -65,7 +66,7 @@ fn file_curve(caller: SignedIn<Text>, edit tx: Tx, spindle: Str, new: NewCurve) 
   // Only its key, its clock or the database can have it refused.
   claim if fails {
     access.admit_spindle failed _
-      or versions_of failed _
+      or windows.versions_of failed _
       or save failed _
       or any Clock.now returned now { timing.is_in_the_future(new.tightened_at, now) }
   }
@@ -78,20 +79,16 @@ fn file_curve(caller: SignedIn<Text>, edit tx: Tx, spindle: Str, new: NewCurve) 
   }
 
   final = new.samples[new.samples.size - 1]
-  judgement = judging.judge(versions_of(edit tx, new.joint), new.tightened_at, final)
+  judgement = judging.judge(windows.versions_of(edit tx, new.joint), new.tightened_at, final)
   match save(edit tx, filer, new, now, final, judgement) {
     :added(entry) => http.json(201, json.encode(entry))
     :on_file(first) => http.json(200, json.encode(first))
   }
 }
 
-// A proof can't see what a statement does, so these two functions have them, and decide nothing.
-pub fn versions_of(edit tx: Tx, joint: Str) -> List<Version> {
-  tx.all<Version>("select * from {access.versions()} where joint = {joint}")
-}
-
 type Saved = added(Entry) | on_file(Entry)
 
+// A proof can't see what a statement does, so this has the statements, and decides nothing.
 fn save(
   edit tx: Tx,
   filer: access.Spindle,

@@ -15,9 +15,9 @@ import ./ledger { Entry, Result, ShownResult }
 import ./names { Name }
 import ./part_pages
 import ./queries { Query, Search }
-import ./rejudging
 import ./summaries { Listing, Rejudging, Summary }
 import ./turns
+import ./windows
 
 pub fn add_routes(edit router: http.Router<Text>) {
   router.with(http.Options { memory: 1 << 30 }, group => group.read("GET /parts/:part", show_part))
@@ -138,7 +138,7 @@ data Only { rejudged: Standing? = none }
 Only is http.Query { null_is_none = false }
 
 fn rejudged_listing(joint: Name, number: Int, search: PartSearch, only: Only) -> Listing {
-  version = rejudging.find_version(joint, number)
+  version = windows.find_version(joint, number)
   Listing {
     standing: search.standing,
     rejudging: Rejudging { joint, version, standing: only.rejudged },

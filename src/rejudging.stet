@@ -3,7 +3,6 @@
 part rejudging_proof
 
 import decimal
-import error
 import filters { Filter }
 import format
 import json { Json }
@@ -19,6 +18,7 @@ import ./names { Name }
 import ./queries { Search }
 import ./readings { Limit, Reading, value_of }
 import ./result_pages
+import ./windows
 
 pub fn add_routes(edit router: http.Router<Text>) {
   router.read("GET /joints/:joint/versions/:number/rejudged", list_rejudged)
@@ -43,7 +43,7 @@ fn list_rejudged(
   only: Only,
   paging: owned.Wanted<1_000>,
 ) -> Page<Rejudged> {
-  version = find_version(joint, number)
+  version = windows.find_version(joint, number)
   wanted = scope(joint, version, only)
   query = search.query(engineer, request, ["sort", "rejudged", "after", "limit"], wanted)
   page = result_pages.read(engineer, query, paging.page())
@@ -63,15 +63,9 @@ fn export_rejudged(
   search: Search,
   only: Only,
 ) {
-  version = find_version(joint, number)
+  version = windows.find_version(joint, number)
   query = search.query(engineer, request, ["sort", "rejudged"], scope(joint, version, only))
   evidence.send(engineer, edit out, "{joint}-rejudged-by-{number}.csv", query, rejudged_by: version)
-}
-
-pub fn find_version(joint: Name, number: Int) -> Version {
-  error.found(
-    db.one<Version>("select * from {access.versions()} where joint = {joint} and number = {number}")
-  )
 }
 
 fn scope(joint: Name, version: Version, only: Only) -> Filter {

@@ -1,5 +1,5 @@
 // Joint engineers publish each joint's acceptance window, as a series of versions, and withdraw one
-// that was a mistake.
+// that was a mistake. Filing and re-judging get their versions from here too.
 import error
 import json { Json }
 import sql { Row }
@@ -11,7 +11,6 @@ import server/row_ids { Id }
 import server/verbs { Verbs }
 import ./access { Engineer, JointEngineer, Versions }
 import ./bolts { Position }
-import ./curves
 import ./judging { Limits, Version }
 import ./names { Name }
 import ./timing
@@ -53,7 +52,7 @@ fn publish(
       and if new.bolts is some(count) {
         bolts == some(count)
       } else {
-        any curves.versions_of(_, of_joint) returned versions {
+        any versions_of(_, of_joint) returned versions {
           of_joint == joint and bolts == judging.inherited_bolts(versions, effective_at)
         }
       }
@@ -75,7 +74,7 @@ fn publish(
     new.limits.min_torque > new.limits.max_torque
       or new.limits.min_angle > new.limits.max_angle
       or last_curve_of failed _
-      or curves.versions_of failed _
+      or versions_of failed _
       or save failed _
       or any last_curve_of(_, _, of_joint) returned last_curve {
         of_joint == joint
@@ -97,44 +96,8 @@ fn publish(
       code: "backdated",
     )
 
-  bolts: Int? =
-    new.bolts else judging.inherited_bolts(curves.versions_of(edit tx, joint), effective_at)
+  bolts: Int? = new.bolts else judging.inherited_bolts(versions_of(edit tx, joint), effective_at)
   Created(save(edit tx, engineer, joint, new.limits, bolts, effective_at, published_at: now))
-}
-
-// A proof can't see what a statement does, so these two functions have them, and decide nothing but
-// the version's number.
-fn last_curve_of(edit tx: Tx, engineer: Engineer, joint: Str) -> Moment? {
-  tx.one<Moment>("""
-    select tightened_at from {access.curves(engineer)} where joint = {joint}
-    order by tightened_at desc limit 1
-    """)
-}
-
-fn save(
-  edit tx: Tx,
-  engineer: JointEngineer,
-  joint: Str,
-  limits: Limits,
-  bolts: Int?,
-  effective_at: Moment,
-  published_at: Moment,
-) -> Published {
-  versions = access.versions_to_publish(engineer)
-  last =
-    tx.one<Version>("select * from {versions} where joint = {joint} order by number desc limit 1")
-  number = (last?.number else 0) + 1
-
-  Limits { min_torque, max_torque, min_angle, max_angle } = limits
-  row.required(tx.execute_one<Published>("""
-    insert into {versions} (
-      joint, number, effective_at, min_torque, max_torque, min_angle, max_angle,
-      published_at, published_by, bolts)
-    values (
-      {joint}, {number}, {effective_at}, {min_torque}, {max_torque}, {min_angle}, {max_angle},
-      {published_at}, {engineer.caller.id}, {bolts})
-    returning *
-    """))
 }
 
 fn withdraw(engineer: JointEngineer, edit tx: Tx, joint: Name, number: Int) -> Published {
@@ -175,13 +138,72 @@ fn withdraw(engineer: JointEngineer, edit tx: Tx, joint: Name, number: Int) -> P
   save_withdrawal(edit tx, engineer, joint, number, timing.first_open_moment(now, last_curve))
 }
 
-// As with publishing, these three functions have the statements, and decide nothing.
+fn list_versions(_: Engineer, joint: Name, paging: owned.Wanted<100>) -> Page<Published> {
+  db.page<Published>(access.versions().where("joint = {joint}"), "number", paging.page())
+}
+
+data Joint is Json, Row { name: Text, versions: Int }
+
+// A joint needs no setting up, so these are the ones that have a window.
+fn list_joints(_: Engineer, paging: owned.Wanted<100>) -> Page<Joint> {
+  joints: sql.Rows<Joint> =
+    "select joint as name, count(*) as versions from {access.versions()} group by joint"
+  db.page<Joint>(joints, "name", paging.page())
+}
+
+// ## Statements
+
+// A proof can't see what a statement does. So `publish` and `withdraw` leave theirs to these
+// functions, which decide nothing but a new version's number.
+
+pub fn versions_of(edit tx: Tx, joint: Str) -> List<Version> {
+  tx.all<Version>("select * from {access.versions()} where joint = {joint}")
+}
+
+fn select_version<R: Row>(joint: Str, number: Int) -> sql.Statement<R> {
+  "select * from {access.versions()} where joint = {joint} and number = {number}"
+}
+
 fn find(edit tx: Tx, joint: Str, number: Int) -> Published {
-  error.found(
-    tx.one<Published>(
-      "select * from {access.versions()} where joint = {joint} and number = {number}"
-    )
-  )
+  error.found(tx.one<Published>(select_version<Published>(joint, number)))
+}
+
+// For a route that has no transaction.
+pub fn find_version(joint: Str, number: Int) -> Version {
+  error.found(db.one<Version>(select_version<Version>(joint, number)))
+}
+
+fn last_curve_of(edit tx: Tx, engineer: Engineer, joint: Str) -> Moment? {
+  tx.one<Moment>("""
+    select tightened_at from {access.curves(engineer)} where joint = {joint}
+    order by tightened_at desc limit 1
+    """)
+}
+
+fn save(
+  edit tx: Tx,
+  engineer: JointEngineer,
+  joint: Str,
+  limits: Limits,
+  bolts: Int?,
+  effective_at: Moment,
+  published_at: Moment,
+) -> Published {
+  versions = access.versions_to_publish(engineer)
+  last =
+    tx.one<Version>("select * from {versions} where joint = {joint} order by number desc limit 1")
+  number = (last?.number else 0) + 1
+
+  Limits { min_torque, max_torque, min_angle, max_angle } = limits
+  row.required(tx.execute_one<Published>("""
+    insert into {versions} (
+      joint, number, effective_at, min_torque, max_torque, min_angle, max_angle,
+      published_at, published_by, bolts)
+    values (
+      {joint}, {number}, {effective_at}, {min_torque}, {max_torque}, {min_angle}, {max_angle},
+      {published_at}, {engineer.caller.id}, {bolts})
+    returning *
+    """))
 }
 
 // Only a curve from a fast clock can hold a withdrawal back, so `since` leaves the others unread.
@@ -212,17 +234,4 @@ fn save_withdrawal(
     where joint = {joint} and number = {number}
     returning *
     """))
-}
-
-fn list_versions(_: Engineer, joint: Name, paging: owned.Wanted<100>) -> Page<Published> {
-  db.page<Published>(access.versions().where("joint = {joint}"), "number", paging.page())
-}
-
-data Joint is Json, Row { name: Text, versions: Int }
-
-// A joint needs no setting up, so these are the ones that have a window.
-fn list_joints(_: Engineer, paging: owned.Wanted<100>) -> Page<Joint> {
-  joints: sql.Rows<Joint> =
-    "select joint as name, count(*) as versions from {access.versions()} group by joint"
-  db.page<Joint>(joints, "name", paging.page())
 }
