@@ -14,7 +14,7 @@ import ./evidence
 import ./ledger { Entry, Result, ShownResult }
 import ./names { Name }
 import ./part_pages
-import ./queries { Query, Search }
+import ./queries { PartSearch }
 import ./summaries { Listing, Rejudging, Summary }
 import ./turns
 import ./windows
@@ -98,38 +98,18 @@ fn trace_part(part: Str, traced: [Traced]) -> ShownPart {
   ShownPart { part, standing: assessed.standing, bolts: shown }
 }
 
-// `filter` and `saved` pick results, as in a Search. Parts have only one order, so there's no
-// `sort`.
-data PartSearch { filter: Text = "", saved: Name? = none, standing: Standing? = none }
-PartSearch is http.Query { null_is_none = false }
-
-fn PartSearch.query(
-  self,
-  engineer: Engineer,
-  request: Request,
-  also_reads: [Text],
-  scope: Filter = filters.everything(),
-) -> Query {
-  Search { filter: @filter, saved: @saved }.query(
-    engineer,
-    request,
-    ["standing"] + also_reads,
-    scope,
-  )
-}
-
 fn list_parts(
   engineer: Engineer,
   request: Request,
   search: PartSearch,
   paging: owned.Wanted<1_000>,
 ) -> Page<Summary> {
-  query = search.query(engineer, request, also_reads: ["after", "limit"])
+  query = search.query(engineer, request, :page)
   part_pages.read(engineer, query, Listing { standing: search.standing }, paging.page())
 }
 
 fn export_parts(engineer: Engineer, edit out: http.Stream, request: Request, search: PartSearch) {
-  query = search.query(engineer, request, also_reads: [])
+  query = search.query(engineer, request, :export)
   evidence.send_parts(engineer, edit out, "parts.csv", query, Listing { standing: search.standing })
 }
 
@@ -157,7 +137,7 @@ fn list_rejudged(
   paging: owned.Wanted<1_000>,
 ) -> Page<Summary> {
   listing = rejudged_listing(joint, number, search, only)
-  query = search.query(engineer, request, ["rejudged", "after", "limit"], of_joint(joint))
+  query = search.query(engineer, request, :page, of_joint(joint))
   part_pages.read(engineer, query, listing, paging.page())
 }
 
@@ -171,6 +151,6 @@ fn export_rejudged(
   only: Only,
 ) {
   listing = rejudged_listing(joint, number, search, only)
-  query = search.query(engineer, request, ["rejudged"], of_joint(joint))
+  query = search.query(engineer, request, :export, of_joint(joint))
   evidence.send_parts(engineer, edit out, "{joint}-parts-rejudged-by-{number}.csv", query, listing)
 }

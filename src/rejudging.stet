@@ -44,8 +44,7 @@ fn list_rejudged(
   paging: owned.Wanted<1_000>,
 ) -> Page<Rejudged> {
   version = windows.find_version(joint, number)
-  wanted = scope(joint, version, only)
-  query = search.query(engineer, request, ["sort", "rejudged", "after", "limit"], wanted)
+  query = search.query(engineer, request, :page, scope(joint, version, only))
   page = result_pages.read(engineer, query, paging.page())
   items = page.items.map(found => {
     Rejudged { original: format.Flat(found.shown()), rejudged: version.judge(found.entry.final()) }
@@ -64,7 +63,7 @@ fn export_rejudged(
   only: Only,
 ) {
   version = windows.find_version(joint, number)
-  query = search.query(engineer, request, ["sort", "rejudged"], scope(joint, version, only))
+  query = search.query(engineer, request, :export, scope(joint, version, only))
   evidence.send(engineer, edit out, "{joint}-rejudged-by-{number}.csv", query, rejudged_by: version)
 }
 

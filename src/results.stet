@@ -14,7 +14,6 @@ import ./ledger { Result, ShownResult }
 import ./queries { Search }
 import ./readings { Reading }
 import ./result_pages
-import ./searches { SavedSearch }
 
 pub fn add_routes(edit router: http.Router<Text>) {
   router.read("GET /results", list_results)
@@ -30,15 +29,13 @@ fn list_results(
   search: Search,
   paging: owned.Wanted<1_000>,
 ) -> Page<ShownResult> {
-  query = search.query(engineer, request, also_reads: ["sort", "after", "limit"])
+  query = search.query(engineer, request, :page)
   page = result_pages.read(engineer, query, paging.page())
   Page { items: page.items.map(found => found.shown()), next: page.next }
 }
 
 fn export_results(engineer: Engineer, edit out: http.Stream, request: Request, search: Search) {
-  evidence.send(engineer, edit out, "results.csv", search.query(engineer, request, also_reads: [
-    "sort",
-  ]))
+  evidence.send(engineer, edit out, "results.csv", search.query(engineer, request, :export))
 }
 
 data StoredCurve is Row { found: Result, torques: List<Reading>, angles: List<Reading> }
