@@ -13,7 +13,7 @@ limits src/main.stet
 
   // A long read keeps its connection, so the file that writes to a client can't begin one.
   only src/batches may use db.each_batch, db.long_snapshot, db_query.Query.each_record_batch
-  only src/evidence may use http.BodyWriter.add
+  only src/exports may use http.BodyWriter.add
 
   // A search can be slow, so only the files that take a turn for it can run one. src/summaries only
   // builds the query for a list of parts.

@@ -10,7 +10,7 @@ import server/owned
 import server/verbs { Verbs }
 import ./access { Engineer }
 import ./bolts { Attempt, Bolt, BoltVerdict, Standing }
-import ./evidence
+import ./exports
 import ./ledger { Entry, Result, ShownResult }
 import ./names { Name }
 import ./part_pages
@@ -23,7 +23,7 @@ pub fn add_routes(edit router: http.Router<Text>) {
   router.with(http.Options { memory: 1 << 30 }, group => group.read("GET /parts/:part", show_part))
   router.read("GET /parts", list_parts)
   router.read("GET /joints/:joint/versions/:number/rejudged/parts", list_rejudged)
-  router.with(evidence.route_options, group => {
+  router.with(exports.route_options, group => {
     group.stream("GET /parts.csv", export_parts)
     group.stream("GET /joints/:joint/versions/:number/rejudged/parts.csv", export_rejudged)
   })
@@ -110,7 +110,7 @@ fn list_parts(
 
 fn export_parts(engineer: Engineer, edit out: http.Stream, request: Request, search: PartSearch) {
   query = search.query(engineer, request, :export)
-  evidence.send_parts(engineer, edit out, "parts.csv", query, Listing { standing: search.standing })
+  exports.send_parts(engineer, edit out, "parts.csv", query, Listing { standing: search.standing })
 }
 
 // Keeps only the parts whose new standing is this.
@@ -152,5 +152,5 @@ fn export_rejudged(
 ) {
   listing = rejudged_listing(joint, number, search, only)
   query = search.query(engineer, request, :export, of_joint(joint))
-  evidence.send_parts(engineer, edit out, "{joint}-parts-rejudged-by-{number}.csv", query, listing)
+  exports.send_parts(engineer, edit out, "{joint}-parts-rejudged-by-{number}.csv", query, listing)
 }

@@ -11,7 +11,7 @@ import server/http { Request }
 import server/owned
 import server/verbs { Verbs }
 import ./access { Engineer }
-import ./evidence
+import ./exports
 import ./judging { Judgement, Limits, Version }
 import ./ledger { Entry, ShownResult }
 import ./names { Name }
@@ -22,7 +22,7 @@ import ./windows
 
 pub fn add_routes(edit router: http.Router<Text>) {
   router.read("GET /joints/:joint/versions/:number/rejudged", list_rejudged)
-  router.with(evidence.route_options, group => {
+  router.with(exports.route_options, group => {
     group.stream("GET /joints/:joint/versions/:number/rejudged.csv", export_rejudged)
   })
 }
@@ -64,7 +64,13 @@ fn export_rejudged(
 ) {
   version = windows.find_version(joint, number)
   query = search.query(engineer, request, :export, scope(joint, version, only))
-  evidence.send(engineer, edit out, "{joint}-rejudged-by-{number}.csv", query, rejudged_by: version)
+  exports.send_results(
+    engineer,
+    edit out,
+    "{joint}-rejudged-by-{number}.csv",
+    query,
+    rejudged_by: version,
+  )
 }
 
 fn scope(joint: Name, version: Version, only: Only) -> Filter {

@@ -8,7 +8,7 @@ import server/http { Request }
 import server/owned
 import server/verbs { Verbs }
 import ./access { Engineer }
-import ./evidence
+import ./exports
 import ./judging { Sample }
 import ./ledger { Result, ShownResult }
 import ./queries { Search }
@@ -17,7 +17,7 @@ import ./result_pages
 
 pub fn add_routes(edit router: http.Router<Text>) {
   router.read("GET /results", list_results)
-  router.with(evidence.route_options, group => group.stream("GET /results.csv", export_results))
+  router.with(exports.route_options, group => group.stream("GET /results.csv", export_results))
 
   // On a slow machine, reading back the largest curve can take more than the usual 250 ms.
   router.with(http.Options { cpu: 2s }, group => group.read("GET /curves/:id", show_curve))
@@ -35,7 +35,7 @@ fn list_results(
 }
 
 fn export_results(engineer: Engineer, edit out: http.Stream, request: Request, search: Search) {
-  evidence.send(engineer, edit out, "results.csv", search.query(engineer, request, :export))
+  exports.send_results(engineer, edit out, "results.csv", search.query(engineer, request, :export))
 }
 
 data StoredCurve is Row { found: Result, torques: List<Reading>, angles: List<Reading> }
