@@ -52,7 +52,7 @@ fn Traced.attempt(self) -> Attempt {
     tightened_at: @entry.tightened_at,
     received_at: @entry.received_at,
     verdict: @entry.verdict,
-    needed: @bolts else 0,
+    bolts: @bolts else 0,
   }
 }
 

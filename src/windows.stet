@@ -10,7 +10,7 @@ import server/row
 import server/row_ids { Id }
 import server/verbs { Verbs }
 import ./access { Engineer, JointEngineer, Versions }
-import ./bolts { Position }
+import ./bolts { BoltCount }
 import ./judging { Limits, Version }
 import ./names { Name }
 import ./timing
@@ -22,8 +22,7 @@ pub fn add_routes(edit router: http.Router<Text>) {
   router.read("GET /joints", list_joints)
 }
 
-// `bolts` is the last position that the joint needs on a part.
-data NewVersion is Json { limits: Limits, bolts: Position? = none, effective_at: Moment? = none }
+data NewVersion is Json { limits: Limits, bolts: BoltCount? = none, effective_at: Moment? = none }
 
 data Published is Row {
   id: Id<Versions>,
