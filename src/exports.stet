@@ -3,10 +3,10 @@ import csv
 import error
 import server/http
 import server/sheets
-import ./access { Curves, Engineer }
+import ./access { Engineer }
 import ./batches
 import ./judging { Version }
-import ./ledger { Entry, ResultWithLimits }
+import ./ledger { ResultWithLimits }
 import ./queries { Query }
 import ./readings { Limit }
 import ./summaries { Listing, Summary }

@@ -1,5 +1,5 @@
-// The name of a joint, a spindle or a saved search. It's plain ASCII so that it fits in a path as
-// it is, and so that two names can't differ by something that nobody can see.
+// The name of a joint, a spindle, a part or a saved search. It's plain ASCII so that it fits in a
+// path as it is, and so that two names can't differ by something that nobody can see.
 pub type Name = Text
   where is_name(it),
     "must be 1 to 64 letters, digits, dots, dashes and underscores, beginning with a letter or a digit"

@@ -3,7 +3,7 @@ import error
 import json { Json }
 import server/account
 import server/db { Tx }
-import server/http { Anyone, Created, NoLimit, Request, Response, SignedIn, Staff }
+import server/http { Anyone, NoLimit, Request, Response, SignedIn, Staff }
 import server/members
 import server/members_sql
 import server/verbs { Verbs }

@@ -121,7 +121,7 @@ const first_limit = 9
 const after_limits = 13
 
 // `cells` has one for each of `fields`.
-data Bolt { id: Int, joint: Text, torque: Reading, angle: Reading, cells: List<Cell> }
+data Curve { id: Int, joint: Text, torque: Reading, angle: Reading, cells: List<Cell> }
 
 // A verdict, a version's number and its limits.
 fn judged_cells(judge: Window?, torque: Reading, angle: Reading) -> List<Cell> {
@@ -147,7 +147,7 @@ fn near(edit rng: Rng, range: Range) -> Reading {
   as_reading(pick(edit rng, [range.low, range.high])).add(gap)
 }
 
-fn fill_ledger(edit rng: Rng, root: TestClient) -> List<Bolt> {
+fn fill_ledger(edit rng: Rng, root: TestClient) -> List<Curve> {
   for window in windows {
     limits = json.object()
       .put("min_torque", window.torque.low)
@@ -167,8 +167,8 @@ fn fill_ledger(edit rng: Rng, root: TestClient) -> List<Bolt> {
 
   move_clock(1h)
 
-  var bolts = List<Bolt>()
-  while bolts.size < 20 {
+  var curves = List<Curve>()
+  while curves.size < 20 {
     (who, joint) = (rng.below(spindles.size), pick(edit rng, joints))
     when = moment(pick(edit rng, times)) + 1us * rng.between(-1, 1)
     judge = window_at(joint, when)
@@ -185,7 +185,7 @@ fn fill_ledger(edit rng: Rng, root: TestClient) -> List<Bolt> {
 
     reply = clients[who].post("/spindles/{spindles[who]}/curves", body)
     id = reply.int_at("id")
-    if bolts.any(bolt => bolt.id == id) { continue }
+    if curves.any(curve => curve.id == id) { continue }
 
     received_at = time.parse(reply.text_at("received_at")) else panic("it's a time")
     sent: List<Cell> = [
@@ -198,20 +198,20 @@ fn fill_ledger(edit rng: Rng, root: TestClient) -> List<Bolt> {
       :reading(angle),
     ]
     cells = sent + judged_cells(judge, torque, angle) + place
-    bolts.push(Bolt { id, joint, torque, angle, cells })
+    curves.push(Curve { id, joint, torque, angle, cells })
   }
 
-  bolts.map(bolt => {
-    is_superseded = bolts.any(other => supersedes(other, bolt))
-    Bolt { ..bolt, cells: bolt.cells + [:bool(is_superseded)] }
+  curves.map(curve => {
+    is_superseded = curves.any(other => supersedes(other, curve))
+    Curve { ..curve, cells: curve.cells + [:bool(is_superseded)] }
   })
 }
 
-fn Bolt.cell(self, field: Str) -> Cell { @cells[fields.find(field) else panic("it's a field")] }
+fn Curve.cell(self, field: Str) -> Cell { @cells[fields.find(field) else panic("it's a field")] }
 
 // Every curve here arrives within a day of its date, so its clock can be believed, and any that's
 // dated later arrived after it was tightened. parts_model.tests has the clocks that are wrong.
-fn supersedes(later: Bolt, earlier: Bolt) -> Bool {
+fn supersedes(later: Curve, earlier: Curve) -> Bool {
   earlier.cell("part") is not :empty
     and ["part", "joint", "position"].all(field => later.cell(field) == earlier.cell(field))
     and later.cell("tightened_at").rank() > earlier.cell("tightened_at").rank()
@@ -219,11 +219,11 @@ fn supersedes(later: Bolt, earlier: Bolt) -> Bool {
 
 // ## Searches
 
-// A filter as an engineer writes it, and the ids of the bolts that it should find.
+// A filter as an engineer writes it, and the ids of the curves that it should find.
 data Condition { text: Text, ids: List<Int> }
 
-fn condition(take text: Text, bolts: [Bolt], holds: fn(Bolt) -> Bool) -> Condition {
-  Condition { text, ids: bolts.filter(holds).map(bolt => bolt.id) }
+fn condition(take text: Text, curves: [Curve], holds: fn(Curve) -> Bool) -> Condition {
+  Condition { text, ids: curves.filter(holds).map(curve => curve.id) }
 }
 
 fn Cell.in_filter(self) -> Text {
@@ -245,35 +245,35 @@ fn holds(cell: Cell, operator: Str, value: Cell) -> Bool {
     or (operator.has('=') and cell == value)
 }
 
-// Its values come from the ledger, so that some bolt is always exactly on the boundary.
-fn draw_comparison(edit rng: Rng, bolts: [Bolt]) -> Condition {
+// Its values come from the ledger, so that some curve is always exactly on the boundary.
+fn draw_comparison(edit rng: Rng, curves: [Curve]) -> Condition {
   field = rng.below(fields.size)
-  (name, value) = (fields[field], pick(edit rng, bolts).cells[field])
-  other = pick(edit rng, bolts).cells[field]
+  (name, value) = (fields[field], pick(edit rng, curves).cells[field])
+  other = pick(edit rng, curves).cells[field]
 
   if value is :text(_) and rng.chance(0.3) {
     part = pick(edit rng, ["HU", "_", "s_", "l", "%"])
     if rng.chance(0.5) {
-      return condition("{name} contains '{part}'", bolts, bolt => {
-        bolt.cells[field].in_csv().lower_ascii().contains(part.lower_ascii())
+      return condition("{name} contains '{part}'", curves, curve => {
+        curve.cells[field].in_csv().lower_ascii().contains(part.lower_ascii())
       })
     }
 
-    return condition("{name} starts_with '{part}'", bolts, bolt => {
-      bolt.cells[field].in_csv().lower_ascii().starts_with(part.lower_ascii())
+    return condition("{name} starts_with '{part}'", curves, curve => {
+      curve.cells[field].in_csv().lower_ascii().starts_with(part.lower_ascii())
     })
   }
 
   if value is not :empty and other is not :empty and rng.chance(0.2) {
-    return condition("{name} in ({value.in_filter()}, {other.in_filter()})", bolts, bolt => {
-      bolt.cells[field] == value or bolt.cells[field] == other
+    return condition("{name} in ({value.in_filter()}, {other.in_filter()})", curves, curve => {
+      curve.cells[field] == value or curve.cells[field] == other
     })
   }
 
   // A null can only come after the first two, and results.tests has the refusal of another.
   operator = operators[rng.below(if value is :empty { 2 } else { operators.size })]
-  condition("{name} {operator} {value.in_filter()}", bolts, bolt => {
-    holds(bolt.cells[field], operator, value)
+  condition("{name} {operator} {value.in_filter()}", curves, curve => {
+    holds(curve.cells[field], operator, value)
   })
 }
 
@@ -283,48 +283,49 @@ const dates: List<Text> = ["2027-02-27", "2027-02-28", "2027-03-01", "2027-03-02
 // A time in UTC begins with its date, and dates sort as text.
 fn Cell.date(self) -> Cell { :text(@in_csv()[..10]) }
 
-// A date is compared with the date of a bolt's time, whatever the time of day.
-fn draw_date_comparison(edit rng: Rng, bolts: [Bolt]) -> Condition {
+// A date is compared with the date of a curve's time, whatever the time of day.
+fn draw_date_comparison(edit rng: Rng, curves: [Curve]) -> Condition {
   (name, date) = (pick(edit rng, ["tightened_at", "received_at"]), pick(edit rng, dates))
   if rng.chance(0.25) {
     other: Cell = if rng.chance(0.5) {
       :text(pick(edit rng, dates))
     } else {
-      pick(edit rng, bolts).cell(name)
+      pick(edit rng, curves).cell(name)
     }
 
-    return condition("{name} in ({date}, {other.in_csv()})", bolts, bolt => {
-      own = bolt.cell(name)
+    return condition("{name} in ({date}, {other.in_csv()})", curves, curve => {
+      own = curve.cell(name)
       own.date() == :text(date) or own.date() == other or own == other
     })
   }
 
   operator = pick(edit rng, operators)
   if rng.chance(0.5) {
-    return condition("{date} {operator} {name}", bolts, bolt => {
-      holds(:text(date), operator, bolt.cell(name).date())
+    return condition("{date} {operator} {name}", curves, curve => {
+      holds(:text(date), operator, curve.cell(name).date())
     })
   }
 
-  condition("{name} {operator} {date}", bolts, bolt => {
-    holds(bolt.cell(name).date(), operator, :text(date))
+  condition("{name} {operator} {date}", curves, curve => {
+    holds(curve.cell(name).date(), operator, :text(date))
   })
 }
 
-fn draw_condition(edit rng: Rng, bolts: [Bolt], depth: Int) -> Condition {
+fn draw_condition(edit rng: Rng, curves: [Curve], depth: Int) -> Condition {
   if depth == 0 or rng.chance(0.3) {
-    if rng.chance(0.2) { return draw_date_comparison(edit rng, bolts) }
-    return draw_comparison(edit rng, bolts)
+    if rng.chance(0.2) { return draw_date_comparison(edit rng, curves) }
+    return draw_comparison(edit rng, curves)
   }
 
-  (a, b) = (draw_condition(edit rng, bolts, depth - 1), draw_condition(edit rng, bolts, depth - 1))
+  (a, b) =
+    (draw_condition(edit rng, curves, depth - 1), draw_condition(edit rng, curves, depth - 1))
   match rng.below(3) {
-    0 => condition("not ({a.text})", bolts, bolt => not a.ids.has(bolt.id))
-    1 => condition("({a.text}) and ({b.text})", bolts, bolt => {
-      a.ids.has(bolt.id) and b.ids.has(bolt.id)
+    0 => condition("not ({a.text})", curves, curve => not a.ids.has(curve.id))
+    1 => condition("({a.text}) and ({b.text})", curves, curve => {
+      a.ids.has(curve.id) and b.ids.has(curve.id)
     })
     else =>
-      condition("{a.text} or {b.text}", bolts, bolt => a.ids.has(bolt.id) or b.ids.has(bolt.id))
+      condition("{a.text} or {b.text}", curves, curve => a.ids.has(curve.id) or b.ids.has(curve.id))
   }
 }
 
@@ -339,8 +340,8 @@ fn sort_text(sort: [SortKey]) -> Text {
   sort.map(key => "{if key.is_descending { "-" } else { "" }}{fields[key.field]}").join(",")
 }
 
-// Bolts that tie may come in either order.
-fn may_precede(first: Bolt, second: Bolt, sort: [SortKey]) -> Bool {
+// Curves that tie may come in either order.
+fn may_precede(first: Curve, second: Curve, sort: [SortKey]) -> Bool {
   for key in sort {
     (a, b) = (first.cells[key.field].rank(), second.cells[key.field].rank())
     if a != b { return (a < b) != key.is_descending }
@@ -350,24 +351,24 @@ fn may_precede(first: Bolt, second: Bolt, sort: [SortKey]) -> Bool {
 }
 
 // A request, and what it should find. `judge` is the version of a re-judging.
-data Search { path: Text, query: Text, judge: Window?, found: List<Bolt>, sort: List<SortKey> }
+data Search { path: Text, query: Text, judge: Window?, found: List<Curve>, sort: List<SortKey> }
 
-fn draw_search(edit rng: Rng, root: TestClient, bolts: [Bolt]) -> Search {
-  var path = "/results", query = "", found = copy bolts, sort = List<SortKey>()
+fn draw_search(edit rng: Rng, root: TestClient, curves: [Curve]) -> Search {
+  var path = "/results", query = "", found = copy curves, sort = List<SortKey>()
 
   if rng.chance(0.3) {
-    saved = draw_condition(edit rng, bolts, 1)
+    saved = draw_condition(edit rng, curves, 1)
     sort = draw_sort(edit rng)
     body = json.object().put("filter", saved.text).put("sort", sort_text(sort)).finish()
     expect root.put("/searches/mine", body).status() == 204
     query += "&saved=mine"
-    found.retain(bolt => saved.ids.has(bolt.id))
+    found.retain(curve => saved.ids.has(curve.id))
   }
 
   if rng.chance(0.8) {
-    filter = draw_condition(edit rng, bolts, 2)
+    filter = draw_condition(edit rng, curves, 2)
     query += "&filter={filter.text.percent_encode()}"
-    found.retain(bolt => filter.ids.has(bolt.id))
+    found.retain(curve => filter.ids.has(curve.id))
   }
 
   own_sort = draw_sort(edit rng)
@@ -382,11 +383,11 @@ fn draw_search(edit rng: Rng, root: TestClient, bolts: [Bolt]) -> Search {
   judge = if rng.chance(0.4) { some(pick(edit rng, windows)) } else { none }
   if judge is some(window) {
     path = "/joints/{window.joint}/versions/{window.number}/rejudged"
-    found.retain(bolt => bolt.joint == window.joint)
+    found.retain(curve => curve.joint == window.joint)
     if rng.chance(0.6) {
       wanted = pick(edit rng, ["ok", "failed"])
       query += "&rejudged={wanted}"
-      found.retain(bolt => window.verdict(bolt.torque, bolt.angle) == wanted)
+      found.retain(curve => window.verdict(curve.torque, curve.angle) == wanted)
     }
   }
 
@@ -396,15 +397,15 @@ fn draw_search(edit rng: Rng, root: TestClient, bolts: [Bolt]) -> Search {
 // ## The comparison
 
 // A page has no limits, so of a re-judging's columns it has just the first two.
-fn Search.line_of(self, bolt: Bolt, is_page: Bool) -> Text {
-  rejudged = if @judge is none { [] } else { judged_cells(@judge, bolt.torque, bolt.angle) }
+fn Search.line_of(self, curve: Curve, is_page: Bool) -> Text {
+  rejudged = if @judge is none { [] } else { judged_cells(@judge, curve.torque, curve.angle) }
   cells = if is_page {
-    copy bolt.cells[..first_limit] + rejudged.first_items(2)
+    copy curve.cells[..first_limit] + rejudged.first_items(2)
   } else {
-    copy bolt.cells[..after_limits] + rejudged
+    copy curve.cells[..after_limits] + rejudged
   }
 
-  (cells + bolt.cells[after_limits..]).map(cell => cell.in_csv()).join(",")
+  (cells + curve.cells[after_limits..]).map(cell => cell.in_csv()).join(",")
 }
 
 // Follows `next` to the end, and writes each item as a line of CSV.
@@ -430,9 +431,9 @@ fn Search.read_pages(self, root: TestClient, limit: Int) -> List<Text> {
 fn Search.check(self, lines: [Text], is_page: Bool) {
   request = "{@path}?{@query}"  // so that a failure shows it
   expect (request, lines.sorted())
-    == (request, @found.map(bolt => @line_of(bolt, is_page)).sorted())
+    == (request, @found.map(curve => @line_of(curve, is_page)).sorted())
 
-  in_order = lines.filter_map(line => @found.first_where(bolt => @line_of(bolt, is_page) == line))
+  in_order = lines.filter_map(line => @found.first_where(curve => @line_of(curve, is_page) == line))
   for i in 1..in_order.size {
     expect (request, may_precede(in_order[i - 1], in_order[i], @sort)) == (request, true)
   }
@@ -443,10 +444,10 @@ test "pages and exports have what a plain reading finds, in its order" (seed: In
   with_server(() => {
     var rng = random.new(seed)
     root = signed_in("root")
-    bolts = fill_ledger(edit rng, root)
+    curves = fill_ledger(edit rng, root)
 
     for _ in 0..20 {
-      search = draw_search(edit rng, root, bolts)
+      search = draw_search(edit rng, root, curves)
       search.check(search.read_pages(root, limit: pick(edit rng, [1, 3, 7])), is_page: true)
 
       // A row that has a minus sign is sent with its cells in quotes.

@@ -3,8 +3,7 @@ import keys { FakeKeys }
 import server/scenarios { Reply, TestClient, anonymous, served_routes }
 import server/test_db
 import ./steps {
-  add_key, add_person, at, curve, hired, new_spindle, on_part, publish, signed_in, window,
-  with_server,
+  add_key, add_person, at, curve, hired, new_spindle, on_part, signed_in, window, with_server,
 }
 
 with scenarios

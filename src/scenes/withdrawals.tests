@@ -110,7 +110,7 @@ test "a withdrawal waits for a curve from a fast clock, but only if its version 
   })
 }
 
-test "left out, bolts are those of the last version that isn't withdrawn, even if that has none" {
+test "left out, bolts come from the version in force, even if only withdrawn ones have any" {
   with_server(() => {
     root = signed_in("root")
     versions = "/joints/hub/versions"
