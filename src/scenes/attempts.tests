@@ -5,9 +5,10 @@ import server/scenarios
 import server/test_db
 import ../database
 import ../main
+import ./plain_sql { CurveRow, insert_curves }
 import ./steps {
-  add_key, with_key, at, curve, curve_count, curve_of, ids_in, new_spindle, on_part, publish,
-  signed_in, with_field, with_server,
+  add_key, at, curve, curve_count, curve_of, ids_in, moment_at, new_spindle, on_part, publish,
+  signed_in, with_field, with_key, with_server,
 }
 
 with scenarios
@@ -62,22 +63,21 @@ test "a repeat has to match in its part and its position" {
 }
 
 test "a curve from before there were parts has none, and is known when it's sent again" {
+  on_file = CurveRow {
+    joint: "axle",
+    tightened_at: moment_at("08:00"),
+    torques: `{5,44.5}`,
+    angles: `{0,91}`,
+    digest: `\xcf998e10d7c96072b2d25532d4e59f1605c229ebfad86bebbe5c30bb83c54074`,
+    final_torque: "44.5",
+    final_angle: "91",
+  }
+
   test_db.run(
     main.main,
     database.Migrations.steps[..19],
     settings: ["ADMIN_NAME=root", "ADMIN_PASSWORD=root's password"],
-    inserts: [
-      "insert into spindle (name) values ('s1')",
-      """
-        insert into curve (
-          spindle, joint, tightened_at, received_at, torques, angles, digest,
-          final_torque, final_angle, verdict)
-        values (
-          's1', 'axle', '2027-03-01T08:00:00Z', now(), array[5, 44.5], array[0, 91],
-          decode('cf998e10d7c96072b2d25532d4e59f1605c229ebfad86bebbe5c30bb83c54074', 'hex'),
-          44.5, 91, 'unjudged')
-        """,
-    ],
+    inserts: ["insert into spindle (name) values ('s1')", insert_curves([on_file])],
     () => {
       root = signed_in("root")
       body = curve_of(at("08:00"), [("5", "0"), ("44.5", "91")], joint: "axle")

@@ -1,9 +1,8 @@
 // Bolts that are retightened by spindles whose clocks are wrong.
 import keys { FakeKeys }
 import server/scenarios { Reply, TestClient, day, wait }
-import ./steps {
-  curve, is_accepted, new_spindle, on_part, signed_in, window, with_field, with_server,
-}
+import ./plain_sql { CurveRow }
+import ./steps { curve, new_spindle, on_part, signed_in, window, with_field, with_server }
 
 with scenarios
 with Keys, KeyChecks = FakeKeys.with_keys([("DATABASE_URL", "".bytes)])
@@ -87,14 +86,18 @@ test "a fast clock supersedes its own earlier attempt, and a late curve is still
 // Only another program can choose a curve's `received_at`. One from before the hub's version is
 // unjudged.
 fn add_curve(part: Str, torque: Int, verdict: Str, dated: Moment, received: Moment) {
-  expect is_accepted("""
-    insert into curve (
-      spindle, joint, tightened_at, received_at, torques, angles, digest,
-      final_torque, final_angle, verdict, version, part, position)
-    values (
-      'A', 'hub', {dated}, {received}, array[{torque}], array[90], convert_to({part}, 'UTF8'),
-      {torque}, 90, {verdict}, case when {verdict} <> 'unjudged' then 1 end, {part}, 1)
-    """)
+  row = CurveRow {
+    spindle: "A",
+    tightened_at: dated,
+    received_at: received,
+    final_torque: "{torque}",
+    verdict,
+    version: if verdict == "unjudged" { none } else { 1 },
+    part,
+    position: 1,
+  }
+
+  expect row.is_accepted()
 }
 
 test "each comparison of two times is exact to the microsecond" {

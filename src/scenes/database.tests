@@ -3,8 +3,9 @@ import keys { FakeKeys }
 import sql
 import server/scenarios { wait }
 import server/test_db
+import ./plain_sql { CurveRow, is_accepted }
 import ./steps {
-  add_person, at, curve, is_accepted, new_spindle, publish, register, signed_in, with_server,
+  add_person, at, curve, moment_at, new_spindle, publish, register, signed_in, with_server,
 }
 
 with scenarios
@@ -21,26 +22,8 @@ fn with_ledger(scene: fn()) {
   })
 }
 
-// The samples are arrays as Postgres writes them. Left out, they have just the final values.
-fn add_curve(
-  time: Str,
-  torque: Str,
-  verdict: Str,
-  version: Int?,
-  angle: Str = "90",
-  torques: Str? = none,
-  angles: Str? = none,
-) -> Sql {
-  """
-    insert into curve (
-      spindle, joint, tightened_at, received_at, torques, angles, digest,
-      final_torque, final_angle, verdict, version)
-    values (
-      's1', 'hub', {at(time)}::timestamptz, now(),
-      coalesce({torques}::numeric[], array[{torque}::numeric]),
-      coalesce({angles}::numeric[], array[{angle}::numeric]),
-      uuid_send(gen_random_uuid()), {torque}::numeric, {angle}::numeric, {verdict}, {version})
-    """
+fn row(time: Str, torque: Str, verdict: Str, version: Int?) -> CurveRow {
+  CurveRow { tightened_at: moment_at(time), final_torque: torque, verdict, version }
 }
 
 // It's the hub's third, and was published just after 09:00.
@@ -75,11 +58,11 @@ test "the database refuses to change or delete a curve or a version" {
 
 test "the database refuses a wrong verdict or version" {
   with_ledger(() => {
-    expect not is_accepted(add_curve("11:00", "45", "ok", 1))
-    expect not is_accepted(add_curve("11:00", "45", "unjudged", none))
-    expect not is_accepted(add_curve("11:00", "45", "failed", 2))
-    expect not is_accepted(add_curve("11:00", "51", "ok", 2))
-    expect is_accepted(add_curve("11:00", "45", "ok", 2))
+    expect not row("11:00", "45", "ok", 1).is_accepted()
+    expect not row("11:00", "45", "unjudged", none).is_accepted()
+    expect not row("11:00", "45", "failed", 2).is_accepted()
+    expect not row("11:00", "51", "ok", 2).is_accepted()
+    expect row("11:00", "45", "ok", 2).is_accepted()
   })
 }
 
@@ -101,7 +84,8 @@ test "the database accepts only the right verdict, on and around each limit" {
       ("50", "80", "ok"),
     ] {
       for sent in ["ok", "failed", "unjudged"] {
-        expect is_accepted(add_curve("11:00", torque, sent, 2, angle)) == (sent == verdict)
+        expect CurveRow { ..row("11:00", torque, sent, 2), final_angle: angle }.is_accepted()
+          == (sent == verdict)
       }
     }
   })
@@ -110,11 +94,11 @@ test "the database accepts only the right verdict, on and around each limit" {
 test "the database refuses a verdict on a curve from before the first version" {
   with_ledger(() => {
     for verdict in ["ok", "failed"] {
-      expect not is_accepted(add_curve("09:59:59.999999", "45", verdict, 1))
-      expect not is_accepted(add_curve("09:59:59.999999", "45", verdict, none))
+      expect not row("09:59:59.999999", "45", verdict, 1).is_accepted()
+      expect not row("09:59:59.999999", "45", verdict, none).is_accepted()
     }
 
-    expect is_accepted(add_curve("09:59:59.999999", "45", "unjudged", none))
+    expect row("09:59:59.999999", "45", "unjudged", none).is_accepted()
   })
 }
 
@@ -125,14 +109,15 @@ test "the database refuses the earlier of two versions that take effect together
     _ = (publish(root, 40, at("11:00")), publish(root, 41, at("11:00")))
     _ = publish(root, 42, at("10:00"))  // This is the last published, but not the last in force.
     for version in 1..=3 {
-      expect is_accepted(add_curve("11:00", "45", "ok", version)) == (version == 2)
+      expect row("11:00", "45", "ok", version).is_accepted() == (version == 2)
     }
   })
 }
 
 test "the database refuses final values that aren't the last sample's" {
   with_ledger(() => {
-    expect is_accepted(add_curve("11:00", "45", "ok", 2, "90", `{60,45}`, `{70,90}`))
+    good = CurveRow { ..row("11:00", "45", "ok", 2), torques: `{60,45}`, angles: `{70,90}` }
+    expect good.is_accepted()
     for (torques, angles) in [
       (`{45,60}`, `{70,90}`),
       (`{60,45}`, `{90,70}`),
@@ -145,7 +130,7 @@ test "the database refuses final values that aren't the last sample's" {
       (`{{45,60}}`, `{70,90}`),
       (`{60,45}`, `{{90,70}}`),
     ] {
-      expect not is_accepted(add_curve("11:00", "45", "ok", 2, "90", torques, angles))
+      expect not CurveRow { ..good, torques, angles }.is_accepted()
     }
   })
 }
@@ -154,14 +139,8 @@ test "the database refuses a part without a position, and a position without a p
   with_ledger(() => {
     places: List<(Text?, Int?)> = [("A", none), (none, 1), ("A", 0), ("A", 1000), ("A", 999)]
     for (part, position) in places {
-      expect (position == 999) == is_accepted("""
-        insert into curve (
-          spindle, joint, tightened_at, received_at, torques, angles, digest,
-          final_torque, final_angle, verdict, part, position)
-        values (
-          's1', 'axle', now(), now(), array[45], array[90], '', 45, 90, 'unjudged',
-          {part}, {position})
-        """)
+      placed = CurveRow { joint: "axle", tightened_at: Clock.now(), part, position }
+      expect placed.is_accepted() == (position == 999)
     }
   })
 }
@@ -242,7 +221,7 @@ test "the database accepts a withdrawn version's verdict only on a bolt from bef
     for (time, right) in rights {
       for version in versions {
         verdict = if version is none { "unjudged" } else { "ok" }
-        expect is_accepted(add_curve(time, "45", verdict, version)) == (version == right)
+        expect row(time, "45", verdict, version).is_accepted() == (version == right)
       }
     }
   })

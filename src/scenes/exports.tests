@@ -4,8 +4,9 @@ import tasks
 import server/scenarios {
   TestClient, kill, send_sigterm, set_peer, wait, write_bytes, write_bytes_until,
 }
+import ./plain_sql { insert_series, is_accepted }
 import ./steps {
-  at, curve, hired, is_accepted, log_in, new_spindle, on_part, publish, signed_in, window,
+  at, curve, hired, log_in, moment_at, new_spindle, on_part, publish, signed_in, window,
   with_server,
 }
 
@@ -16,7 +17,7 @@ with Keys, KeyChecks = FakeKeys.with_keys([("DATABASE_URL", "".bytes)])
 const curve_count = 4_000
 
 // The names are as long as they may be, so that the export of parts is large too.
-const last_part: Text = "{curve_count}".pad_start(64, 'P')
+fn part_numbered(number: Int) -> Text { "{number}".pad_start(64, 'P') }
 
 // Gives `scene` the admin and a spindle. The curves are a second apart from 06:00, in order of id,
 // and each is on a part of its own.
@@ -24,14 +25,7 @@ fn with_large_ledger(scene: fn(TestClient, TestClient)) {
   with_server(() => {
     root = signed_in("root")
     s1 = new_spindle(root, "s1")
-    expect is_accepted("""
-      insert into curve (
-        spindle, joint, tightened_at, received_at, torques, angles, digest,
-        final_torque, final_angle, verdict, part, position)
-      select 's1', 'hub', {at("06:00")}::timestamptz + n * interval '1 second', now(),
-        array[45], array[90], '', 45, 90, 'unjudged', lpad(n::text, 64, 'P'), 1
-      from generate_series(1, {curve_count}) n
-      """)
+    expect is_accepted(insert_series(curve_count, moment_at("06:00"), part_numbered))
     _ = publish(root, 40)
     scene(root, s1)
   })
@@ -88,7 +82,7 @@ test "an export shows what was superseded at its moment, and not what's retighte
     before = root.get(path).body
     begin_download(path)
 
-    last = on_part(curve(at("08:00")), last_part, 1)
+    last = on_part(curve(at("08:00")), part_numbered(curve_count), 1)
     expect s1.post("/spindles/s1/curves", last).status() == 201
     expect root.get("/curves/{curve_count}").json_at("superseded") == "true"
     expect finish_download() == Download { file: before, is_whole: true }

@@ -4,9 +4,8 @@ import tasks
 import server/db
 import server/scenarios { Reply, TestClient, wait }
 import server/test_db
-import ./steps {
-  at, curve, hired, is_accepted, new_spindle, on_part, register, signed_in, window, with_server,
-}
+import ./plain_sql { is_accepted }
+import ./steps { at, curve, hired, new_spindle, on_part, register, signed_in, window, with_server }
 
 with scenarios
 with Keys, KeyChecks = FakeKeys.with_keys([("DATABASE_URL", "".bytes)])

@@ -6,7 +6,7 @@ import keys { FakeKeys }
 import random { Rng }
 import time
 import server/scenarios { TestClient, move_clock }
-import ./steps { at, curve, new_spindle, on_part, signed_in, with_server, withdraw }
+import ./steps { at, curve, moment_at, new_spindle, on_part, signed_in, with_server, withdraw }
 
 with scenarios
 with Keys, KeyChecks = FakeKeys.with_keys([("DATABASE_URL", "".bytes)])
@@ -72,16 +72,14 @@ const spindles: List<Text> = ["s_1", "sx1"]
 const parts: List<Text> = ["a", "B", "b_1"]
 const times: List<Text> = ["00:00", "09:30", "10:00", "10:30", "11:00", "11:30", "12:00"]
 
-fn moment(time_of_day: Str) -> Moment { time.parse(at(time_of_day)) else panic("it's a time") }
-
 fn Window.verdict(self, torque: Reading, angle: Reading) -> Text {
   if @torque.has(torque) and @angle.has(angle) { "ok" } else { "failed" }
 }
 
 fn window_at(joint: Str, when: Moment) -> Window? {
-  begun = windows.filter(window => window.joint == joint and moment(window.start) <= when)
-  kept = begun.filter(window => not (window.end is some(end) and moment(end) < when))
-  kept.sorted_by(window => moment(window.start)).last()
+  begun = windows.filter(window => window.joint == joint and moment_at(window.start) <= when)
+  kept = begun.filter(window => not (window.end is some(end) and moment_at(end) < when))
+  kept.sorted_by(window => moment_at(window.start)).last()
 }
 
 // The value of one field. It's `empty` if the curve is unjudged or has no part.
@@ -161,7 +159,7 @@ fn fill_ledger(edit rng: Rng, root: TestClient) -> List<Curve> {
   clients = spindles.map(name => new_spindle(root, name))
   for window in windows {
     end = window.end else continue
-    move_clock(moment(end) - Clock.now())
+    move_clock(moment_at(end) - Clock.now())
     expect withdraw(root, window.number, window.joint).status() == 200
   }
 
@@ -170,7 +168,7 @@ fn fill_ledger(edit rng: Rng, root: TestClient) -> List<Curve> {
   var curves = List<Curve>()
   while curves.size < 20 {
     (who, joint) = (rng.below(spindles.size), pick(edit rng, joints))
-    when = moment(pick(edit rng, times)) + 1us * rng.between(-1, 1)
+    when = moment_at(pick(edit rng, times)) + 1us * rng.between(-1, 1)
     judge = window_at(joint, when)
     aim = judge else pick(edit rng, windows)
     (torque, angle) = (near(edit rng, aim.torque), near(edit rng, aim.angle))

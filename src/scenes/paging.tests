@@ -2,8 +2,9 @@
 import json
 import keys { FakeKeys }
 import server/scenarios { Reply, TestClient, kill, start, wait }
+import ./plain_sql { CurveRow }
 import ./steps {
-  at, curve, hired, ids_in, is_accepted, new_spindle, on_part, publish, signed_in, window,
+  at, curve, hired, ids_in, moment_at, new_spindle, on_part, publish, signed_in, window,
   with_server,
 }
 
@@ -195,14 +196,13 @@ test "such a search is refused if a curve that was being saved at its first page
     expect is_refused(root.get("/results?saved=a&after=1{after}"))
 
     // A curve gets its id before it's committed, so it can turn up behind one that's been read.
-    expect is_accepted("""
-      insert into curve (
-        id, spindle, joint, tightened_at, received_at, torques, angles, digest,
-        final_torque, final_angle, verdict, part, position)
-      values (
-        0, 's1', 'hub', {at("08:00")}::timestamptz, now(), array[45], array[90], '',
-        45, 90, 'unjudged', 'P4', 1)
-      """)
+    expect CurveRow {
+      id: 0,
+      tightened_at: moment_at("08:00"),
+      part: "P4",
+      position: 1,
+    }.is_accepted()
+
     expect is_refused(root.get("/results?saved=a&after={after}"))
   })
 }

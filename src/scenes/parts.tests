@@ -1,9 +1,10 @@
 // Six parts, from their first curves to a recall. Each test goes on from `with_six_parts`.
 import keys { FakeKeys }
 import server/scenarios { Reply, TestClient, wait }
+import ./plain_sql { insert_series, is_accepted }
 import ./steps {
-  at, curve, hired, ids_in, is_accepted, new_spindle, on_part, publish, signed_in, window,
-  with_field, with_server,
+  at, curve, hired, ids_in, moment_at, new_spindle, on_part, publish, signed_in, window, with_field,
+  with_server,
 }
 
 with scenarios
@@ -290,14 +291,7 @@ test "a part with more than 10,000 curves isn't looked up, but is filed, listed 
   with_server(() => {
     root = signed_in("root")
     s1 = new_spindle(root, "s1")
-    expect is_accepted("""
-      insert into curve (
-        spindle, joint, tightened_at, received_at, torques, angles, digest,
-        final_torque, final_angle, verdict, part, position)
-      select 's1', 'hub', {at("06:00")}::timestamptz + n * interval '1 second', now(),
-        array[45], array[90], '', 45, 90, 'unjudged', 'STUCK', 1
-      from generate_series(1, 10000) n
-      """)
+    expect is_accepted(insert_series(10_000, moment_at("06:00"), _ => "STUCK"))
     expect root.get("/parts/STUCK").int_at("bolts.0.attempts.size") == 10_000
 
     expect s1.post("/spindles/s1/curves", on_part(curve(at("09:00")), "STUCK", 1)).status() == 201

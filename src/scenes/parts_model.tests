@@ -6,7 +6,7 @@ import random { Rng }
 import time
 import server/scenarios { Reply, TestClient, day, move_clock }
 import ./steps {
-  at, curve, ids_in, new_spindle, on_part, signed_in, with_field, with_server, withdraw,
+  at, curve, ids_in, moment_at, new_spindle, on_part, signed_in, with_field, with_server, withdraw,
 }
 
 with scenarios
@@ -99,9 +99,7 @@ fn draw_reading(edit rng: Rng) -> Int {
   if rng.chance(0.6) { 45 } else { pick(edit rng, [39, 40, 41, 49, 50, 51]) }
 }
 
-fn moment(hour: Int) -> Moment {
-  time.parse(at("{hour.zero_pad(2)}:00")) else panic("it's a time")
-}
+fn moment(hour: Int) -> Moment { moment_at("{hour.zero_pad(2)}:00") }
 
 // Curves are filed from 13:00 to about 13:03, so a date in those minutes may be ahead or behind.
 fn draw_date(edit rng: Rng) -> Moment {

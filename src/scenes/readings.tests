@@ -2,8 +2,9 @@
 import keys { FakeKeys }
 import random { Rng }
 import server/scenarios { Reply, TestClient, wait }
+import ./plain_sql { CurveRow }
 import ./steps {
-  at, curve, curve_count, curve_of, ids_in, is_accepted, new_spindle, publish, signed_in, window,
+  at, curve, curve_count, curve_of, ids_in, moment_at, new_spindle, publish, signed_in, window,
   with_server,
 }
 
@@ -99,15 +100,16 @@ test "a repeat has the same numbers, however they're written" {
 test "a curve that was filed when readings had three places is known when it's sent again" {
   with_server(() => {
     s1 = new_spindle(signed_in("root"), "s1")
-    expect is_accepted("""
-      insert into curve (
-        spindle, joint, tightened_at, received_at, torques, angles, digest,
-        final_torque, final_angle, verdict)
-      values (
-        's1', 'hub', {at("08:00")}::timestamptz, now(), array[5.000, 44.500], array[0.000, 91.000],
-        decode('cf998e10d7c96072b2d25532d4e59f1605c229ebfad86bebbe5c30bb83c54074', 'hex'),
-        44.500, 91.000, 'unjudged')
-      """)
+    on_file = CurveRow {
+      tightened_at: moment_at("08:00"),
+      torques: `{5.000,44.500}`,
+      angles: `{0.000,91.000}`,
+      digest: `\xcf998e10d7c96072b2d25532d4e59f1605c229ebfad86bebbe5c30bb83c54074`,
+      final_torque: "44.500",
+      final_angle: "91.000",
+    }
+
+    expect on_file.is_accepted()
 
     again = s1.post(path, curve_of(at("08:00"), [("5", "0"), ("44.5", "91")]))
     expect again.status() == 200 and again.int_at("id") == 1 and curve_count() == 1

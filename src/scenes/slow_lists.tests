@@ -6,7 +6,8 @@ import tasks
 import server/db
 import server/scenarios { TestClient, wait }
 import server/test_db
-import ./steps { at, is_accepted, register, signed_in, window, with_server }
+import ./plain_sql { CurveRow, insert_curves, is_accepted }
+import ./steps { at, moment_at, register, signed_in, window, with_server }
 
 with scenarios
 with Keys, KeyChecks = FakeKeys.with_keys([("DATABASE_URL", "".bytes)])
@@ -14,12 +15,26 @@ with Keys, KeyChecks = FakeKeys.with_keys([("DATABASE_URL", "".bytes)])
 const curve_count = 8_000
 const curves_each_second = 500  // as in the policy below
 
+// Each hub has two bolts, so the first of a part's three curves is superseded.
+fn nth_curve(n: Int, is_failed: Bool) -> CurveRow {
+  made = moment_at("09:01") + 1ms * n
+  CurveRow {
+    id: n,
+    tightened_at: made,
+    received_at: made,
+    final_torque: if is_failed { "10" } else { "45" },
+    verdict: if is_failed { "failed" } else { "ok" },
+    version: 1,
+    part: "P{(n / 3).zero_pad(4)}",
+    position: 1 + n % 3 / 2,
+  }
+}
+
 // A statement takes none of a scene's time. So to stand for a large ledger, a policy has each curve
 // wait for a lock, and `reading_slowly` lets go of those in order. It says `is not null` so that
 // Postgres expects every curve to pass, and plans as it would without the policy.
 //
-// Curve n is on the part numbered n / 3, and fails if `failing` has n. Each hub has two bolts, so
-// the first of a part's three curves is superseded. The hub's second version would fail them all.
+// The curves that `failing` has are failed. The hub's second version would fail them all.
 fn with_ledger(failing: [Int], scene: fn(TestClient)) {
   with_server(() => {
     root = signed_in("root")
@@ -27,17 +42,9 @@ fn with_ledger(failing: [Int], scene: fn(TestClient)) {
     _ = root.post("/joints/hub/versions", window(40, at("09:01")))
     _ = root.post("/joints/hub/versions", window(46, at("10:00")))
     expect is_accepted("alter table curve disable trigger user")
-    expect is_accepted("""
-      insert into curve (
-        id, spindle, joint, tightened_at, received_at, torques, angles, digest,
-        final_torque, final_angle, verdict, version, part, position)
-      select n, 's1', 'hub', made, made, array[torque], array[90], '', torque, 90,
-        case when torque = 45 then 'ok' else 'failed' end, 1,
-        'P' || lpad((n / 3)::text, 4, '0'), 1 + n % 3 / 2
-      from generate_series(0, {curve_count} - 1) n, lateral (
-        select {at("09:01")}::timestamptz + n * interval '1 ms' as made,
-          case when n = any({failing}::bigint[]) then 10 else 45 end as torque) drawn
-      """)
+    expect is_accepted(
+      insert_curves(List.filled_by(curve_count, n => nth_curve(n, failing.has(n))))
+    )
     expect is_accepted("analyze curve")
     expect is_accepted("alter table curve enable row level security, force row level security")
     expect is_accepted("""

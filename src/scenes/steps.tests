@@ -1,7 +1,7 @@
 // Helpers for the tests that run the real server beside an empty database, on a simulated network
 // and clock. The clock starts just after 09:00 UTC on 2027-03-01.
 import json
-import sql
+import time
 import server/db { Schema }
 import server/scenarios { Reply, TestClient, anonymous, as_user, wait }
 import server/test_db
@@ -38,6 +38,10 @@ pub fn hired(admin: TestClient, name: Str, role: Str) -> TestClient {
 // The time of day `hh:mm` or `hh:mm:ss` on the scene's first day.
 pub fn at(time: Str) -> Text {
   "2027-03-01T{time}{if time.size == 5 { ":00" } else { "" }}Z"
+}
+
+pub fn moment_at(time_of_day: Str) -> Moment {
+  time.parse(at(time_of_day)) else panic("it's a time")
 }
 
 // A version that allows from `min_torque` to 50 Nm, and from 80 to 100 degrees.
@@ -131,15 +135,4 @@ pub fn curve_count() -> Int { test_db.rows("select id from curve").size }
 
 pub fn ids_in(page: Reply) -> List<Int> {
   List.filled_by(page.int_at("items.size"), i => page.int_at("items.{i}.id"))
-}
-
-// Sends a statement straight to the scene's database, as another program would.
-pub fn is_accepted(statement: Sql) -> Bool {
-  with db.Pool = db.new_pool(), db.Db = test_db.of_scene() {
-    db.transaction(tx => tx.execute(db.unchecked<sql.Statement>(statement))) catch _ {
-      return false
-    }
-  }
-
-  true
 }
