@@ -5,10 +5,11 @@ import server/scenarios
 import server/test_db
 import ../database
 import ../main
+import ./lists { ids_in }
 import ./plain_sql { CurveRow, insert_curves }
 import ./steps {
-  add_key, at, curve, curve_count, curve_of, ids_in, moment_at, new_spindle, on_part, publish,
-  signed_in, with_field, with_key, with_server,
+  add_key, at, curve, curve_count, curve_of, moment_at, new_spindle, on_part, publish, signed_in,
+  with_field, with_key, with_server,
 }
 
 with scenarios

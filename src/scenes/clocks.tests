@@ -1,6 +1,7 @@
 // Bolts that are retightened by spindles whose clocks are wrong.
 import keys { FakeKeys }
 import server/scenarios { Reply, TestClient, day, wait }
+import ./lists { rows_in }
 import ./plain_sql { CurveRow }
 import ./steps { curve, new_spindle, on_part, signed_in, window, with_field, with_server }
 
@@ -30,10 +31,8 @@ fn Line.tighten(self, spindle: Str, part: Str, torque: Int, dated: Moment) -> Re
 }
 
 fn superseded_at(reply: Reply, path: Str) -> List<Text> {
-  all = List.filled_by(reply.int_at("{path}.size"), i => "{path}.{i}")
-  all
-    .filter(item => reply.json_at("{item}.superseded") == "true")
-    .map(item => reply.json_at("{item}.final_torque"))
+  rows = rows_in(reply, ["final_torque", "superseded"], list: path)
+  rows.filter_map(row => row.strip_suffix(",true").map(torque => copy torque))
 }
 
 // Checks the part by itself, in a list and in a search. `superseded` has the torques of the results

@@ -2,6 +2,7 @@
 import json
 import keys { FakeKeys }
 import server/scenarios { Reply, TestClient }
+import ./lists { rows_in }
 import ./steps { curve, new_spindle, on_part, signed_in, with_server }
 
 with scenarios
@@ -25,10 +26,6 @@ fn with_four_parts(scene: fn(TestClient)) {
   })
 }
 
-fn parts_in_page(page: Reply) -> Text {
-  List.filled_by(page.int_at("items.size"), i => page.text_at("items.{i}.part")).join(" ")
-}
-
 fn parts_in_file(file: Reply) -> Text {
   rows = file.body.lines()
   column = rows[0].split(',').list().find("part") else panic("an export names each part")
@@ -44,7 +41,7 @@ fn expect_found(root: TestClient, filter: Str, parts: Str) {
   expect save(root, filter).status() == 204
   for query in ["filter={filter.percent_encode()}", "saved=mine"] {
     for path in ["/results", "/parts"] {
-      expect (filter, parts_in_page(root.get("{path}?{query}"))) == (filter, parts)
+      expect (filter, rows_in(root.get("{path}?{query}"), ["part"]).join(" ")) == (filter, parts)
       expect (filter, parts_in_file(root.get("{path}.csv?{query}"))) == (filter, parts)
     }
   }

@@ -6,6 +6,7 @@ import keys { FakeKeys }
 import random { Rng }
 import time
 import server/scenarios { TestClient, move_clock }
+import ./lists { all_pages, rows_in }
 import ./steps { at, curve, moment_at, new_spindle, on_part, signed_in, with_server, withdraw }
 
 with scenarios
@@ -406,24 +407,14 @@ fn Search.line_of(self, curve: Curve, is_page: Bool) -> Text {
   (cells + curve.cells[after_limits..]).map(cell => cell.in_csv()).join(",")
 }
 
-// Follows `next` to the end, and writes each item as a line of CSV.
+// Writes each item as a line of CSV, where a null is empty.
 fn Search.read_pages(self, root: TestClient, limit: Int) -> List<Text> {
-  var names = copy fields[..first_limit], lines = List<Text>(), after = ""
+  var names = copy fields[..first_limit]
   if @judge is not none { names += ["rejudged.verdict", "rejudged.version"] }
   names.extend(fields[after_limits..])
 
-  loop {
-    page = root.get("{@path}?limit={limit}{after}{@query}")
-    for i in 0..page.int_at("items.size") {
-      cells =
-        names.map(name => page.json_at("items.{i}.{name}").replace("null", "").replace(`"`, ""))
-      lines.push(cells.join(","))
-    }
-
-    expect page.int_at("items.size") <= limit and lines.size <= @found.size
-    next = json.parse(page.body).at("next").opt_text() else return lines
-    after = "&after={next}"
-  }
+  pages = all_pages(root, "{@path}?{@query}", () => limit)
+  pages.flat_map(page => rows_in(page, names)).map(line => line.replace("null", ""))
 }
 
 fn Search.check(self, lines: [Text], is_page: Bool) {

@@ -2,10 +2,10 @@
 import json
 import keys { FakeKeys }
 import server/scenarios { Reply, TestClient, kill, start, wait }
+import ./lists { ids_in }
 import ./plain_sql { CurveRow }
 import ./steps {
-  at, curve, hired, ids_in, moment_at, new_spindle, on_part, publish, signed_in, window,
-  with_server,
+  at, curve, hired, moment_at, new_spindle, on_part, publish, signed_in, window, with_server,
 }
 
 with scenarios

@@ -1,9 +1,10 @@
 // Six parts, from their first curves to a recall. Each test goes on from `with_six_parts`.
 import keys { FakeKeys }
 import server/scenarios { Reply, TestClient, wait }
+import ./lists { ids_in, rows_in }
 import ./plain_sql { insert_series, is_accepted }
 import ./steps {
-  at, curve, hired, ids_in, moment_at, new_spindle, on_part, publish, signed_in, window, with_field,
+  at, curve, hired, moment_at, new_spindle, on_part, publish, signed_in, window, with_field,
   with_server,
 }
 
@@ -27,27 +28,20 @@ fn Line.file(
   @spindles[spindle - 1].post("/spindles/SP-{spindle}/curves", body)
 }
 
-// For each item of the list at `path`, the values of `fields`, with spaces between them.
-fn each_of(reply: Reply, path: Str, fields: [Str]) -> List<Text> {
-  List.filled_by(reply.int_at("{path}.size"), i => {
-    fields.map(field => reply.json_at("{path}.{i}.{field}").replace(`"`, "")).join(" ")
-  })
-}
-
 fn Line.standing(self, part: Str) -> Text { @quinn.get("/parts/{part}").text_at("standing") }
 
 fn Line.bolts(self, part: Str) -> List<Text> {
-  each_of(@quinn.get("/parts/{part}"), "bolts", ["joint", "position", "verdict"])
+  rows_in(@quinn.get("/parts/{part}"), ["joint", "position", "verdict"], list: "bolts")
 }
 
 fn Line.attempts(self, part: Str, bolt: Int) -> List<Text> {
   shown = @quinn.get("/parts/{part}")
-  each_of(shown, "bolts.{bolt}.attempts", ["final_torque", "verdict", "superseded"])
+  rows_in(shown, ["final_torque", "verdict", "superseded"], list: "bolts.{bolt}.attempts")
 }
 
 fn retighten_a(line: Line) {
   _ = line.file("A", 1, 45, 1)
-  expect line.standing("A") == "incomplete" and line.bolts("A") == ["hub 1 ok", "hub 2 missing"]
+  expect line.standing("A") == "incomplete" and line.bolts("A") == ["hub,1,ok", "hub,2,missing"]
   expect line.attempts("A", bolt: 1) == []
   _ = line.file("A", 2, 38, 2)
   expect line.standing("A") == "failed"
@@ -56,7 +50,7 @@ fn retighten_a(line: Line) {
   _ = line.file("A", 2, 55, 3)
   expect line.standing("A") == "ok"
   expect line.attempts("A", bolt: 1)
-    == ["38.000 failed true", "55.000 failed true", "47.000 ok false"]
+    == ["38.000,failed,true", "55.000,failed,true", "47.000,ok,false"]
 }
 
 fn fail_b_and_c(line: Line) {
@@ -65,7 +59,7 @@ fn fail_b_and_c(line: Line) {
   _ = (line.file("C", 1, 47, 8), line.file("C", 2, 55, 9), line.file("C", 2, 47, 9))
   expect line.standing("C") == "failed"
   expect line.attempts("C", bolt: 0) + line.attempts("C", bolt: 1)
-    == ["47.000 ok false", "55.000 failed false", "47.000 ok false"]
+    == ["47.000,ok,false", "55.000,failed,false", "47.000,ok,false"]
 }
 
 fn add_bolts_that_are_not_needed(line: Line) {
@@ -73,11 +67,11 @@ fn add_bolts_that_are_not_needed(line: Line) {
   expect line.standing("007") == "ok"
   _ = line.file("007", 1, 47, 12, joint: "axle")
   expect line.standing("007") == "incomplete"
-  expect line.bolts("007") == ["axle 1 unjudged", "hub 1 ok", "hub 2 ok"]
+  expect line.bolts("007") == ["axle,1,unjudged", "hub,1,ok", "hub,2,ok"]
 
   _ = (line.file("D", 1, 42, 13), line.file("D", 1, 47, 14))
   _ = (line.file("D", 2, 47, 15), line.file("D", 3, 47, 16))
-  expect line.standing("D") == "ok" and line.bolts("D") == ["hub 1 ok", "hub 2 ok", "hub 3 ok"]
+  expect line.standing("D") == "ok" and line.bolts("D") == ["hub,1,ok", "hub,2,ok", "hub,3,ok"]
 }
 
 // The hub allows 40 to 50 Nm, and needs two bolts. The axle has no version. There's also one curve
@@ -108,7 +102,7 @@ test "a search tells the failures that were left from those that were retightene
   with_six_parts(line => {
     expect ids_in(line.quinn.get("/results?{filter(`verdict = "failed"`)}")).size == 4
     left = line.quinn.get("/results?{filter(`verdict = "failed" and superseded = false`)}")
-    expect each_of(left, "items", ["part", "final_torque"]) == ["B 55.000", "C 55.000"]
+    expect rows_in(left, ["part", "final_torque"]) == ["B,55.000", "C,55.000"]
   })
 }
 
@@ -123,27 +117,25 @@ test "a part shows its results as a search does, and isn't found without a curve
   })
 }
 
-fn Line.listed(self, path: Str) -> List<Text> {
-  each_of(@quinn.get(path), "items", ["part", "standing"])
-}
+fn Line.listed(self, path: Str) -> List<Text> { rows_in(@quinn.get(path), ["part", "standing"]) }
 
 test "a list has each part with a matching result once, and its standing from all of its curves" {
   with_six_parts(line => {
     failed = filter(`verdict = "failed"`)
-    expect line.listed("/parts?{failed}") == ["A ok", "B failed", "C failed"]
-    expect line.listed("/parts?{failed}&standing=failed") == ["B failed", "C failed"]
+    expect line.listed("/parts?{failed}") == ["A,ok", "B,failed", "C,failed"]
+    expect line.listed("/parts?{failed}&standing=failed") == ["B,failed", "C,failed"]
     expect line.quinn.get("/parts?{filter(`part = "007" and joint = "hub"`)}").json_at("items")
       == `[{"part":"007","standing":"incomplete","failed":0,"unjudged":1,"missing":0}]`
 
     _ = line.quinn.put("/searches/late", `{"filter":"position = 2","sort":"-part"}`)
-    expect line.listed("/parts?saved=late&standing=ok") == ["A ok", "D ok"]
+    expect line.listed("/parts?saved=late&standing=ok") == ["A,ok", "D,ok"]
   })
 }
 
 fn parts_found(engineer: TestClient, text: Str) -> List<Text> {
   page = engineer.get("/parts?{filter(text)}")
   expect page.status() == 200
-  each_of(page, "items", ["part"])
+  rows_in(page, ["part"])
 }
 
 test "a pattern ignores case though = doesn't, and a filter can compare two fields" {
@@ -170,7 +162,7 @@ test "parts come in pages, in ASCII order" {
     var after = ""
     for part in ["007", "A", "B", "C", "D", "E"] {
       page = line.quinn.get("/parts?limit=1&after={after}")
-      expect each_of(page, "items", ["part"]) == [part] and page.contains("next") == (part != "E")
+      expect rows_in(page, ["part"]) == [part] and page.contains("next") == (part != "E")
       if part != "E" { after = page.text_at("next") }
     }
   })
@@ -186,7 +178,7 @@ test "a list of parts refuses what it wouldn't read" {
 
     after = line.quinn.get("/parts?standing=failed&limit=1").text_at("next")
     expect line.quinn.get("/parts?limit=1&after={after}").text_at("code") == "wrong_search"
-    expect line.listed("/parts?standing=failed&after={after}") == ["C failed"]
+    expect line.listed("/parts?standing=failed&after={after}") == ["C,failed"]
     expect line.spindles[0].get("/parts").status() == 401
   })
 }
@@ -218,15 +210,15 @@ test "an export has a row for each part, and puts a ' before a name such as 007"
 
 fn Line.rejudged(self, version: Int, query: Str) -> List<Text> {
   page = @quinn.get("/joints/hub/versions/{version}/rejudged/parts?{query}")
-  each_of(page, "items", ["part", "rejudged_standing"])
+  rows_in(page, ["part", "rejudged_standing"])
 }
 
 test "tighter limits find the parts that passed then and would fail now" {
   with_six_parts(line => {
     expect line.root.post("/joints/hub/versions", window(46)).int_at("bolts") == 2
-    expect line.rejudged(2, "standing=ok&rejudged=failed") == ["A failed"]
-    expect line.rejudged(2, "rejudged=ok") == ["D ok"]
-    expect line.rejudged(2, "rejudged=failed") == ["A failed", "B failed", "C failed", "E failed"]
+    expect line.rejudged(2, "standing=ok&rejudged=failed") == ["A,failed"]
+    expect line.rejudged(2, "rejudged=ok") == ["D,ok"]
+    expect line.rejudged(2, "rejudged=failed") == ["A,failed", "B,failed", "C,failed", "E,failed"]
 
     file = line.quinn.get("/joints/hub/versions/2/rejudged/parts.csv?rejudged=failed")
     expect file.body.lines()[..2]
@@ -241,14 +233,14 @@ test "a version that needs another bolt changes a part's own standing only once 
     wider = with_field(window(40, at("09:10")).replace("50", "60"), "bolts", "3")
     expect line.root.post("/joints/hub/versions", wider).int_at("number") == 3
     expect line.rejudged(3, "")
-      == ["007 incomplete", "A incomplete", "B incomplete", "C incomplete", "D ok", "E incomplete"]
+      == ["007,incomplete", "A,incomplete", "B,incomplete", "C,incomplete", "D,ok", "E,incomplete"]
 
     wait(10m)
     expect line.standing("A") == "ok"
     expect line.file("A", 1, 47, 600).int_at("version") == 3
     expect line.standing("A") == "incomplete"
-      and line.bolts("A") == ["hub 1 ok", "hub 2 ok", "hub 3 missing"]
-    expect line.listed("/parts?{filter(`part = "A"`)}") == ["A incomplete"]
+      and line.bolts("A") == ["hub,1,ok", "hub,2,ok", "hub,3,missing"]
+    expect line.listed("/parts?{filter(`part = "A"`)}") == ["A,incomplete"]
   })
 }
 
@@ -264,8 +256,8 @@ test "a version with fewer bolts, or with none, can pass a part that has bolts m
     }
 
     rejudged = root.get("/joints/cap/versions/1/rejudged/parts")
-    expect each_of(rejudged, "items", ["part", "standing", "missing", "rejudged_standing"])
-      == ["C incomplete 2 ok"]
+    expect rows_in(rejudged, ["part", "standing", "missing", "rejudged_standing"])
+      == ["C,incomplete,2,ok"]
 
     _ = root.post("/joints/cap/versions", with_field(window(40), "bolts", "2"))
     expect root.get("/parts/C").text_at("standing") == "incomplete"
@@ -299,7 +291,7 @@ test "a part with more than 10,000 curves isn't looked up, but is filed, listed 
     expect refused.status() == 422 and refused.text_at("code") == "too_many_curves"
     expect refused.text_at("error").contains("/results")
 
-    expect each_of(root.get("/parts"), "items", ["part"]) == ["STUCK"]
+    expect rows_in(root.get("/parts"), ["part"]) == ["STUCK"]
     expect root.get("/results.csv").body.lines()[1..].size == 10_001
   })
 }

@@ -5,8 +5,9 @@ import keys { FakeKeys }
 import random { Rng }
 import time
 import server/scenarios { Reply, TestClient, day, move_clock }
+import ./lists { all_pages, ids_in, rows_in }
 import ./steps {
-  at, curve, ids_in, moment_at, new_spindle, on_part, signed_in, with_field, with_server, withdraw,
+  at, curve, moment_at, new_spindle, on_part, signed_in, with_field, with_server, withdraw,
 }
 
 with scenarios
@@ -207,19 +208,12 @@ fn check_part(root: TestClient, part: Str, curves: [Curve]) {
   }
 
   expect shown.text_at("standing") == standing_of(part, curves)
-  expect rows_at(shown, "bolts", ["joint", "position", "verdict"])
+  expect rows_in(shown, ["joint", "position", "verdict"], list: "bolts")
     == bolts.map(bolt => "{bolt.joint},{bolt.position},{bolt.verdict}")
   for i, bolt in bolts {
-    expect rows_at(shown, "bolts.{i}.attempts", ["id", "verdict", "superseded"])
+    expect rows_in(shown, ["id", "verdict", "superseded"], list: "bolts.{i}.attempts")
       == bolt.attempts.map(each => "{each.id},{each.verdict()},{each.is_superseded(curves)}")
   }
-}
-
-// Writes each item of a list as a line of CSV.
-fn rows_at(reply: Reply, path: Str, fields: [Text]) -> List<Text> {
-  List.filled_by(reply.int_at("{path}.size"), i => {
-    fields.map(field => reply.json_at("{path}.{i}.{field}").replace(`"`, "")).join(",")
-  })
 }
 
 // Returns a filter, and the curves that it picks.
@@ -281,14 +275,8 @@ fn check_drawn_list(edit rng: Rng, root: TestClient, windows: [Window], curves: 
   expect (request, root.get("{path}.csv?{query}").body.lines().join("\n"))
     == (request, ([columns.join(",")] + lines).join("\n"))
 
-  var paged = List<Text>(), after = ""
-  while paged.size <= lines.size {
-    page = root.get("{request}&limit={pick(edit rng, [1, 3])}&after={after}")
-    paged += rows_at(page, "items", columns)
-    after = json.parse(page.body).at("next").opt_text() else break
-  }
-
-  expect (request, paged) == (request, lines)
+  pages = all_pages(root, request, () => pick(edit rng, [1, 3]))
+  expect (request, pages.flat_map(page => rows_in(page, columns))) == (request, lines)
 }
 
 test "parts and lists of them are as a plain reading says, in any order of arrival" (seed: Int) {

@@ -2,10 +2,10 @@
 import keys { FakeKeys }
 import random { Rng }
 import server/scenarios { Reply, TestClient, wait }
+import ./lists { ids_in }
 import ./plain_sql { CurveRow }
 import ./steps {
-  at, curve, curve_count, curve_of, ids_in, moment_at, new_spindle, publish, signed_in, window,
-  with_server,
+  at, curve, curve_count, curve_of, moment_at, new_spindle, publish, signed_in, window, with_server,
 }
 
 with scenarios

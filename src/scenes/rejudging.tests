@@ -1,8 +1,7 @@
 import keys { FakeKeys }
 import server/scenarios
-import ./steps {
-  at, curve, hired, ids_in, new_spindle, publish, signed_in, with_results, with_server,
-}
+import ./lists { ids_in }
+import ./steps { at, curve, hired, new_spindle, publish, signed_in, with_results, with_server }
 
 with scenarios
 with Keys, KeyChecks = FakeKeys.with_keys([("DATABASE_URL", "".bytes)])

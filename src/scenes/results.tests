@@ -1,16 +1,13 @@
 import keys { FakeKeys }
 import server/scenarios { Reply, TestClient, anonymous }
-import ./steps { at, curve, hired, ids_in, new_spindle, signed_in, with_results, with_server }
+import ./lists { ids_in, values_in }
+import ./steps { at, curve, hired, new_spindle, signed_in, with_results, with_server }
 
 with scenarios
 with Keys, KeyChecks = FakeKeys.with_keys([("DATABASE_URL", "".bytes)])
 
 fn search(engineer: TestClient, filter: Str) -> Reply {
   engineer.get("/results?filter={filter.percent_encode()}")
-}
-
-fn torques_in(page: Reply) -> List<Text> {
-  List.filled_by(page.int_at("items.size"), i => page.json_at("items.{i}.final_torque"))
 }
 
 test "a quality engineer searches by joint, spindle, verdict and time" {
@@ -60,12 +57,12 @@ test "a second page that leaves out the sort or the filter is refused" {
 
     (filter, sort) = ("filter={`joint = "axle"`.percent_encode()}", "sort=-tightened_at")
     first = root.get("/results?{filter}&{sort}&limit=2")
-    expect torques_in(first) == ["5.000", "4.000"]
+    expect values_in(first, "final_torque") == ["5.000", "4.000"]
 
     after = "after={first.text_at("next")}"
     expect root.get("/results?{filter}&limit=2&{after}").status() == 400
     expect root.get("/results?{sort}&limit=2&{after}").status() == 400
-    expect torques_in(root.get("/results?{filter}&{sort}&limit=10&{after}"))
+    expect values_in(root.get("/results?{filter}&{sort}&limit=10&{after}"), "final_torque")
       == ["3.000", "2.000", "1.000", "0.000"]
   })
 }

@@ -1,7 +1,8 @@
 import json
 import keys { FakeKeys }
 import server/scenarios { TestClient }
-import ./steps { hired, ids_in, with_results }
+import ./lists { ids_in }
+import ./steps { hired, with_results }
 
 with scenarios
 with Keys, KeyChecks = FakeKeys.with_keys([("DATABASE_URL", "".bytes)])

@@ -6,6 +6,7 @@ import tasks
 import server/db
 import server/scenarios { TestClient, wait }
 import server/test_db
+import ./lists { all_pages, rows_in }
 import ./plain_sql { CurveRow, insert_curves, is_accepted }
 import ./steps { at, moment_at, register, signed_in, window, with_server }
 
@@ -80,37 +81,19 @@ fn reading_slowly(work: concurrent fn()) {
   )
 }
 
-// Follows `next` to the end, and writes each item as a line of CSV. Every page has to come within
-// 10 s.
-fn follow(root: TestClient, list: Str, limit: Int) -> List<Text> {
-  var rows = List<Text>(), afters: List<Text> = [""]
-  loop {
-    asked = Clock.now()
-    page = root.get("{list}&limit={limit}&after={afters[afters.size - 1]}")
-    expect (list, page.status(), Clock.now() - asked < 10s) == (list, 200, true)
-
-    reply = json.parse(page.body)
-    items = reply.at("items").items().list()
-    expect items.size <= limit
-    for item in items {
-      rows.push(item.entries().map(field => field.value.json().replace(`"`, "")).join(","))
-    }
-
-    next = reply.at("next").opt_text() else return rows
-    expect not afters.has(next)
-    afters.push(next)
-  }
+fn paged_rows(root: TestClient, list: Str, limit: Int) -> List<Text> {
+  all_pages(root, list, () => limit).flat_map(page => rows_in(page))
 }
 
 test "a list with a rare standing, or one that no part has, comes in pages that are in time" {
   with_ledger(failing: [4, 7_001], root => {
     reading_slowly(() => {
-      expect follow(root, "/parts?standing=failed", limit: 1_000)
+      expect paged_rows(root, "/parts?standing=failed", limit: 1_000)
         == ["P0001,failed,1,0,0", "P2333,failed,1,0,0"]
     })
 
     reading_slowly(() => {
-      expect follow(root, "/parts?standing=incomplete", limit: 1) == []
+      expect paged_rows(root, "/parts?standing=incomplete", limit: 1) == []
     })
   })
 }
@@ -151,7 +134,7 @@ test "whatever the list, its pages are in time, and together have just the rows 
       rows = root.get("{path}.csv?{query}").body.lines()[1..].map(row => copy row)
       limit = min(1 + rows.size / pick(edit rng, [1, 2, 5]), 1_000)
       reading_slowly(() => {
-        expect (path, query, follow(root, "{path}?{query}", limit)) == (path, query, rows)
+        expect (path, query, paged_rows(root, "{path}?{query}", limit)) == (path, query, rows)
       })
     }
   })

@@ -132,7 +132,3 @@ pub fn judged(result: Reply) -> Text {
 }
 
 pub fn curve_count() -> Int { test_db.rows("select id from curve").size }
-
-pub fn ids_in(page: Reply) -> List<Int> {
-  List.filled_by(page.int_at("items.size"), i => page.int_at("items.{i}.id"))
-}

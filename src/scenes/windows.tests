@@ -2,6 +2,7 @@ import json
 import keys { FakeKeys }
 import tasks
 import server/scenarios { Reply, TestClient, anonymous, day }
+import ./lists { values_in }
 import ./steps {
   at, curve, hired, new_spindle, on_part, publish, signed_in, window, with_field, with_server,
   withdraw,
@@ -60,9 +61,7 @@ test "a version's bolts are from 1 to 999, and left out they're those of the one
       == 999
     expect root.post("/joints/axle/versions", window(40)).json_at("bolts") == "null"
 
-    versions = root.get(path)
-    expect List.filled_by(6, i => versions.json_at("items.{i}.bolts"))
-      == ["null", "999", "1", "null", "1", "999"]
+    expect values_in(root.get(path), "bolts") == ["null", "999", "1", "null", "1", "999"]
   })
 }
 

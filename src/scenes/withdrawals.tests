@@ -3,6 +3,7 @@ import keys { FakeKeys }
 import tasks
 import time
 import server/scenarios { anonymous, becomes_true, day, wait }
+import ./lists { values_in }
 import ./steps {
   at, curve, hired, judged, new_spindle, publish, signed_in, window, with_field, with_server,
   withdraw,
@@ -121,9 +122,7 @@ test "left out, bolts come from the version in force, even if only withdrawn one
     _ = root.post(versions, with_field(window(40), "bolts", "null"))
     _ = (withdraw(root, 2), withdraw(root, 6), publish(root, 40))
 
-    listed = root.get(versions)
-    expect List.filled_by(7, i => listed.json_at("items.{i}.bolts"))
-      == ["null", "2", "9", "9", "9", "2", "null"]
+    expect values_in(root.get(versions), "bolts") == ["null", "2", "9", "9", "9", "2", "null"]
   })
 }
 
