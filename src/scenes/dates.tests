@@ -3,7 +3,7 @@ import json
 import keys { FakeKeys }
 import server/scenarios { Reply, TestClient }
 import ./lists { rows_in }
-import ./steps { curve, new_spindle, on_part, signed_in, with_server }
+import ./steps { curve, new_spindle, on_part, save_search, signed_in, with_server }
 
 with scenarios
 with Keys, KeyChecks = FakeKeys.with_keys([("DATABASE_URL", "".bytes)])
@@ -32,13 +32,9 @@ fn parts_in_file(file: Reply) -> Text {
   rows[1..].filter_map(row => row.split(',').get(column)).join(" ")
 }
 
-fn save(root: TestClient, filter: Str) -> Reply {
-  root.put("/searches/mine", json.object().put("filter", filter).finish())
-}
-
 // The results, the parts and their exports all have to agree, whether or not `filter` is saved.
 fn expect_found(root: TestClient, filter: Str, parts: Str) {
-  expect save(root, filter).status() == 204
+  expect save_search(root, "mine", filter) == 204
   for query in ["filter={filter.percent_encode()}", "saved=mine"] {
     for path in ["/results", "/parts"] {
       expect (filter, rows_in(root.get("{path}?{query}"), ["part"]).join(" ")) == (filter, parts)
@@ -94,12 +90,12 @@ fn nested(depth: Size) -> Text {
 test "a date counts once toward the limits on a filter's size and depth" {
   with_four_parts(root => {
     expect_found(root, days(499), "D2 D3")
-    expect save(root, days(500)).status() == 400
+    expect save_search(root, "mine", days(500)) == 400
 
     expect_found(root, listed(498), "D2 D3")
-    expect save(root, listed(499)).status() == 400
+    expect save_search(root, "mine", listed(499)) == 400
 
     expect_found(root, nested(24), "D2 D3 D4")
-    expect save(root, nested(26)).status() == 400
+    expect save_search(root, "mine", nested(26)) == 400
   })
 }

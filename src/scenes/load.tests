@@ -40,46 +40,6 @@ fn slow_down_axle(duration: Duration) {
   }
 }
 
-test "an engineer's sixteen slow searches don't hold up a spindle" {
-  with_ledger((root, s1) => {
-    (_, searches, _) = tasks.all(
-      () => slow_down_axle(10s),
-      () => {
-        wait(1s)
-        tasks.map_index(16, _ => root.get("/results"))
-      },
-      () => {
-        wait(2s)
-        sent = Clock.now()
-        expect s1.post("/spindles/s1/curves", curve(at("08:00"))).status() == 201
-        expect Clock.now() - sent < 1s
-      },
-    )
-
-    expect searches.all(page => page.status() == 200)
-  })
-}
-
-test "an engineer's twenty slow lookups of a part don't hold up a spindle" {
-  with_ledger((root, s1) => {
-    (_, lookups, _) = tasks.all(
-      () => slow_down_axle(10s),
-      () => {
-        wait(1s)
-        tasks.map_index(20, _ => root.get("/parts/by-s1"))
-      },
-      () => {
-        wait(2s)
-        sent = Clock.now()
-        expect s1.post("/spindles/s1/curves", curve(at("08:00"))).status() == 201
-        expect Clock.now() - sent < 1s
-      },
-    )
-
-    expect lookups.all(has_the_axle)
-  })
-}
-
 const searching_routes: List<Text> = [
   "/results",
   "/results.csv",
@@ -92,11 +52,12 @@ const searching_routes: List<Text> = [
   "/joints/axle/versions/1/rejudged/parts.csv",
 ]
 
-// Has each of `people` engineers send eight slow searches to each of `paths` at once, and returns
+// Has each of `people` engineers send `count` slow searches to each of `paths` at once, and returns
 // their replies. `other_work` runs meanwhile, and has to end within a second.
 fn beside_slow_searches(
   root: TestClient,
   people: Int,
+  count: Int,
   paths: [Text],
   other_work: concurrent fn(),
 ) -> List<Reply> {
@@ -107,7 +68,7 @@ fn beside_slow_searches(
     () => slow_down_axle(10s),
     () => {
       wait(1s)
-      tasks.map_index(searches.size * 8, i => searches[i / 8].0.get(searches[i / 8].1))
+      tasks.map_index(searches.size * count, i => searches[i / count].0.get(searches[i / count].1))
     },
     () => {
       wait(2s)
@@ -122,12 +83,23 @@ fn beside_slow_searches(
 
 fn has_the_axle(reply: Reply) -> Bool { reply.status() == 200 and reply.body.contains("s1") }
 
+test "an engineer's sixteen slow searches, or twenty slow lookups, don't hold up a spindle" {
+  (path, count) = each(("/results", 16), ("/parts/by-s1", 20))
+  with_ledger((root, s1) => {
+    replies = beside_slow_searches(root, people: 1, count, [path], () => {
+      expect s1.post("/spindles/s1/curves", curve(at("08:00"))).status() == 201
+    })
+
+    expect replies.all(has_the_axle)
+  })
+}
+
 test "whoever searches, and by whichever route, filing and other writes go on" {
   set_time_limit(5m)
   people = each(2, 9)
   path = each(searching_routes)
   with_ledger((root, s1) => {
-    replies = beside_slow_searches(root, people, [path], () => {
+    replies = beside_slow_searches(root, people, count: 8, [path], () => {
       expect register(root, "s2").status() == 201
       expect s1.post("/spindles/s1/curves", curve(at("08:00"))).status() == 201
     })
@@ -139,7 +111,7 @@ test "whoever searches, and by whichever route, filing and other writes go on" {
 test "one engineer's slow searches don't hold up another's" {
   set_time_limit(5m)
   with_ledger((root, _) => {
-    replies = beside_slow_searches(root, people: 1, searching_routes, () => {
+    replies = beside_slow_searches(root, people: 1, count: 8, searching_routes, () => {
       for path in ["/results", "/results.csv"] {
         expect root.get("{path}?filter={`joint = "hub"`.percent_encode()}").status() == 200
       }

@@ -7,7 +7,9 @@ import random { Rng }
 import time
 import server/scenarios { TestClient, move_clock }
 import ./lists { all_pages, rows_in }
-import ./steps { at, curve, moment_at, new_spindle, on_part, signed_in, with_server, withdraw }
+import ./steps {
+  at, curve, moment_at, new_spindle, on_part, pick, save_search, signed_in, with_server, withdraw,
+}
 
 with scenarios
 with Keys, KeyChecks = FakeKeys.with_keys([("DATABASE_URL", "".bytes)])
@@ -133,10 +135,6 @@ fn judged_cells(judge: Window?, torque: Reading, angle: Reading) -> List<Cell> {
     :reading(as_reading(window.angle.low)),
     :reading(as_reading(window.angle.high)),
   ]
-}
-
-fn pick<T: Copy>(edit rng: Rng, choices: [T]) -> T {
-  rng.choice(choices) else panic("there's a choice")
 }
 
 // On a limit, or one away from it in the third place, the last or any between.
@@ -358,8 +356,7 @@ fn draw_search(edit rng: Rng, root: TestClient, curves: [Curve]) -> Search {
   if rng.chance(0.3) {
     saved = draw_condition(edit rng, curves, 1)
     sort = draw_sort(edit rng)
-    body = json.object().put("filter", saved.text).put("sort", sort_text(sort)).finish()
-    expect root.put("/searches/mine", body).status() == 204
+    expect save_search(root, "mine", saved.text, sort_text(sort)) == 204
     query += "&saved=mine"
     found.retain(curve => saved.ids.has(curve.id))
   }

@@ -5,16 +5,12 @@ import server/scenarios { Reply, TestClient, kill, start, wait }
 import ./lists { ids_in }
 import ./plain_sql { CurveRow }
 import ./steps {
-  at, curve, hired, moment_at, new_spindle, on_part, publish, signed_in, window, with_server,
+  at, curve, hired, moment_at, new_spindle, on_part, publish, save_search, signed_in, window,
+  with_server,
 }
 
 with scenarios
 with Keys, KeyChecks = FakeKeys.with_keys([("DATABASE_URL", "".bytes)])
-
-fn save(engineer: TestClient, name: Str, filter: Str, sort: Str = "") {
-  search = json.object().put("filter", filter).put("sort", sort).finish()
-  expect engineer.put("/searches/{name}", search).status() == 204
-}
 
 // Each joint has two versions, and two curves that they'd pass and two that they'd fail. The admin
 // has saved two searches, which match every curve.
@@ -30,7 +26,7 @@ fn with_ledger(scene: fn(TestClient)) {
       for _ in 0..2 { _ = root.post("/joints/{joint}/versions", window(40)) }
     }
 
-    for name in ["a", "b"] { save(root, name, "id > 0") }
+    for name in ["a", "b"] { expect save_search(root, name, "id > 0") == 204 }
     scene(root)
   })
 }
@@ -79,19 +75,19 @@ test "an after is refused while its saved search isn't as it was" {
     second_page = "{search}&after={root.get("{search}&limit=1").text_at("next")}"
     rest = root.get(second_page).body
 
-    save(root, "a", "id > 2")
+    expect save_search(root, "a", "id > 2") == 204
     expect is_refused(root.get(second_page))
-    save(root, "a", "id > 0", sort: "-tightened_at")
+    expect save_search(root, "a", "id > 0", sort: "-tightened_at") == 204
     expect is_refused(root.get(second_page))
     _ = root.delete("/searches/a")
     expect root.get(second_page).status() == 404
 
-    save(root, "a", "id > 0")
+    expect save_search(root, "a", "id > 0") == 204
     expect root.get(second_page).body == rest
 
     // Someone else's search of that name is another search, unless it says the same.
     quinn = hired(root, "quinn", "quality_engineer")
-    save(quinn, "a", "id > 2")
+    expect save_search(quinn, "a", "id > 2") == 204
     expect is_refused(quinn.get(second_page))
   })
 }
@@ -162,7 +158,7 @@ fn with_parts(scene: fn(TestClient, TestClient)) {
     }
 
     _ = root.post("/joints/hub/versions", window(40))
-    save(root, "a", "", sort: "-superseded")
+    expect save_search(root, "a", "", sort: "-superseded") == 204
     scene(root, s1)
   })
 }

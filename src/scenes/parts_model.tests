@@ -7,7 +7,7 @@ import time
 import server/scenarios { Reply, TestClient, day, move_clock }
 import ./lists { all_pages, ids_in, rows_in }
 import ./steps {
-  at, curve, moment_at, new_spindle, on_part, signed_in, with_field, with_server, withdraw,
+  at, curve, moment_at, new_spindle, on_part, pick, signed_in, with_field, with_server, withdraw,
 }
 
 with scenarios
@@ -44,10 +44,6 @@ data Curve {
   torque: Int,
   angle: Int,
   judge: Window?,
-}
-
-fn pick<T: Copy>(edit rng: Rng, choices: [T]) -> T {
-  rng.choice(choices) else panic("there's a choice")
 }
 
 fn Window.withdraw(edit self, root: TestClient, last_hour: Int) {

@@ -5,7 +5,8 @@ import server/scenarios { Reply, TestClient, wait }
 import ./lists { ids_in }
 import ./plain_sql { CurveRow }
 import ./steps {
-  at, curve, curve_count, curve_of, moment_at, new_spindle, publish, signed_in, window, with_server,
+  at, curve, curve_count, curve_of, moment_at, new_spindle, pick, publish, signed_in, window,
+  with_server,
 }
 
 with scenarios
@@ -147,7 +148,7 @@ data Number { sign: Text, whole: Text, fraction: Text }
 
 // Runs of 0 and 9 are where a carry or a dropped zero would show.
 fn draw_digits(edit rng: Rng, count: Int) -> Text {
-  usual = rng.choice(["0", "9", ""]) else panic("there's a choice")
+  usual = pick(edit rng, ["0", "9", ""])
   List
     .filled_by(count, _ => {
       if usual == "" or rng.chance(0.1) { "{rng.below(10)}" } else { "{usual}" }

@@ -2,23 +2,18 @@ import json
 import keys { FakeKeys }
 import server/scenarios { TestClient }
 import ./lists { ids_in }
-import ./steps { hired, with_results }
+import ./steps { hired, save_search, with_results }
 
 with scenarios
 with Keys, KeyChecks = FakeKeys.with_keys([("DATABASE_URL", "".bytes)])
 
-fn save(engineer: TestClient, filter: Str, sort: Str = "") -> Int {
-  engineer.put("/searches/mine", json.object().put("filter", filter).put("sort", sort).finish())
-    .status()
-}
-
 test "a saved search is run, narrowed, replaced and deleted" {
   with_results(root => {
-    expect save(root, `spindle = "s2" or id = 1`, sort: "-id") == 204
+    expect save_search(root, "mine", `spindle = "s2" or id = 1`, sort: "-id") == 204
     expect ids_in(root.get("/results?saved=mine")) == [5, 4, 2, 1]
     expect ids_in(root.get("/results?saved=mine&sort=id&filter=id%3E1")) == [2, 4, 5]
 
-    expect save(root, `verdict = "failed"`) == 204
+    expect save_search(root, "mine", `verdict = "failed"`) == 204
     expect ids_in(root.get("/results?saved=mine")) == [2]
     expect root.get("/searches").int_at("items.size") == 1
 
@@ -29,7 +24,8 @@ test "a saved search is run, narrowed, replaced and deleted" {
 
 test "a search with a mistake isn't saved" {
   with_results(root => {
-    expect save(root, `jiont = "hub"`) == 400 and save(root, "", sort: "torque") == 400
+    expect save_search(root, "mine", `jiont = "hub"`) == 400
+      and save_search(root, "mine", "", sort: "torque") == 400
     expect root.get("/searches").int_at("items.size") == 0
   })
 }
@@ -37,11 +33,11 @@ test "a search with a mistake isn't saved" {
 test "each engineer's searches are their own" {
   with_results(root => {
     quinn = hired(root, "quinn", "quality_engineer")
-    _ = save(root, "id = 1")
+    _ = save_search(root, "mine", "id = 1")
     expect quinn.get("/results?saved=mine").status() == 404
     expect quinn.delete("/searches/mine").status() == 404
 
-    expect save(quinn, "id = 2") == 204
+    expect save_search(quinn, "mine", "id = 2") == 204
     expect ids_in(root.get("/results?saved=mine")) == [1]
   })
 }

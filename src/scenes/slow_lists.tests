@@ -8,7 +8,7 @@ import server/scenarios { TestClient, wait }
 import server/test_db
 import ./lists { all_pages, rows_in }
 import ./plain_sql { CurveRow, insert_curves, is_accepted }
-import ./steps { at, moment_at, register, signed_in, window, with_server }
+import ./steps { at, moment_at, pick, register, signed_in, window, with_server }
 
 with scenarios
 with Keys, KeyChecks = FakeKeys.with_keys([("DATABASE_URL", "".bytes)])
@@ -96,10 +96,6 @@ test "a list with a rare standing, or one that no part has, comes in pages that 
       expect paged_rows(root, "/parts?standing=incomplete", limit: 1) == []
     })
   })
-}
-
-fn pick<T: Copy>(edit rng: Rng, choices: [T]) -> T {
-  rng.choice(choices) else panic("there's a choice")
 }
 
 // Returns a list's path and its query.

@@ -1,6 +1,7 @@
 // Helpers for the tests that run the real server beside an empty database, on a simulated network
 // and clock. The clock starts just after 09:00 UTC on 2027-03-01.
 import json
+import random { Rng }
 import time
 import server/db { Schema }
 import server/scenarios { Reply, TestClient, anonymous, as_user, wait }
@@ -81,6 +82,12 @@ pub fn new_spindle(root: TestClient, name: Str) -> TestClient {
   with_key(name, add_key(root, name))
 }
 
+// Returns the reply's status.
+pub fn save_search(engineer: TestClient, name: Str, filter: Str, sort: Str = "") -> Int {
+  search = json.object().put("filter", filter).put("sort", sort).finish()
+  engineer.put("/searches/{name}", search).status()
+}
+
 // Each sample is a torque and an angle, as they're written in JSON.
 pub fn curve_of(tightened_at: Str, samples: [(Str, Str)], joint: Str = "hub") -> Text {
   items = samples.map(((torque, angle)) => `{"torque":` + torque + `,"angle":` + angle + "}")
@@ -132,3 +139,7 @@ pub fn judged(result: Reply) -> Text {
 }
 
 pub fn curve_count() -> Int { test_db.rows("select id from curve").size }
+
+pub fn pick<T: Copy>(edit rng: Rng, choices: [T]) -> T {
+  rng.choice(choices) else panic("there's a choice")
+}
