@@ -4,10 +4,7 @@ import server/access_test { Customer }
 import server/request_search
 import server/scenarios
 import server/test_db
-import ./steps {
-  at, curve, hired, new_spindle, on_part, publish, signed_in, window, with_field, with_server,
-  withdraw,
-}
+import ./steps { at, curve, hired, new_spindle, on_part, publish, signed_in, with_server, withdraw }
 
 with scenarios
 with Keys, KeyChecks = FakeKeys.with_keys([("DATABASE_URL", "".bytes)])
@@ -19,7 +16,7 @@ fn set_up(name: Str) -> Customer {
   quinn = hired(root, "{name}-quinn", "quality_engineer")
   spindle = new_spindle(root, name)
 
-  version = jo.post("/joints/hub/versions", with_field(window(40), "bolts", "2"))
+  version = publish(jo, 40, bolts: 2)
   (version_id, jo_id) = (version.int_at("id"), version.text_at("published_by"))
   _ = withdraw(jo, publish(jo, 4).int_at("number"))
   body = on_part(curve(at("08:00")), name, 1)

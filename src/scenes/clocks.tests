@@ -3,7 +3,7 @@ import keys { FakeKeys }
 import server/scenarios { Reply, TestClient, day, wait }
 import ./lists { rows_in }
 import ./plain_sql { CurveRow }
-import ./steps { curve, new_spindle, on_part, signed_in, window, with_field, with_server }
+import ./steps { curve, new_spindle, on_part, publish, signed_in, with_server }
 
 with scenarios
 with Keys, KeyChecks = FakeKeys.with_keys([("DATABASE_URL", "".bytes)])
@@ -15,7 +15,7 @@ fn with_line(scene: fn(Line)) {
   with_server(() => {
     root = signed_in("root")
     line = Line { root, a: new_spindle(root, "A"), b: new_spindle(root, "B") }
-    _ = root.post("/joints/hub/versions", with_field(window(40), "bolts", "1"))
+    _ = publish(root, 40, bolts: 1)
     wait(1m)
     scene(line)
   })

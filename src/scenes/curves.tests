@@ -2,8 +2,8 @@ import keys { FakeKeys }
 import tasks
 import server/scenarios { anonymous, becomes_true, day, kill, start, wait }
 import ./steps {
-  add_key, at, curve, curve_count, judged, new_spindle, publish, register, signed_in, window,
-  with_key, with_server,
+  add_key, at, curve, curve_count, judged, new_spindle, publish, register, signed_in, with_key,
+  with_server,
 }
 
 with scenarios
@@ -141,7 +141,7 @@ test "a spindle's clock may be five minutes fast, and new versions wait for its 
     expect publish(root, 46, at("09:05")).text_at("code") == "backdated"
     expect publish(root, 46).text_at("effective_at") == at("09:05:00.000001")
     expect judged(s1.post(path, curve(at("09:05"), torque: "44"))) == "ok by 1"
-    expect root.post("/joints/axle/versions", window(40, at("09:02"))).status() == 201
+    expect publish(root, 40, at("09:02"), joint: "axle").status() == 201
   })
 }
 

@@ -6,8 +6,7 @@ import server/scenarios {
 }
 import ./plain_sql { insert_series, is_accepted }
 import ./steps {
-  at, curve, hired, log_in, moment_at, new_spindle, on_part, publish, signed_in, window,
-  with_server,
+  at, curve, hired, log_in, moment_at, new_spindle, on_part, publish, signed_in, with_server,
 }
 
 with scenarios
@@ -194,7 +193,7 @@ test "a re-judging's export is named for its joint and version, and has a header
   with_server(() => {
     root = signed_in("root")
     s1 = new_spindle(root, "s1")
-    for _ in 0..2 { _ = root.post("/joints/cap/versions", window(40)) }
+    for _ in 0..2 { _ = publish(root, 40, joint: "cap") }
     _ = s1.post("/spindles/s1/curves", on_part(curve("{Clock.now()}", joint: "cap"), "C", 1))
 
     results = root.get("/joints/cap/versions/2/rejudged.csv?filter=false")

@@ -5,7 +5,7 @@ import server/db
 import server/scenarios { Reply, TestClient, wait }
 import server/test_db
 import ./plain_sql { is_accepted }
-import ./steps { at, curve, hired, new_spindle, on_part, register, signed_in, window, with_server }
+import ./steps { at, curve, hired, new_spindle, on_part, publish, register, signed_in, with_server }
 
 with scenarios
 with Keys, KeyChecks = FakeKeys.with_keys([("DATABASE_URL", "".bytes)])
@@ -19,7 +19,7 @@ fn with_ledger(scene: fn(TestClient, TestClient)) {
     s1 = new_spindle(root, "s1")
     slow = on_part(curve(at("08:00"), joint: "axle"), "by-s1", 1)
     expect s1.post("/spindles/s1/curves", slow).status() == 201
-    expect root.post("/joints/axle/versions", window(40)).status() == 201
+    expect publish(root, 40, joint: "axle").status() == 201
     expect is_accepted("alter table curve enable row level security, force row level security")
     expect is_accepted("""
       create policy slow on curve

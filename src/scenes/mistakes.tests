@@ -2,42 +2,20 @@
 import json
 import keys { FakeKeys }
 import server/scenarios { Reply, TestClient, day, wait }
-import ./steps { curve, hired, judged, new_spindle, signed_in, with_field, with_server, withdraw }
+import ./steps { curve, hired, judged, new_spindle, publish, signed_in, with_server, withdraw }
 
 with scenarios
 with Keys, KeyChecks = FakeKeys.with_keys([("DATABASE_URL", "".bytes)])
 
 data Plant { root: TestClient, jo: TestClient, spindle: TestClient }
 
-// The version allows 80 to 100 degrees.
-fn Plant.publish(
-  self,
-  joint: Str,
-  min_torque: Int,
-  max_torque: Int,
-  bolts: Int? = none,
-  start: Moment? = none,
-) -> Reply {
-  limits = json.object()
-    .put("min_torque", min_torque)
-    .put("max_torque", max_torque)
-    .put("min_angle", 80)
-    .put("max_angle", 100)
-  var body = json.object().object("limits", limits).finish()
-  if bolts is some(count) { body = with_field(body, "bolts", "{count}") }
-  if start is some(moment) {
-    body = with_field(body, "effective_at", json.quote("{moment}"))
-  }
-
-  @jo.post("/joints/{joint}/versions", body)
-}
-
 fn Plant.tighten(self, joint: Str, torque: Int) -> Text {
   judged(@spindle.post("/spindles/s1/curves", curve("{Clock.now()}", "{torque}", joint)))
 }
 
 fn withdraw_next_years(plant: Plant) -> Reply {
-  published = plant.publish("cap", 4, 5, bolts: 9, start: Clock.now() + day * 365)
+  published =
+    publish(plant.jo, 4, "{Clock.now() + day * 365}", joint: "cap", bolts: 9, max_torque: 5)
   withdrawn = withdraw(plant.jo, 2, "cap")
   expect withdrawn.status() == 200 and withdrawn.json_at("withdrawn_at") != "null"
   expect withdrawn.text_at("withdrawn_by") == published.text_at("published_by")
@@ -54,7 +32,7 @@ fn withdraw_next_years(plant: Plant) -> Reply {
 }
 
 fn withdraw_the_one_in_force(plant: Plant) {
-  published = plant.publish("cap", 46, 50)
+  published = publish(plant.jo, 46, joint: "cap")
   expect published.int_at("number") == 3 and published.int_at("bolts") == 2
   _ = withdraw(plant.jo, 3, "cap")
   wait(1s)
@@ -62,14 +40,17 @@ fn withdraw_the_one_in_force(plant: Plant) {
 }
 
 fn withdraw_one_that_is_about_to_start(plant: Plant) {
-  _ = (plant.publish("cap", 46, 50, start: Clock.now() + 3s), withdraw(plant.jo, 4, "cap"))
+  _ = (publish(plant.jo, 46, "{Clock.now() + 3s}", joint: "cap"), withdraw(plant.jo, 4, "cap"))
   wait(4s)
   expect plant.tighten("cap", 45) == "ok by 1"
 }
 
 fn withdraw_the_later_of_a_tie(plant: Plant) {
   start = Clock.now() + 3s
-  _ = (plant.publish("cap", 42, 50, start: start), plant.publish("cap", 46, 50, start: start))
+  _ = (
+    publish(plant.jo, 42, "{start}", joint: "cap"),
+    publish(plant.jo, 46, "{start}", joint: "cap"),
+  )
   _ = withdraw(plant.jo, 6, "cap")
   wait(4s)
   expect plant.tighten("cap", 45) == "ok by 5" and plant.tighten("cap", 41) == "failed by 5"
@@ -84,10 +65,10 @@ fn rejudge_by_a_withdrawn_one(plant: Plant) {
 }
 
 fn withdraw_the_only_one(plant: Plant) {
-  _ = (plant.publish("lid", 40, 50, bolts: 3), withdraw(plant.jo, 1, "lid"))
+  _ = (publish(plant.jo, 40, joint: "lid", bolts: 3), withdraw(plant.jo, 1, "lid"))
   wait(1s)
   expect plant.tighten("lid", 45) == "unjudged by null"
-  again = plant.publish("lid", 40, 50)
+  again = publish(plant.jo, 40, joint: "lid")
   expect again.int_at("number") == 2 and again.json_at("bolts") == "null"
 }
 
@@ -110,7 +91,7 @@ test "once a mistake is withdrawn, its joint goes by its other versions" {
       spindle: new_spindle(root, "s1"),
     }
 
-    _ = plant.publish("cap", 40, 50, bolts: 2)
+    _ = publish(plant.jo, 40, joint: "cap", bolts: 2)
 
     first = withdraw_next_years(plant)
     withdraw_the_one_in_force(plant)

@@ -5,8 +5,7 @@ import server/scenarios { Reply, TestClient, kill, start, wait }
 import ./lists { ids_in }
 import ./plain_sql { CurveRow }
 import ./steps {
-  at, curve, hired, moment_at, new_spindle, on_part, publish, save_search, signed_in, window,
-  with_server,
+  at, curve, hired, moment_at, new_spindle, on_part, publish, save_search, signed_in, with_server,
 }
 
 with scenarios
@@ -23,7 +22,7 @@ fn with_ledger(scene: fn(TestClient)) {
         _ = s1.post("/spindles/s1/curves", curve(at("0{i}:00"), torque, joint))
       }
 
-      for _ in 0..2 { _ = root.post("/joints/{joint}/versions", window(40)) }
+      for _ in 0..2 { _ = publish(root, 40, joint: joint) }
     }
 
     for name in ["a", "b"] { expect save_search(root, name, "id > 0") == 204 }
@@ -157,7 +156,7 @@ fn with_parts(scene: fn(TestClient, TestClient)) {
       _ = s1.post("/spindles/s1/curves", on_part(curve(at("07:00")), "P{n}", 1))
     }
 
-    _ = root.post("/joints/hub/versions", window(40))
+    _ = publish(root, 40)
     expect save_search(root, "a", "", sort: "-superseded") == 204
     scene(root, s1)
   })

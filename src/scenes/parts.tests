@@ -4,8 +4,7 @@ import server/scenarios { Reply, TestClient, wait }
 import ./lists { ids_in, rows_in }
 import ./plain_sql { insert_series, is_accepted }
 import ./steps {
-  at, curve, hired, moment_at, new_spindle, on_part, publish, signed_in, window, with_field,
-  with_server,
+  at, curve, hired, moment_at, new_spindle, on_part, publish, signed_in, with_server,
 }
 
 with scenarios
@@ -81,7 +80,7 @@ fn with_six_parts(scene: fn(Line)) {
     root = signed_in("root")
     spindles = [new_spindle(root, "SP-1"), new_spindle(root, "SP-2")]
     line = Line { root, quinn: hired(root, "quinn", "quality_engineer"), spindles }
-    _ = root.post("/joints/hub/versions", with_field(window(40, at("09:01")), "bolts", "2"))
+    _ = publish(root, 40, at("09:01"), bolts: 2)
     _ = spindles[0].post("/spindles/SP-1/curves", curve(at("08:00"), joint: "axle"))
     wait(2m)
 
@@ -215,7 +214,7 @@ fn Line.rejudged(self, version: Int, query: Str) -> List<Text> {
 
 test "tighter limits find the parts that passed then and would fail now" {
   with_six_parts(line => {
-    expect line.root.post("/joints/hub/versions", window(46)).int_at("bolts") == 2
+    expect publish(line.root, 46).int_at("bolts") == 2
     expect line.rejudged(2, "standing=ok&rejudged=failed") == ["A,failed"]
     expect line.rejudged(2, "rejudged=ok") == ["D,ok"]
     expect line.rejudged(2, "rejudged=failed") == ["A,failed", "B,failed", "C,failed", "E,failed"]
@@ -229,9 +228,8 @@ test "tighter limits find the parts that passed then and would fail now" {
 
 test "a version that needs another bolt changes a part's own standing only once it judges a curve" {
   with_six_parts(line => {
-    _ = line.root.post("/joints/hub/versions", window(46))
-    wider = with_field(window(40, at("09:10")).replace("50", "60"), "bolts", "3")
-    expect line.root.post("/joints/hub/versions", wider).int_at("number") == 3
+    _ = publish(line.root, 46)
+    expect publish(line.root, 40, at("09:10"), bolts: 3, max_torque: 60).int_at("number") == 3
     expect line.rejudged(3, "")
       == ["007,incomplete", "A,incomplete", "B,incomplete", "C,incomplete", "D,ok", "E,incomplete"]
 
@@ -248,8 +246,8 @@ test "a version with fewer bolts, or with none, can pass a part that has bolts m
   with_server(() => {
     root = signed_in("root")
     s1 = new_spindle(root, "s1")
-    _ = root.post("/joints/cap/versions", window(40))
-    _ = root.post("/joints/cap/versions", with_field(window(40), "bolts", "4"))
+    _ = publish(root, 40, joint: "cap")
+    _ = publish(root, 40, joint: "cap", bolts: 4)
     for position in [1, 2] {
       body = on_part(curve("{Clock.now()}", joint: "cap"), "C", position)
       _ = s1.post("/spindles/s1/curves", body)
@@ -259,7 +257,7 @@ test "a version with fewer bolts, or with none, can pass a part that has bolts m
     expect rows_in(rejudged, ["part", "standing", "missing", "rejudged_standing"])
       == ["C,incomplete,2,ok"]
 
-    _ = root.post("/joints/cap/versions", with_field(window(40), "bolts", "2"))
+    _ = publish(root, 40, joint: "cap", bolts: 2)
     expect root.get("/parts/C").text_at("standing") == "incomplete"
     _ = s1.post("/spindles/s1/curves", on_part(curve("{Clock.now()}", joint: "cap"), "C", 1))
     expect root.get("/parts/C").text_at("standing") == "ok"

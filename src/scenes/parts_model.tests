@@ -4,7 +4,7 @@ import json
 import keys { FakeKeys }
 import random { Rng }
 import time
-import server/scenarios { Reply, TestClient, day, move_clock }
+import server/scenarios { TestClient, day, move_clock }
 import ./lists { all_pages, ids_in, rows_in }
 import ./steps {
   at, curve, moment_at, new_spindle, on_part, pick, signed_in, with_field, with_server, withdraw,

@@ -1,6 +1,6 @@
 import json
 import keys { FakeKeys }
-import server/scenarios { TestClient }
+import server/scenarios
 import ./lists { ids_in }
 import ./steps { hired, save_search, with_results }
 

@@ -8,7 +8,7 @@ import server/scenarios { TestClient, wait }
 import server/test_db
 import ./lists { all_pages, rows_in }
 import ./plain_sql { CurveRow, insert_curves, is_accepted }
-import ./steps { at, moment_at, pick, register, signed_in, window, with_server }
+import ./steps { at, moment_at, pick, publish, register, signed_in, with_server }
 
 with scenarios
 with Keys, KeyChecks = FakeKeys.with_keys([("DATABASE_URL", "".bytes)])
@@ -40,8 +40,8 @@ fn with_ledger(failing: [Int], scene: fn(TestClient)) {
   with_server(() => {
     root = signed_in("root")
     _ = register(root, "s1")
-    _ = root.post("/joints/hub/versions", window(40, at("09:01")))
-    _ = root.post("/joints/hub/versions", window(46, at("10:00")))
+    _ = publish(root, 40, at("09:01"))
+    _ = publish(root, 46, at("10:00"))
     expect is_accepted("alter table curve disable trigger user")
     expect is_accepted(
       insert_curves(List.filled_by(curve_count, n => nth_curve(n, failing.has(n))))

@@ -45,20 +45,33 @@ pub fn moment_at(time_of_day: Str) -> Moment {
   time.parse(at(time_of_day)) else panic("it's a time")
 }
 
-// A version that allows from `min_torque` to 50 Nm, and from 80 to 100 degrees.
-pub fn window(min_torque: Int, effective_at: Str? = none) -> Text {
+// A version's body. It allows from 80 to 100 degrees.
+pub fn window(
+  min_torque: Int,
+  effective_at: Str? = none,
+  bolts: Int? = none,
+  max_torque: Int = 50,
+) -> Text {
   limits = json.object()
     .put("min_torque", min_torque)
-    .put("max_torque", 50)
+    .put("max_torque", max_torque)
     .put("min_angle", 80)
     .put("max_angle", 100)
-  version = json.object().object("limits", limits)
-  if effective_at is some(start) { return version.put("effective_at", start).finish() }
+  var version = json.object().object("limits", limits)
+  if effective_at is some(start) { version = version.put("effective_at", start) }
+  if bolts is some(count) { version = version.put("bolts", count) }
   version.finish()
 }
 
-pub fn publish(engineer: TestClient, min_torque: Int, effective_at: Str? = none) -> Reply {
-  engineer.post("/joints/hub/versions", window(min_torque, effective_at))
+pub fn publish(
+  engineer: TestClient,
+  min_torque: Int,
+  effective_at: Str? = none,
+  joint: Str = "hub",
+  bolts: Int? = none,
+  max_torque: Int = 50,
+) -> Reply {
+  engineer.post("/joints/{joint}/versions", window(min_torque, effective_at, bolts, max_torque))
 }
 
 pub fn withdraw(engineer: TestClient, number: Int, joint: Str = "hub") -> Reply {

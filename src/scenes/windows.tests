@@ -1,7 +1,7 @@
 import json
 import keys { FakeKeys }
 import tasks
-import server/scenarios { Reply, TestClient, anonymous, day }
+import server/scenarios { anonymous, day }
 import ./lists { values_in }
 import ./steps {
   at, curve, hired, new_spindle, on_part, publish, signed_in, window, with_field, with_server,
@@ -17,7 +17,7 @@ test "a joint engineer publishes versions, which a quality engineer can only rea
     (jo, quinn) = (hired(root, "jo", "joint_engineer"), hired(root, "quinn", "quality_engineer"))
     expect publish(jo, 40).status() == 201
     expect publish(jo, 46, at("12:00")).int_at("number") == 2
-    expect jo.post("/joints/axle/versions", window(40)).int_at("number") == 1
+    expect publish(jo, 40, joint: "axle").int_at("number") == 1
     expect publish(quinn, 1).status() == 403 and publish(anonymous(), 1).status() == 401
 
     versions = quinn.get("/joints/hub/versions")
@@ -53,35 +53,27 @@ test "a version's bolts are from 1 to 999, and left out they're those of the one
     }
 
     // The last one published isn't the last to take effect, nor the one in force.
-    expect root.post(path, with_field(window(40, at("12:00")), "bolts", "999")).status() == 201
-    expect root.post(path, with_field(window(40, at("11:00")), "bolts", "1")).status() == 201
+    expect publish(root, 40, at("12:00"), bolts: 999).status() == 201
+    expect publish(root, 40, at("11:00"), bolts: 1).status() == 201
     expect publish(root, 41).json_at("bolts") == "null"
     expect publish(root, 41, at("11:59:59.999999")).int_at("bolts") == 1
     expect root.post(path, with_field(window(40, at("12:00")), "bolts", "null")).int_at("bolts")
       == 999
-    expect root.post("/joints/axle/versions", window(40)).json_at("bolts") == "null"
+    expect publish(root, 40, joint: "axle").json_at("bolts") == "null"
 
     expect values_in(root.get(path), "bolts") == ["null", "999", "1", "null", "1", "999"]
   })
-}
-
-// With no `start`, it takes effect at once.
-fn publish_with(engineer: TestClient, joint: Str, bolts: Int?, start: Moment? = none) -> Reply {
-  var version = window(40)
-  if bolts is some(count) { version = with_field(version, "bolts", "{count}") }
-  if start is some(moment) {
-    version = with_field(version, "effective_at", json.quote("{moment}"))
-  }
-
-  engineer.post("/joints/{joint}/versions", version)
 }
 
 test "next year's bolts aren't used today" {
   with_server(() => {
     root = signed_in("root")
     next_year = Clock.now() + day * 365
-    _ = (publish_with(root, "cap", 4), publish_with(root, "cap", 1, next_year))
-    expect publish_with(root, "cap", none).int_at("bolts") == 4
+    _ = (
+      publish(root, 40, joint: "cap", bolts: 4),
+      publish(root, 40, "{next_year}", joint: "cap", bolts: 1),
+    )
+    expect publish(root, 40, joint: "cap").int_at("bolts") == 4
 
     s1 = new_spindle(root, "s1")
     _ = s1.post("/spindles/s1/curves", on_part(curve("{Clock.now()}", joint: "cap"), "C1", 1))
@@ -89,11 +81,11 @@ test "next year's bolts aren't used today" {
     expect listed.text_at("items.0.standing") == "incomplete"
       and listed.int_at("items.0.missing") == 3
 
-    expect publish_with(root, "cap", none, next_year + day * 365).int_at("bolts") == 1
+    expect publish(root, 40, "{next_year + day * 365}", joint: "cap").int_at("bolts") == 1
 
     // With none in force, it's the last that was published.
-    _ = publish_with(root, "lid", 3, next_year)
-    expect publish_with(root, "lid", none).int_at("bolts") == 3
+    _ = publish(root, 40, "{next_year}", joint: "lid", bolts: 3)
+    expect publish(root, 40, joint: "lid").int_at("bolts") == 3
   })
 }
 
@@ -102,13 +94,13 @@ test "bolts come from the version's own start, even if a fast clock has put that
     root = signed_in("root")
     soon = Clock.now() + 1m
     _ = (
-      publish_with(root, "hub", 4),
-      publish_with(root, "hub", 2, soon),
-      publish_with(root, "hub", 9, soon + 1m),
+      publish(root, 40, bolts: 4),
+      publish(root, 40, "{soon}", bolts: 2),
+      publish(root, 40, "{soon + 1m}", bolts: 9),
     )
     _ = new_spindle(root, "s1").post("/spindles/s1/curves", curve("{soon + 2m}"))
     _ = withdraw(root, 3)
-    expect publish_with(root, "hub", none).int_at("bolts") == 2
+    expect publish(root, 40).int_at("bolts") == 2
   })
 }
 

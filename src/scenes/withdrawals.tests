@@ -19,7 +19,7 @@ test "a withdrawn version is listed as it was published, with who withdrew it an
     root = signed_in("root")
     jo = hired(root, "jo", "joint_engineer")
     published = publish(root, 40)
-    jo_id = jo.post("/joints/axle/versions", window(40)).text_at("published_by")
+    jo_id = publish(jo, 40, joint: "axle").text_at("published_by")
     expect published.json_at("withdrawn_at") == "null"
     expect published.json_at("withdrawn_by") == "null"
     wait(1h)
@@ -90,11 +90,8 @@ test "a withdrawal waits for a curve from a fast clock, but only if its version 
     root = signed_in("root")
     s1 = new_spindle(root, "s1")
     _ = (publish(root, 40), publish(root, 41, at("09:01")), publish(root, 46, at("09:03")))
-    _ = root.post("/joints/axle/versions", window(40))
-    _ = (
-      root.post("/joints/axle/versions", window(40)),
-      s1.post(path, curve(at("09:05"), joint: "axle")),
-    )
+    _ = publish(root, 40, joint: "axle")
+    _ = (publish(root, 40, joint: "axle"), s1.post(path, curve(at("09:05"), joint: "axle")))
     expect judged(s1.post(path, curve(at("09:04")))) == "failed by 3"
     expect judged(s1.post(path, curve(at("09:03:30")))) == "failed by 3"
 
@@ -115,8 +112,8 @@ test "left out, bolts come from the version in force, even if only withdrawn one
   with_server(() => {
     root = signed_in("root")
     versions = "/joints/hub/versions"
-    _ = (publish(root, 40), root.post(versions, with_field(window(40), "bolts", "2")))
-    _ = root.post(versions, with_field(window(40), "bolts", "9"))
+    _ = (publish(root, 40), publish(root, 40, bolts: 2))
+    _ = publish(root, 40, bolts: 9)
     _ = (publish(root, 40), withdraw(root, 3))
     _ = (publish(root, 40), withdraw(root, 4), withdraw(root, 5))
     _ = root.post(versions, with_field(window(40), "bolts", "null"))
