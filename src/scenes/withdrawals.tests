@@ -2,8 +2,8 @@ import json
 import keys { FakeKeys }
 import tasks
 import time
-import server/scenarios { anonymous, becomes_true, day, wait }
-import ./lists { values_in }
+import server/scenarios { Reply, TestClient, anonymous, becomes_true, day, wait }
+import ./lists { rows_in, values_in }
 import ./steps {
   at, curve, hired, judged, new_spindle, publish, signed_in, window, with_field, with_server,
   withdraw,
@@ -13,6 +13,16 @@ with scenarios
 with Keys, KeyChecks = FakeKeys.with_keys([("DATABASE_URL", "".bytes)])
 
 const path: Str = "/spindles/s1/curves"
+
+fn tighten(s1: TestClient, torque: Str) -> Text {
+  judged(s1.post(path, curve("{Clock.now()}", torque)))
+}
+
+fn expect_as_published(withdrawn: Reply, published: Reply) {
+  for field in ["id", "number", "limits", "bolts", "effective_at", "published_at", "published_by"] {
+    expect withdrawn.json_at(field) == published.json_at(field)
+  }
+}
 
 test "a withdrawn version is listed as it was published, with who withdrew it and when" {
   with_server(() => {
@@ -29,12 +39,74 @@ test "a withdrawn version is listed as it was published, with who withdrew it an
     expect withdrawn.status() == 200 and withdrawn.text_at("withdrawn_by") == jo_id
     expect time.parse(withdrawn.text_at("withdrawn_at")) is some(end)
       and before <= end <= Clock.now()
-    for field in ["id", "number", "limits", "effective_at", "published_at", "published_by"] {
-      expect withdrawn.json_at(field) == published.json_at(field)
-    }
+    expect_as_published(withdrawn, published)
 
     expect root.get("/joints/hub/versions").json_at("items") == "[{withdrawn.body}]"
     expect root.get("/joints/axle/versions").json_at("items.0.withdrawn_at") == "null"
+  })
+}
+
+test "a withdrawn version keeps its number and is still counted, but passes on no bolts" {
+  with_server(() => {
+    root = signed_in("root")
+    jo = hired(root, "jo", "joint_engineer")
+    _ = publish(jo, 40, bolts: 2)
+    mistake = publish(jo, 4, "{Clock.now() + day * 365}", bolts: 9, max_torque: 5)
+    withdrawn = withdraw(jo, 2)
+    expect withdrawn.status() == 200 and withdrawn.json_at("withdrawn_at") != "null"
+    expect withdrawn.text_at("withdrawn_by") == mistake.text_at("published_by")
+    expect_as_published(withdrawn, mistake)
+
+    listed = jo.get("/joints/hub/versions")
+    expect listed.int_at("items.size") == 2 and listed.json_at("items.1") == withdrawn.body
+    expect rows_in(listed, ["withdrawn_at", "withdrawn_by"])[0] == "null,null"
+    expect jo.get("/joints").json_at("items") == `[{"name":"hub","versions":2}]`
+
+    next = publish(jo, 46)
+    expect next.int_at("number") == 3 and next.int_at("bolts") == 2
+
+    wait(10s)
+    again = withdraw(root, 2)
+    expect again.status() == 200 and again.body == withdrawn.body
+  })
+}
+
+test "once a version is withdrawn, its joint goes by the others, though it can still re-judge" {
+  with_server(() => {
+    root = signed_in("root")
+    s1 = new_spindle(root, "s1")
+
+    // This one was in force.
+    _ = (publish(root, 40), publish(root, 46), withdraw(root, 2))
+    wait(1s)
+    expect tighten(s1, "45") == "ok by 1"
+
+    // This one was about to start.
+    _ = (publish(root, 46, "{Clock.now() + 3s}"), withdraw(root, 3))
+    wait(4s)
+    expect tighten(s1, "45") == "ok by 1"
+
+    // This one was the later of a tie.
+    start = "{Clock.now() + 3s}"
+    _ = (publish(root, 42, start), publish(root, 46, start), withdraw(root, 5))
+    wait(4s)
+    expect tighten(s1, "45") == "ok by 4" and tighten(s1, "41") == "failed by 4"
+
+    expect rows_in(root.get("/joints/hub/versions/2/rejudged"), ["rejudged.verdict"])
+      == ["failed", "failed", "failed", "failed"]
+  })
+}
+
+test "once a joint's only version is withdrawn, its curves are unjudged and it has no bolts" {
+  with_server(() => {
+    root = signed_in("root")
+    s1 = new_spindle(root, "s1")
+    _ = (publish(root, 40, bolts: 3), withdraw(root, 1))
+    wait(1s)
+    expect tighten(s1, "45") == "unjudged by null"
+
+    next = publish(root, 40)
+    expect next.int_at("number") == 2 and next.json_at("bolts") == "null"
   })
 }
 
@@ -60,7 +132,7 @@ test "a withdrawal ignores its body, so it can't be put off" {
     next_year = json.object().put("effective_at", "{Clock.now() + day * 365}").finish()
     expect root.post("/joints/hub/versions/1/withdraw", next_year).status() == 200
     wait(1s)
-    expect judged(s1.post(path, curve("{Clock.now()}"))) == "unjudged by null"
+    expect tighten(s1, "45") == "unjudged by null"
   })
 }
 
