@@ -3,12 +3,11 @@
 minutes and 6 GB of disk. Set PROGRAM to the built server, PORT to a free port, and DATABASE_URL to
 an empty database."""
 import os
-import subprocess
 import sys
 import time
 
 sys.path.insert(0, os.path.join(os.path.dirname(os.path.abspath(__file__)), "..", "test"))
-from assembly_line import PASSWORD, PORTS, add_spindle, call, send, wait_until_up
+from harness import add_spindle, call, run_sql, running_server, send
 
 # Two million parts of five bolts, 1,003 of them failed. Their names aren't in order of arrival.
 LEDGER = """
@@ -41,15 +40,11 @@ def follow(admin, search):
 
 
 def main():
-    settings = {**os.environ, "ADMIN_NAME": "root", "ADMIN_PASSWORD": PASSWORD}
-    server = subprocess.Popen([os.environ["PROGRAM"]], env=settings, stderr=subprocess.DEVNULL)
-    try:
-        wait_until_up(PORTS[0])
-        admin = call(200, "POST", "/login", None, {"name": "root", "password": PASSWORD})["token"]
+    with running_server() as admin:
         add_spindle(admin, "s1")
         limits = {"min_torque": 40, "max_torque": 50, "min_angle": 80, "max_angle": 100}
         call(201, "POST", "/joints/hub/versions", admin, {"limits": limits, "bolts": 5})
-        subprocess.run(["psql", "-q", os.environ["DATABASE_URL"], "-c", LEDGER], check=True)
+        run_sql(LEDGER)
 
         status, text = send("GET", "/parts.csv?standing=failed", admin, timeout=600)
         failed = text.splitlines()[1:]
@@ -59,9 +54,6 @@ def main():
         assert follow(admin, "/parts?filter=superseded") == []
         rejudged = follow(admin, "/joints/hub/versions/1/rejudged/parts?rejudged=failed")
         assert rejudged == [f"{row},failed" for row in failed]
-    finally:
-        server.terminate()
-        server.wait()
 
 
 if __name__ == "__main__":

@@ -3,66 +3,28 @@
 publishes and withdraws versions, and the exports are then compared with a plain reading of the
 rules."""
 import csv
-import http.client
 import io
 import json
-import os
 import random
 import struct
-import subprocess
 import time
 from concurrent.futures import ThreadPoolExecutor
 from datetime import datetime, timedelta, timezone
 from decimal import Decimal
 
-PORTS = [int(os.environ["PORT"]), int(os.environ["PORT"]) + 1]
-PASSWORD = "a password for this test"
+from harness import PORTS, add_spindle, call, running_server, send
+
 SPINDLES, CURVES_EACH, VERSIONS = 8, 150, 12
 PARTS, MAX_BOLTS = 200, 999
 MAX_BODY = 2_000_000
-
-
-def send(method, path, token=None, body=None, port=PORTS[0], timeout=60):
-    headers = {"content-type": "application/json"}
-    if token:
-        headers["authorization"] = f"Bearer {token}"
-    connection = http.client.HTTPConnection("127.0.0.1", port, timeout=timeout)
-    try:
-        connection.request(method, path, body and json.dumps(body, separators=(",", ":")), headers)
-        reply = connection.getresponse()
-        return reply.status, reply.read().decode()
-    finally:
-        connection.close()
-
-
-def call(expected, *request, **options):
-    status, text = send(*request, **options)
-    assert status == expected, (request[:2], status, text)
-    return json.loads(text, parse_float=Decimal)
 
 
 def as_sent(value):
     return json.loads(json.dumps(value), parse_float=Decimal)
 
 
-def wait_until_up(port):
-    for _ in range(600):
-        try:
-            if send("GET", "/healthz", port=port)[0] == 200:
-                return
-        except OSError:
-            pass
-        time.sleep(0.1)
-    raise AssertionError("the server didn't start")
-
-
 def moment(text):
     return datetime.fromisoformat(text.replace("Z", "+00:00"))
-
-
-def add_spindle(admin, name):
-    call(201, "POST", "/spindles", admin, {"name": name})
-    return call(201, "POST", f"/spindles/{name}/keys", admin, {"password": PASSWORD})["key"]
 
 
 def publish_versions(admin):
@@ -203,16 +165,7 @@ def check_part_with_many_bolts(admin, key, joints=600):
 
 
 def main():
-    settings = {**os.environ, "ADMIN_NAME": "root", "ADMIN_PASSWORD": PASSWORD}
-    servers = []
-    try:
-        for port in PORTS:
-            with open(f"server-{port}.log", "w") as log:
-                servers.append(
-                    subprocess.Popen([os.environ["PROGRAM"]], env={**settings, "PORT": str(port)}, stderr=log)
-                )
-            wait_until_up(port)
-        admin = call(200, "POST", "/login", None, {"name": "root", "password": PASSWORD})["token"]
+    with running_server(copies=2) as admin:
         check_busy_line(admin)
 
         # The most samples, and then the most digits once they're written out in full.
@@ -221,10 +174,6 @@ def main():
         check_largest_curve(admin, key, lambda i: {"torque": float(f"{1 + i % 9}e-40"), "angle": -1e-40})
         check_floating_point_curves(admin, key)
         check_part_with_many_bolts(admin, key)
-    finally:
-        for server in servers:
-            server.terminate()
-            server.wait()
 
 
 if __name__ == "__main__":

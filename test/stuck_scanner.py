@@ -1,13 +1,11 @@
 #!/usr/bin/env python3
 """Stuck scanners have given their parts a great many curves. However many reads an engineer sends
 at once, a spindle files within a second, and those curves are still searched, listed and exported."""
-import os
-import subprocess
 import time
 from concurrent.futures import ThreadPoolExecutor
 from datetime import datetime, timezone
 
-from assembly_line import PASSWORD, PORTS, add_spindle, call, send, wait_until_up
+from harness import add_spindle, call, run_sql, running_server, send
 
 
 def add_curves(part, count, dated="arrived"):
@@ -24,7 +22,7 @@ def add_curves(part, count, dated="arrived"):
           from generate_series(1, {count}) n) each_curve;
         alter table curve enable trigger user;
         analyze curve"""
-    subprocess.run(["psql", "-q", os.environ["DATABASE_URL"], "-c", statements], check=True)
+    run_sql(statements)
 
 
 def check_flood(admin, key, path, count, status):
@@ -58,12 +56,7 @@ def check_searches(admin, part, count, counted):
 
 
 def main():
-    settings = {**os.environ, "ADMIN_NAME": "root", "ADMIN_PASSWORD": PASSWORD}
-    with open("server.log", "w") as log:
-        server = subprocess.Popen([os.environ["PROGRAM"]], env=settings, stderr=log)
-    try:
-        wait_until_up(PORTS[0])
-        admin = call(200, "POST", "/login", None, {"name": "root", "password": PASSWORD})["token"]
+    with running_server() as admin:
         key = add_spindle(admin, "s1")
 
         # Postgres plans differently when the ledger holds nothing else.
@@ -78,9 +71,6 @@ def main():
         add_curves("STOPPED", 100_000, dated="case when n % 2 = 0 then arrived else 'epoch' end")
         check_searches(admin, "STOPPED", 100_000, counted=1)
         check_searches(admin, "NOREAD", 100_000, counted=1)
-    finally:
-        server.terminate()
-        server.wait()
 
 
 if __name__ == "__main__":
