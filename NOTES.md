@@ -109,8 +109,8 @@
   sent.
 
 ### People, spindles and keys
-- A spindle can't be renamed or deleted. It can have several keys at once. Each works until it's
-  revoked, even if the admin who made it has left.
+- A spindle can't be renamed or deleted. It can have several keys at once, and each works until it's
+  revoked.
 - An admin sets a person's first password, so that person should change it. There's no reset: if
   it's forgotten, disable the account and add another.
 - An admin can change anyone's rights but their own.

@@ -1,30 +1,27 @@
 # Tightening Results Ledger
 
-An HTTP service on Postgres. Spindles file their tightening curves, and each curve is judged by the
-acceptance window that was in force when its bolt was tightened, however late it arrives. Engineers
-search the results, re-judge them under another version, list the parts to recall, and export what
-they find as CSV.
+On an assembly line, powered spindles tighten bolts, and record each tightening as a *curve* of
+torque against angle. This ledger keeps those curves, and says whether each bolt was tightened
+properly. It's an HTTP service, and keeps its data in Postgres.
 
-## Running it
-Build it with `stet release`, which writes the program to out/. It needs Postgres 14 or later, and
-creates its own tables. Any number of copies can share one database. Don't leave an older release
-running beside this one. It takes a date for midnight, believes every clock, and may give a version
-the wrong `bolts`. This one refuses its `after` for a list of parts. One from before withdrawals
-also gives 500 for a curve that it would judge by a withdrawn version, one from before parts refuses
-a curve that has one, and one that kept only three decimal places gives 500 for a result with more.
+Joint engineers publish the limits for each joint as a series of *versions*. A curve is judged by
+the version that was in force when its bolt was tightened, however late it arrives. When there's a
+recall, quality engineers search the results, re-judge them under other limits, list the parts that
+are affected, and export the evidence as CSV.
 
-| Setting | Meaning |
-|-|-|
-| `DATABASE_URL` | The Postgres database |
-| `ADMIN_NAME`, `ADMIN_PASSWORD` | The first admin. Start it with a new name to add another |
-| `HOST`, `PORT` | Where it listens, which is 127.0.0.1:8080 by default |
-| `HOSTS` | The names that it answers to, once it's deployed |
-| `SQL_POOL` | Its connections to the database, 16 by default. Searches can take 8, so don't lower it |
-
-With the server running, and the admin's two settings in your shell:
+## Trying it
+You need Stet, Postgres 14 or later, Python 3, and curl 7.82 or later. Run this in the project's
+folder, with port 8080 free. Unless `DATABASE_URL` is set, `stet run` starts a database of its own,
+and says in server.log which folder holds it. Remove that folder to start afresh.
 
 ```sh
-api() { token=$1 path=$2; shift 2; curl -sS "http://127.0.0.1:8080$path" -H "Authorization: Bearer $token" "$@"; }
+# Start the server with its first admin, and wait for it. The first build can take a few minutes.
+export ADMIN_NAME=ada ADMIN_PASSWORD='a password for trying it'
+stet run > server.log 2>&1 &
+server=$!
+while kill -0 $server && ! curl -sf -o /dev/null http://127.0.0.1:8080/healthz; do sleep 1; done
+
+api() { token=$1 path=$2; shift 2; curl -sS -w '\n' "http://127.0.0.1:8080$path" -H "Authorization: Bearer $token" "$@"; }
 field() { python3 -c "import json, sys; print(json.load(sys.stdin)['$1'])"; }
 
 # Log in, register a spindle and give it a key, which is shown only once.
@@ -32,7 +29,7 @@ me=$(curl -sS http://127.0.0.1:8080/login --json "{\"name\": \"$ADMIN_NAME\", \"
 api $me /spindles --json '{"name": "SP-1"}'
 key=$(api $me /spindles/SP-1/keys --json "{\"password\": \"$ADMIN_PASSWORD\"}" | field key)
 
-# Publish a window, and file a curve. Torque is in newton metres, and angles are in degrees.
+# Publish a version, and file a curve. Torque is in newton metres, and angles are in degrees.
 api $me /joints/hub/versions --json '{"bolts": 1, "limits": {"min_torque": 40, "max_torque": 50, "min_angle": 80, "max_angle": 100}}'
 sleep 1
 api $key /spindles/SP-1/curves --json '{"joint": "hub", "tightened_at": "'$(date -u +%FT%TZ)'",
@@ -42,7 +39,7 @@ api $key /spindles/SP-1/curves --json '{"joint": "hub", "tightened_at": "'$(date
 api $me /results -G --data-urlencode 'filter=joint = "hub" and verdict = "ok" and tightened_at >= 2027-01-01'
 api $me /results.csv
 
-# Tighten the window, and export the bolts that passed but would now fail.
+# Publish tighter limits, and export the bolts that passed but would now fail.
 api $me /joints/hub/versions --json '{"limits": {"min_torque": 46, "max_torque": 50, "min_angle": 80, "max_angle": 100}}'
 api $me /joints/hub/versions/2/rejudged.csv -G -d rejudged=failed --data-urlencode 'filter=verdict = "ok"'
 
@@ -50,9 +47,24 @@ api $me /joints/hub/versions/2/rejudged.csv -G -d rejudged=failed --data-urlenco
 api $me /parts/H-1001
 api $me /joints/hub/versions/2/rejudged/parts.csv -G -d standing=ok -d rejudged=failed
 
-# Withdraw the tighter window, so that version 1 judges the bolts that are tightened from now on.
+# Withdraw the tighter limits, so that version 1 judges the bolts that are tightened from now on.
 api $me /joints/hub/versions/2/withdraw -X POST
+
+# Stop the server.
+kill $server
 ```
+
+## Deploying it
+`stet release` writes the program to out/. It creates its own tables, and any number of copies can
+share one database. It reads these settings from its environment.
+
+| Setting | Meaning |
+|-|-|
+| `DATABASE_URL` | The Postgres database |
+| `ADMIN_NAME`, `ADMIN_PASSWORD` | The first admin. Start it with a new name to add another |
+| `HOST`, `PORT` | Where it listens, which is 127.0.0.1:8080 by default |
+| `HOSTS` | The names that it answers to, once it's deployed |
+| `SQL_POOL` | Its connections to the database, 16 by default. Searches can take 8, so don't lower it |
 
 ## Routes
 The roles are `quality_engineer`, `joint_engineer` and `admin`, and each may do all that those
@@ -79,38 +91,21 @@ URL has a parameter. Filing a curve ignores any.
 | `POST /login`, `/logout`, `PUT /password` | Anyone with an account | Take `{name, password}`, nothing, and `{password, new_password}` |
 | `GET /healthz` | Anyone | Says whether it's ready |
 
-A sample's torque and angle may have up to 40 decimal places, written plainly or with an exponent,
-and a version's limits may have three. Replies and exports write a reading in full, with three
-places, and more only where it needs them. A spreadsheet keeps just 15 of those digits.
+## Curves, versions and parts
+A curve is `ok` if its last sample is within its version's limits, and `failed` if it isn't. If no
+version was in force, it's `unjudged`. Replies and exports write a reading in full, with three
+decimal places, and more only where it needs them.
 
-**Nothing is rounded, so a floating-point reading can just miss a limit.** A controller that holds
-45.1 in a 32-bit float sends 45.099998474121094, which is below a minimum of 45.1, and so is failed.
-Likewise, 50.0004 is above a maximum of 50.
-
-**A withdrawal doesn't reach back.** The joint's other versions judge the bolts that are tightened
-from `withdrawn_at` on. One that was tightened while the version was in force is still judged by it,
-even if its curve arrives later, so re-judge those. `withdrawn_at` is the time of the request,
-unless the version has judged a curve from a fast clock. It's then just after that curve, which can
-be five minutes away.
+Neither a new version nor a withdrawal reaches back. The joint's other versions judge the bolts that
+are tightened from `withdrawn_at` on. One that was tightened while the version was in force is still
+judged by it, even if its curve arrives later. To see such curves under other limits, re-judge them.
 
 A part is `failed` if a bolt was left failed, `incomplete` if one is unjudged or missing, and
 otherwise `ok`. An attempt at a bolt counts until it's `superseded`, by one that's dated later and
 was also received after the first was tightened. So a good attempt from a fast clock doesn't hide a
 failed retightening, and nor does a clock that was reset to 1970. NOTES.md has the exact rules.
 
-**Some wrong clocks can't be noticed,** and each of these can leave a loose bolt's part `ok`:
-- A clock that's slow, by anything up to 365 days. If its failed retightening is dated before the
-  good attempt, it looks just like a late curve of an earlier one.
-- A good curve from a fast clock that arrives only after the bolt was retightened, as after an
-  outage. That includes one that got 422 and is sent again later, since a refusal isn't remembered.
-
-A wrong clock can also keep a good part on the list. A failure from a fast clock counts until
-there's an attempt that's dated later still, so a retightening by a true clock may not clear it.
-
-**A joint with no curve on a part can't be noticed.** The ledger doesn't know which joints a part
-should have, so one whose whole joint was skipped can still be `ok`. Nor is a bolt `missing` unless
-its joint's version has `bolts`.
-
+## Searching
 A search takes `filter`, `sort` (such as `-tightened_at,joint`) and `saved` (a saved search's name).
 Its fields are `id`, `spindle`, `joint`, `tightened_at`, `received_at`, `final_torque`,
 `final_angle`, `verdict` (`ok`, `failed` or `unjudged`), `version`, that version's `min_torque`,
@@ -123,9 +118,6 @@ A date by itself is that whole day in UTC, on either side of a comparison, and i
 too. `=` and `in` match any time in it, and `!=` any outside it. `<=` and `>=` include it, and `<`
 and `>` exclude it. A full time, such as `2026-03-07T00:00:00Z`, is just that moment.
 
-**`contains`, `starts_with` and `like` ignore case,** though it matters in a name. So
-`not part starts_with "ab"` leaves out the part `AB2` too.
-
 Results, parts, versions, joints, spindles and saved searches come in pages. If a reply has a
 `next`, pass that as `after`. `limit` makes a page smaller. A CSV file has every match.
 
@@ -137,8 +129,73 @@ In a search, a re-judging or a list of parts, send an `after` with the same path
 search has changed, it gets 400 and `wrong_search`. `limit` may differ. It works after a restart,
 and on any copy of the server.
 
+## Limits
+These are the things that the ledger can't do, or can't notice. NOTES.md has its exact rules,
+including how large a request may be and how many searches run at once.
+
+### Numbers and filters
+- A reading may have up to 40 decimal places, and a version's limit may have three. Either may have
+  an exponent, but a limit in quotes can't. A spreadsheet keeps just 15 digits of a number.
+- Nothing is rounded, so a floating-point reading can just miss a limit. A controller that holds
+  45.1 in a 32-bit float sends 45.099998474121094, which is below a minimum of 45.1, and so is
+  failed. Likewise, 50.0004 is above a maximum of 50.
+- `contains`, `starts_with` and `like` ignore case, though it matters in a name. So
+  `not part starts_with "ab"` leaves out the part `AB2` too.
+- The lists of versions, joints, spindles and saved searches don't check where an `after` came from.
+
+### Wrong clocks
+The ledger knows the time of a tightening only from its spindle, so a wrong clock can get a curve
+the wrong version. It can also give a part the wrong standing.
+- A clock that's slow by anything up to 365 days can leave a loose bolt's part `ok`. If its failed
+  retightening is dated before the good attempt, it looks just like a late curve of an earlier one.
+- So can a good curve from a fast clock that arrives only after the bolt was retightened, as after
+  an outage. That includes one that got 422 and is sent again later, since a refusal isn't
+  remembered.
+- A failure from a fast clock counts until there's an attempt that's dated later still, so a
+  retightening by a true clock may not clear it.
+
+### Versions and withdrawals
+- A curve from a fast clock can hold back a new version, or the withdrawal of the version that
+  judged it, for five minutes. `withdrawn_at` is then just after that curve's date, and the version
+  goes on judging until then. If it was still to come, it can even take effect while it waits.
+- A result doesn't show that its version is withdrawn.
+- A version keeps the `bolts` that it inherited, even from one that's later withdrawn.
+
+### Parts
+- The ledger doesn't know which joints a part should have, so one whose whole joint was skipped can
+  still be `ok`.
+- A bolt is only `missing` if its joint's version has `bolts`. Lowering `bolts` can pass a part with
+  bolts missing, once that joint is tightened again. So can re-judging by a version with none.
+- A retightening that names no part changes no standing.
+- A mis-scanned part or a mistyped joint can't be corrected.
+
+### Who did what
+- A key outlives the admin who made it, and a result doesn't say which key filed it.
+- `published_by` and `withdrawn_by` are account ids, which only an admin can turn into names.
+
+### Speed
+These were measured by hand, on four cores.
+- Forty spindles filed 600 curves a second, of 450 samples each, or 200 a second on a single joint.
+- With a million curves, a page of results by joint, spindle, verdict or time took about 20 ms, and
+  one sorted by `superseded` took 3 s. Exporting them all took 6 to 12 s, or 14 s in order of
+  torque, with the server under 40 MB.
+- With a million curves over 30 days, on parts of five bolts or of 500, looking up a part took about
+  10 ms. A page of one day's parts took at most 0.2 s, or 0.3 s re-judged. Exporting every part took
+  5 s, or 10 s re-judged.
+- With ten million curves on two million parts, as in slow/large_ledger.py, no page of parts took
+  over 5 s. The 1,003 failed parts came on 17 pages in 82 s, or on 26 in 130 s re-judged. Before
+  each short page, the server logs that a statement ran out of time.
+- On ten million curves, four slow exports held up a fifth for 40 s. A page sorted by `superseded`
+  took 24 s there, and can get 504.
+- With 100,000 curves on one bolt, exporting them took 1 s, and a spindle waited at most 0.02 s
+  during 100 lookups. Searching such a bolt is slow if most of its curves are dated over a year
+  back, and each arrived after all those that are dated later. A page then took 25 s.
+
 ## What's proved, checked and tested
-**Proved,** for all inputs, of the functions that decide:
+`stet prove --thorough` checks the proofs, and `stet test --thorough --scripts` runs the tests.
+
+### Proved of the rules
+These are proved, for all inputs, of the functions that make each decision.
 - Under a version, a curve is OK exactly when its final torque and angle are within the limits,
   limits included, and otherwise it's failed. That's to the 40th decimal place.
 - Of a joint's versions, the one chosen is the latest to take effect at or before the tightening,
@@ -169,10 +226,10 @@ and on any copy of the server.
   date, only the dates matter. A bad attempt that's dated further back than that, and was the last
   of its bolt's to arrive, keeps its part from being `ok`. For a search, all this is only tested.
 
-All of these know the time of a tightening only from what its spindle reports. So a wrong clock can
-get a curve the wrong version, or hide a failed retightening in the ways that are listed above.
+All of these take the time of a tightening from what its spindle reports, so the limits under
+[Wrong clocks](#wrong-clocks) still apply.
 
-**Proved,** of the three routes that write to the ledger:
+### Proved of filing, publishing and withdrawing
 - Filing asks to save the curve as it was sent, under the key's spindle, with the judgement of its
   last sample by the versions that were read for its joint. It never does so for a curve that's too
   far ahead.
@@ -193,8 +250,9 @@ whether a curve is a repeat, a version's number, or turning a filter into SQL. N
 reading a request or writing a reply, including a searched result's `superseded` and the new verdict
 that a re-judging shows. Those are tested, and partly checked as below.
 
-**Checked by the database on every write,** even another program's, unless the tables' owner turns
-the checks off:
+### Checked by the database
+The database checks these on every write, even another program's, unless the tables' owner turns the
+checks off.
 - No curve is changed or deleted. Nor is a version, except that it can be withdrawn once, which sets
   both `withdrawn_at` and `withdrawn_by`, and nothing else.
 - A curve's final values are its last sample's, its version is the one in force, and its verdict
@@ -203,14 +261,15 @@ the checks off:
 - No version takes effect before its `published_at`, or at or before a filed curve of its joint.
 - No version is withdrawn at or before a filed curve that it judged.
 
-**Only tested:**
+### Only tested
 - An acknowledged curve is kept and filed once, despite crashes, lost replies and repeats. That
   includes one from a release that kept only three places.
 - An acknowledged withdrawal is kept, and engineers who race to make it are all told of the same
   one. The version is still listed, counted and able to re-judge, and passes on no `bolts`.
 - A reading is read, stored and shown to its last digit, however it's written. Drawn numbers of up
   to 40 places are compared with what comes back.
-- Roles, sessions and keys. Nothing is filed with a key once its revoking has been answered.
+- Each role, session and key can do only what it may. Nothing is filed with a key once its revoking
+  has been answered.
 - Searches, saved searches, exports and re-judgings have every match and no others, in order. Drawn
   filters, with dates and times, and drawn sorts are compared with a plain reading, page by page and
   as CSV.
@@ -232,20 +291,10 @@ the checks off:
 - Two real copies, with spindles racing an engineer who publishes and withdraws, agree with a plain
   reading of the spec.
 
-Measured by hand on four cores, with a million curves on file: a page of results by joint, spindle,
-verdict or time took about 20 ms, and exporting them all took 6 s, or 14 s in order of torque, with
-the server under 40 MB. Forty spindles filed 600 curves a second, of 450 samples each, or 200 a
-second on a single joint.
-
-With a million curves over 30 days, on parts of five bolts or of 500: one part took about 10 ms, and
-a page of one day's parts at most 0.2 s, or 0.3 s re-judged. Exporting every part took 5 s, or 10 s
-re-judged. Exporting every result took 8 to 12 s, and a page of them all in order of `superseded`
-took 3 s.
-
-With ten million curves on two million parts, by slow/large_ledger.py: no page of parts took over
-5 s. The 1,003 failed parts came on 17 pages in 82 s, or on 26 in 130 s re-judged. Before each short
-page, the server logs that a statement ran out of time.
-
-With 100,000 curves on one bolt, exporting them took 1 s, and a spindle waited at most 0.02 s during
-100 lookups. Searching such a bolt is slow if most of its curves are dated over a year back, and
-each arrived after all those that are dated later. A page then took 25 s.
+## Upgrading from an older release
+Don't leave any of these releases running beside this one.
+- One from before dates meant whole days takes a date for midnight, believes every clock, and may
+  give a version the wrong `bolts`. This release refuses its `after` for a list of parts.
+- One from before withdrawals also gives 500 for a curve that it would judge by a withdrawn version.
+- One from before parts also refuses a curve that has a part.
+- One that kept only three decimal places also gives 500 for a result with more.
