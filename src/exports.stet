@@ -18,7 +18,7 @@ pub const route_options = http.Options { priority: :low, memory: 1 << 30 }
 
 // ## Results
 
-// In the file's order, and named as in its header.
+// In the file's order, and named as in its header. Only a re-judging has the `rejudged_` ones.
 type ResultColumn =
   | id
   | spindle
